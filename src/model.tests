@@ -1,4 +1,5 @@
 // Slow and obvious answers for the tests to compare with. They use none of the program's functions.
+import big
 import ./geometry { Point, Rect }
 
 // Positive if the way from a to b to c turns left, negative if it turns right, and else 0.
@@ -29,4 +30,37 @@ pub fn line_is_in(area: Rect, a: Point, b: Point) -> Bool {
   ]
   is_within(area.low, area.high, a)
     or [0, 1, 2, 3].any(i => lines_meet(a, b, corners[i], corners[(i + 1) % 4]))
+}
+
+// A squared distance.
+pub data Ratio { above: big.Integer, below: big.Integer }
+
+pub fn Ratio.compare(self, other: Ratio) -> Int {
+  @above.mul(other.below).compare(other.above.mul(@below))
+}
+
+// Rounds the square root to the nearest whole number, by a binary search.
+pub fn Ratio.root(self) -> Int {
+  var low = 0, high = 1 << 32
+  while low < high {
+    middle = (low + high) / 2
+    edge = big.Integer.from_int(2 * middle + 1)
+    if @above.mul_int(4).compare(edge.mul(edge).mul(@below)) < 0 {
+      high = middle
+    } else {
+      low = middle + 1
+    }
+  }
+
+  low
+}
+
+// Finds the nearest place on the line from a to b, and then measures to it.
+pub fn distance_to_line(point: Point, a: Point, b: Point) -> Ratio {
+  (run, rise) = (b.x - a.x, b.y - a.y)
+  whole = max(run * run + rise * rise, 1)
+  part = ((point.x - a.x) * run + (point.y - a.y) * rise).clamp(0, whole)
+  x = big.Integer.from_i128(i128(a.x - point.x) * whole + i128(run) * part)
+  y = big.Integer.from_i128(i128(a.y - point.y) * whole + i128(rise) * part)
+  Ratio { above: x.mul(x).add(y.mul(y)), below: big.Integer.from_i128(i128(whole) * whole) }
 }
