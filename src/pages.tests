@@ -1,0 +1,49 @@
+import codec
+
+fn reads_back(page: Page) -> Bool { decode(7, encode(7, page)) == page }
+
+test "a header and a free page read back" (fanout: Fanout, page_count: u32, commit_count: Size) {
+  link: PageNumber? = each(none, 3, u32.max_value())
+  expect reads_back(:header(Header { fanout, page_count, first_free: link, commit_count }))
+  expect reads_back(:free(link))
+}
+
+test "full pages of each tree read back" (piece: Piece, bounds: Rect, key: Key, child: u32) {
+  expect reads_back(:spatial(full(0, Entry.piece(piece))))
+  expect reads_back(:spatial(full(1, Entry.child(bounds, child))))
+  expect reads_back(:catalog(full(0, Row { key, value: :point(piece.kind, bounds.low) })))
+  expect reads_back(:catalog(full(9, Row { key, value: :child(child) })))
+}
+
+fn full<T: Copy>(level: u8, item: T) -> Node<T> {
+  Node { level, items: List.filled(max_fanout, item) }
+}
+
+const bench_segment = Segment { start: Point { x: 1, y: -2 }, end: Point { x: 1, y: -2 } }
+
+const bench_leaf = Page.spatial(Node {
+  level: 0,
+  items: [:piece(Piece { id: 5, kind: :bench, segment: bench_segment })],
+})
+
+test "the layout of saved pages doesn't change" {
+  expect codec.hex(encode(1, bench_leaf)[4..33])
+    == "53000100" + "0500000000000000" + "01" + "01000000feffffff".repeat(2)
+}
+
+test "a page that's changed, cut short or in the wrong place is refused" (at: u16) {
+  var image = encode(7, bench_leaf)
+  expect decode(8, image) fails Damage { .. }
+  expect decode(7, image[..Int(at) % page_size]) fails Damage { .. }
+  image[Int(at) % page_size] ^= 1
+  expect decode(7, image) fails Damage { .. }
+}
+
+test "nonsense with a good checksum is refused" {
+  var image = encode(7, bench_leaf)
+
+  // The tag, the count, the id, the kind and a coordinate.
+  image[each(4, 7, 15, 16, 20)] = 0x90
+  image.store_le32(0, checksum(7, image))
+  expect decode(7, image) fails Damage { problem: "page 7 isn't in this version's layout" }
+}
