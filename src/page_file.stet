@@ -1,0 +1,126 @@
+// The files of a store, which is a folder. `pages` is an array of pages. `log` holds the new image
+// of every page in one commit, from before the first of them is written until all are on disk.
+//
+// The log gets its name only once it's whole and synced, and that is the moment of the commit. So a
+// log is never torn, and replaying it is safe any number of times.
+import bytes { Bytes }
+import crc
+import io
+import ./pages { Damage, PageNumber, header_page, page_size }
+
+pub data Commit {
+  number: Size,         // the header's `commit_count` after this commit
+  old_page_count: u32,  // every page from here on is among the images
+  images: Map<PageNumber, List<u8>>,
+}
+
+Commit is Bytes { is_saved = true }
+
+// Readers share a store, and a writer has it to itself.
+pub type Access = reading | writing
+
+pub type PageFile { folder: Path, lock: io.Lock, file: io.File, logged: Commit? }
+
+pub type StoreError = no_store | store_exists
+
+// Fails if the folder has a store already, or what's left of one.
+pub fn create(folder: Path, images: [u8]) {
+  io.make_folders(folder)
+  _lock = io.lock("{folder}/")
+  if io.exists("{folder}/log") or io.exists("{folder}/pages") { fail StoreError.store_exists }
+  io.save_new("{folder}/pages", images)
+}
+
+// Waits for its turn. A writer first finishes any commit that was interrupted. A reader changes
+// nothing, and reads that commit's pages from the log, so it works even on a full disk.
+pub fn PageFile.open(folder: Path, access: Access) -> PageFile {
+  if not io.exists("{folder}/pages") { fail StoreError.no_store }
+  lock = io.lock("{folder}/", shared: access is :reading)
+  file = match access {
+    :reading => io.open("{folder}/pages")
+    :writing => io.open_to_write("{folder}/pages", create: false)
+  }
+
+  logged = read_log(folder, file)
+  var opened = PageFile { folder, lock, file, logged }
+  if access is :writing { opened.apply_log() }
+  opened
+}
+
+fn read_log(folder: Path, file: io.File) -> Commit? {
+  // The log's writer may have been killed before it synced the name.
+  claim if succeeds and result is not none { io.sync returned _ }
+
+  saved = io.read("{folder}/log") catch io.Error { reason: :missing, .. } { return none }
+  commit = decode_log(saved) else fail Damage { problem: "the log fails its checksum" }
+  if not can_replay(commit, file) {
+    fail Damage { problem: "the log doesn't belong to the pages" }
+  }
+
+  io.sync(folder)
+  commit
+}
+
+fn encode_log(commit: Commit) -> List<u8> {
+  var saved = bytes.encode(commit)
+  saved.put_le32(crc.crc32(0, saved))
+  saved
+}
+
+fn decode_log(saved: [u8]) -> Commit? {
+  checksum = try saved.le32(saved.size - 4)
+  body = saved[..saved.size - 4]
+  if crc.crc32(0, body) != checksum { return none }
+  bytes.try_decode<Commit>(body)
+}
+
+// This is false if, say, an old copy of the pages was restored beside a newer log.
+fn can_replay(commit: Commit, file: io.File) -> Bool {
+  if file.size() < offset(commit.old_page_count) { return false }
+
+  // A crash may have torn the header, and then the log is all there is to go by.
+  page = pages.decode(header_page, read_image(file, header_page)) catch Damage(_) { return true }
+  page is :header(header) and commit.number - 1 <= header.commit_count <= commit.number
+}
+
+fn offset(number: PageNumber) -> Int { Int(number) * page_size }
+
+fn read_image(file: io.File, number: PageNumber) -> List<u8> {
+  file.read_exact(offset(number), page_size) else fail pages.damage(number, "is missing")
+}
+
+pub fn PageFile.read(self, number: PageNumber) -> List<u8> {
+  if @logged is some(commit) and commit.images.get(number) is some(image) { return image }
+  read_image(@file, number)
+}
+
+// Once this returns, the commit survives any crash. If it fails, it may have happened or not.
+pub fn PageFile.log(edit self, take commit: Commit) {
+  require @logged is none
+  claim if succeeds { io.save returned _ }
+
+  // Only a commit that's safely in the log can reach `apply_log`.
+  claim if fails { @logged is none }
+
+  io.save("{@folder}/log", encode_log(commit))
+  @logged = commit
+}
+
+// Copies the logged commit to the pages, if there is one, and then trims the log.
+pub fn PageFile.apply_log(edit self) {
+  // The log is only removed after the pages have been synced, and none is written after that sync.
+  claim before io.remove(_, _) { last io.File.sync returned _ }
+  claim before io.File.write_at(_, _, _) { io.File.sync never called }
+
+  commit = @logged else return
+
+  // If an earlier try's sync failed, the blocks that it added can stay lost even when they're
+  // written again. Cutting them off first gets new ones.
+  @file.resize(offset(commit.old_page_count))
+  for number, image in commit.images { @file.write_at(offset(number), image) }
+  @file.sync()
+
+  // If a power cut brings this log back, it's still the latest commit, and is just replayed.
+  io.remove("{@folder}/log", durable: false)
+  @logged = none
+}

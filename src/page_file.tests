@@ -1,0 +1,99 @@
+import system { FakeDisk }
+import ./pages { Header }
+
+with Fs, Disk, FileInfo, FileControl = FakeDisk.new()
+
+// Each commit rewrites every page, and adds one.
+fn images_after(number: Size) -> List<List<u8>> {
+  header = Header { fanout: 4, page_count: u32(number + 2), first_free: none, commit_count: number }
+  [pages.encode(header_page, :header(header))]
+    + List.filled_by(number + 1, at => List.filled(page_size, u8(10 * number + at)))
+}
+
+fn commit_number(number: Size) -> Commit {
+  var images = Map<PageNumber, List<u8>>()
+  for at, image in images_after(number) { images[u32(at)] = image }
+  Commit { number, old_page_count: u32(number + 1), images }
+}
+
+fn create_first() { create("park", images_after(0).flat_map(image => image)) }
+
+fn log_only(number: Size) {
+  var file = PageFile.open("park", :writing)
+  file.log(commit_number(number))
+}
+
+fn recover() { _ = PageFile.open("park", :writing) }
+
+fn reads_as(number: Size) -> Bool {
+  file = PageFile.open("park", :reading)
+  for at, image in images_after(number) {
+    if file.read(u32(at)) != image { return false }
+  }
+
+  true
+}
+
+test "a store has to be created, and only once" {
+  expect PageFile.open("park", each(Access.all)) fails StoreError.no_store
+  create_first()
+  expect create_first() fails StoreError.store_exists
+}
+
+test "a reader sees a logged commit, and the next writer applies it and trims the log" {
+  create_first()
+  log_only(1)
+  expect reads_as(1) and Fs.files["park/pages"].size == 2 * page_size
+  recover()
+  expect reads_as(1) and not Fs.files.has("park/log")
+}
+
+test "a commit is all or nothing, wherever the power fails in it and then in its recovery" {
+  create_first()
+  Fs.garbles_torn_writes = true
+  Disk.power_loss_after = each(0..14)
+  var is_logged = false
+  {
+    log_only(1)
+    is_logged = true
+    recover()
+  } catch _ {}
+
+  Disk.restart(each(0..3))
+  is_logged = is_logged or not reads_as(0)
+  Disk.power_loss_after = each(0..8)
+  recover() catch _ {}
+  Disk.restart(each(0..3))
+
+  expect reads_as(Int(is_logged))
+  recover()
+  expect reads_as(Int(is_logged))
+}
+
+test "pages that a failed sync lost are written again" {
+  create_first()
+  log_only(1)
+  Fs.failing_changes = [each(0..8)]
+  recover() catch _ {}
+  Fs.failing_changes = []
+  recover()
+  Disk.restart(0)
+  expect reads_as(1)
+}
+
+test "a damaged log is reported, and not replayed" {
+  create_first()
+  log_only(1)
+  if each(true, false) { Fs.files["park/log"][5000] ^= 1 } else { Fs.files["park/log"] = [] }
+  expect recover() fails Damage { problem: "the log fails its checksum" }
+}
+
+test "a log isn't replayed over an older copy of the pages" {
+  create_first()
+  var backup = copy Fs.files["park/pages"]
+  log_only(1)
+  log_only(2)
+  if each(true, false) { backup.grow_by(page_size, 0) }
+  Fs.files["park/pages"] = backup
+  expect recover() fails Damage { problem: "the log doesn't belong to the pages" }
+}
