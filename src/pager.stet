@@ -1,0 +1,90 @@
+// One transaction's view of the pages. Changes stay in memory until `commit`, so dropping a Pager
+// undoes them, and no split or reinsertion is ever partly on disk.
+import io
+import ./page_file { Access, Commit, PageFile }
+import ./pages { Fanout, Header, Node, Page, PageNumber, damage, header_page }
+
+// The unchanged pages are forgotten when there are this many, which is some 30 MB.
+const max_cached_pages = 4096
+
+pub type Pager {
+  file: PageFile,
+  pub readonly header: Header,
+  old_page_count: u32,
+  cached: Map<PageNumber, Page> = Map(),
+  changed: Map<PageNumber, Page> = Map(),
+}
+
+pub fn create(folder: Path, fanout: Fanout) {
+  header = Header { fanout, page_count: 3, first_free: none, commit_count: 0 }
+  page_file.create(folder, concat([
+    pages.encode(header_page, :header(header)),
+    pages.encode(pages.spatial_root, :spatial(Node { level: 0, items: [] })),
+    pages.encode(pages.catalog_root, :catalog(Node { level: 0, items: [] })),
+  ]))
+}
+
+pub fn Pager.open(folder: Path, access: Access) -> Pager {
+  file = PageFile.open(folder, access)
+  :header(header) = pages.decode(header_page, file.read(header_page))
+    else fail damage(header_page, "isn't a header")
+  Pager { file, header, old_page_count: header.page_count }
+}
+
+// A page other than a root is too empty with fewer items than this.
+pub fn Pager.min_fill(self) -> Int { max(2, @header.fanout * 2 / 5) }
+
+pub fn Pager.read(edit self, number: PageNumber) -> Page {
+  if @changed.get(number) is some(page) { return page }
+  if @cached.get(number) is some(page) { return page }
+  if number >= @header.page_count { fail damage(number, "is past the end of the store") }
+
+  page = pages.decode(number, @file.read(number))
+  if @cached.size >= max_cached_pages { @cached.clear() }
+  @cached[number] = page
+  page
+}
+
+pub fn Pager.write(edit self, number: PageNumber, take page: Page) { @changed[number] = page }
+
+// Reuses the page that was freed last, and only grows the file if none is free.
+pub fn Pager.allocate(edit self, take page: Page) -> PageNumber {
+  number = @header.first_free else @header.page_count
+  if @header.first_free is none {
+    @header.page_count += 1
+  } else {
+    @header.first_free = @next_free(number)
+  }
+
+  @write(number, page)
+  number
+}
+
+pub fn Pager.next_free(edit self, number: PageNumber) -> PageNumber? {
+  :free(next) = @read(number) else fail damage(number, "is in the free list, but isn't free")
+  next
+}
+
+pub fn Pager.free(edit self, number: PageNumber) {
+  @write(number, :free(@header.first_free))
+  @header.first_free = number
+}
+
+// Either way, the changes are saved. If they're only in the log, the next writer applies them.
+pub type Saved = applied | only_logged(io.Error)
+
+pub fn Pager.commit(take self) -> Saved {
+  if @changed.is_empty() { return :applied }
+
+  @header.commit_count += 1
+  @write(header_page, :header(@header))
+  var images = Map<PageNumber, List<u8>>()
+  for number in @changed.keys().sorted() {
+    page = @changed.swap_remove(number) else panic("the number is one of its keys")
+    images[number] = pages.encode(number, page)
+  }
+
+  @file.log(Commit { number: @header.commit_count, old_page_count: @old_page_count, images })
+  @file.apply_log() catch e { return :only_logged(e) }
+  :applied
+}

@@ -1,0 +1,50 @@
+import system { FakeDisk }
+import ./pages { Damage, Row }
+
+with Fs, Disk, FileInfo, FileControl = FakeDisk.new()
+
+fn marked(mark: u32) -> Page {
+  :catalog(Node { level: 1, items: [Row { key: (0, mark), value: :child(1) }] })
+}
+
+fn new_pager() -> Pager {
+  create("park", 4)
+  Pager.open("park", :writing)
+}
+
+test "changes are kept only if they're committed" {
+  var first = new_pager()
+  expect first.allocate(marked(1)) == 3
+  expect first.commit() == :applied
+
+  var second = Pager.open("park", :writing)
+  second.write(3, marked(2))
+  expect second.allocate(marked(3)) == 4 and second.read(3) == marked(2)
+  _ = take second
+
+  var reader = Pager.open("park", :reading)
+  expect reader.read(3) == marked(1)
+  expect reader.read(4) fails Damage { problem: "page 4 is past the end of the store" }
+}
+
+test "freed pages are reused before the file grows" {
+  var first = new_pager()
+  for mark in 0..3 { _ = first.allocate(marked(u32(mark))) }
+  first.free(3)
+  first.free(5)
+  expect first.commit() == :applied
+
+  var second = Pager.open("park", :writing)
+  expect [0, 1, 2].map(_ => second.allocate(marked(9))) == [5, 3, 6]
+  expect second.read(4) == marked(1)
+}
+
+test "a commit that's logged is saved, even if the pages can't be written" {
+  var first = new_pager()
+  _ = first.allocate(marked(1))
+  Disk.resize.answer_next(:failed(:full))
+  expect first.commit() is :only_logged(_)
+
+  var reader = Pager.open("park", :reading)
+  expect reader.read(3) == marked(1)
+}
