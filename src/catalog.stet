@@ -1,0 +1,153 @@
+// The catalog finds an asset by its id. It's a B+tree with a row for each point of each asset, so a
+// trail can be any length.
+import ./assets { Asset, Id }
+import ./geometry { Point }
+import ./pager { Pager }
+import ./pages { Damage, Key, Node, PageNumber, Row, RowValue, catalog_root, damage }
+
+pub fn find(edit pager: Pager, id: Id) -> Asset? {
+  var found = between(edit pager, id, id)
+  found.pop()
+}
+
+// In order of id.
+pub fn all(edit pager: Pager) -> List<Asset> { between(edit pager, 0, Int.max_value()) }
+
+// The id mustn't be in use.
+pub fn add(edit pager: Pager, asset: Asset) {
+  for position, point in asset.points {
+    change(edit pager, (asset.id, u32(position)), :point(asset.kind, point))
+  }
+}
+
+// The asset has to be as `find` returned it.
+pub fn remove(edit pager: Pager, asset: Asset) {
+  for position in 0..asset.points.size { change(edit pager, (asset.id, u32(position)), none) }
+}
+
+pub fn load_root(edit pager: Pager) -> Node<Row> { load(edit pager, catalog_root) }
+
+// Levels have to go down by one, so no damage can make a walk go in a circle.
+pub fn load_child(edit pager: Pager, parent: Node<Row>, at: Int) -> Node<Row> {
+  number = child_page(parent.items[at])
+  child = load(edit pager, number)
+  if Int(child.level) + 1 != parent.level { fail damage(number, "is at the wrong level") }
+  child
+}
+
+fn load(edit pager: Pager, number: PageNumber) -> Node<Row> {
+  :catalog(node) = take pager.read(number) else fail damage(number, "isn't part of the catalog")
+  node
+}
+
+pub fn child_page(row: Row) -> PageNumber {
+  :child(number) = row.value else panic("a page above the leaves holds only children")
+  number
+}
+
+// The position of the only child that could hold the key.
+fn child_for(node: Node<Row>, key: Key) -> Int {
+  max(node.items.partition_point(row => row.key <= key) - 1, 0)
+}
+
+fn between(edit pager: Pager, first: Id, last: Id) -> List<Asset> {
+  var rows = List<Row>(), found = List<Asset>()
+  root = load_root(edit pager)
+  collect(edit pager, root, (first, 0), (last, u32.max_value()), edit rows)
+  for group in rows.chunks_by(row => row.key.0) { found.push(asset_of(group)) }
+  found
+}
+
+fn collect(edit pager: Pager, node: Node<Row>, first: Key, last: Key, edit rows: List<Row>) {
+  for at in child_for(node, first)..node.items.size {
+    row = node.items[at]
+    if row.key > last { break }
+    if node.level > 0 {
+      child = load_child(edit pager, node, at)
+      collect(edit pager, child, first, last, edit rows)
+    } else if row.key >= first {
+      rows.push(row)
+    }
+  }
+}
+
+// Takes all the rows that have one id.
+fn asset_of(rows: [Row]) -> Asset {
+  id = rows[0].key.0
+  :point(kind, _) = rows[0].value else panic("a leaf holds only points")
+  var points = List<Point>()
+  for position, row in rows {
+    if row.key.1 == position and row.value is :point(same, point) and same == kind {
+      points.push(point)
+    }
+  }
+
+  if points.size != rows.size or not kind.allows(points.size) {
+    fail Damage { problem: "the points of asset {id} don't fit together" }
+  }
+
+  Asset { id, kind, points }
+}
+
+// Adds a row, or removes it if there's no value.
+fn change(edit pager: Pager, key: Key, value: RowValue?) {
+  var root = load_root(edit pager)
+  change_below(edit pager, edit root, key, value)
+  if root.items.size > pager.header.fanout {
+    (level, upper) = (root.level + 1, split_off(edit pager, edit root))
+    root = Node { level, items: [save_new(edit pager, root), upper] }
+  } else if root.level > 0 and root.items.size == 1 {
+    only = child_page(root.items[0])
+    root = load_child(edit pager, root, 0)
+    pager.free(only)
+  }
+
+  pager.write(catalog_root, :catalog(root))
+}
+
+// Leaves `node` for the caller to save. It may then have one item too many or too few.
+fn change_below(edit pager: Pager, edit node: Node<Row>, key: Key, value: RowValue?) {
+  if node.level == 0 { return change_leaf(edit node.items, key, value) }
+
+  var at = child_for(node, key)
+  var child = load_child(edit pager, node, at)
+  change_below(edit pager, edit child, key, value)
+
+  // A page that's too empty joins a neighbor. If that's too much for one page, it's split again.
+  if child.items.size < pager.min_fill() {
+    if at + 1 < node.items.size {
+      child.items.append(load_child(edit pager, node, at + 1).items)
+    } else {
+      at -= 1
+      child.items = load_child(edit pager, node, at).items + child.items
+    }
+
+    pager.free(child_page(node.items.remove(at + 1)))
+  }
+
+  if child.items.size > pager.header.fanout {
+    node.items.insert(at + 1, split_off(edit pager, edit child))
+  }
+
+  node.items[at].key = child.items[0].key
+  pager.write(child_page(node.items[at]), :catalog(child))
+}
+
+fn change_leaf(edit rows: List<Row>, key: Key, value: RowValue?) {
+  at = rows.partition_point(row => row.key < key)
+  if (at < rows.size and rows[at].key == key) != (value is none) {
+    fail Damage { problem: "the catalog is out of order at asset {key.0}" }
+  }
+
+  if value is some(added) { rows.insert(at, Row { key, value: added }) } else { rows.remove(at) }
+}
+
+// Moves the upper half to a new page, and returns the row for its parent.
+fn split_off(edit pager: Pager, edit node: Node<Row>) -> Row {
+  save_new(edit pager, Node { level: node.level, items: node.items.split_off(node.items.size / 2) })
+}
+
+fn save_new(edit pager: Pager, take node: Node<Row>) -> Row {
+  key = node.items[0].key
+  Row { key, value: :child(pager.allocate(:catalog(node))) }
+}

@@ -1,0 +1,40 @@
+import random
+import system { FakeDisk }
+
+with Fs, Disk, FileInfo, FileControl = FakeDisk.new()
+
+fn new_pager() -> Pager {
+  pager.create("park", 4)
+  Pager.open("park", :writing)
+}
+
+fn trail(id: Id, length: Size) -> Asset {
+  Asset { id, kind: :trail, points: List.filled_by(length, at => Point { x: at, y: id % 1000 }) }
+}
+
+test "a trail that spans many pages is found whole, and apart from its neighbors" {
+  var store = new_pager()
+  kept = [trail(0, 2), trail(5, 100), trail(Int.max_value(), 9)]
+  for asset in reverse kept { add(edit store, asset) }
+  for asset in kept { expect find(edit store, asset.id) == asset }
+  expect find(edit store, 4) is none and all(edit store) == kept
+}
+
+test "the catalog agrees with a map, and ends as one empty page" (seed: u32) {
+  var store = new_pager(), rng = random.new(seed), model = Map<Int, Asset>()
+  for _ in 0..150 {
+    id = rng.below(40)
+    expect find(edit store, id) == model.get(id)
+    if model.swap_remove(id) is some(asset) {
+      remove(edit store, asset)
+    } else {
+      asset = trail(id, 2 + rng.below(5))
+      add(edit store, asset)
+      model[id] = asset
+    }
+  }
+
+  expect all(edit store) == model.values().sorted_by(asset => asset.id)
+  for _, asset in model { remove(edit store, asset) }
+  expect load_root(edit store) == Node { level: 0, items: [] }
+}
