@@ -49,6 +49,17 @@ pub fn Rect.union(self, other: Rect) -> Rect {
   }
 }
 
+fn Rect.width(self) -> Offset { @high.x - @low.x }
+fn Rect.height(self) -> Offset { @high.y - @low.y }
+pub fn Rect.area(self) -> Int { @width() * @height() }
+pub fn Rect.half_perimeter(self) -> Int { @width() + @height() }
+
+pub fn Rect.shared_area(self, other: Rect) -> Int {
+  if not @overlaps(other) { return 0 }
+  (min(@high.x, other.high.x) - max(@low.x, other.low.x))
+    * (min(@high.y, other.high.y) - max(@low.y, other.low.y))
+}
+
 pub fn Segment.bounds(self) -> Rect { Rect.spanning(@start, @end) }
 
 // A place on a segment, which is `part / whole` of the way from its start to its end.
