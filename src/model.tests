@@ -1,5 +1,6 @@
 // Slow and obvious answers for the tests to compare with. They use none of the program's functions.
 import big
+import ./assets { Asset, Kind }
 import ./geometry { Point, Rect }
 
 // Positive if the way from a to b to c turns left, negative if it turns right, and else 0.
@@ -63,4 +64,19 @@ pub fn distance_to_line(point: Point, a: Point, b: Point) -> Ratio {
   x = big.Integer.from_i128(i128(a.x - point.x) * whole + i128(run) * part)
   y = big.Integer.from_i128(i128(a.y - point.y) * whole + i128(rise) * part)
   Ratio { above: x.mul(x).add(y.mul(y)), below: big.Integer.from_i128(i128(whole) * whole) }
+}
+
+// A tree or a bench counts as a line with no length.
+fn lines(asset: Asset) -> List<(Point, Point)> {
+  List.filled_by(asset.points.size, at => (asset.points[max(at - 1, 0)], asset.points[at]))
+}
+
+pub fn in_area(all: [Asset], area: Rect, kind: Kind?) -> List<Int> {
+  var found = List<Int>()
+  for asset in all {
+    if kind is some(wanted) and asset.kind != wanted { continue }
+    if lines(asset).any(((a, b)) => line_is_in(area, a, b)) { found.push(asset.id) }
+  }
+
+  found.sorted()
 }

@@ -1,0 +1,64 @@
+// The R-tree. Its leaves hold the pieces of the assets, and each page above them holds the smallest
+// rectangle around each of its children.
+import ./assets { Piece }
+import ./pager { Pager }
+import ./pages { Entry, Node, PageNumber, damage, spatial_root }
+import ./placement { bounds, bounds_of_all }
+
+pub fn load_root(edit pager: Pager) -> Node<Entry> { load(edit pager, spatial_root) }
+
+// Levels have to go down by one, so no damage can make a walk go in a circle.
+pub fn load_child(edit pager: Pager, number: PageNumber, parent_level: u8) -> Node<Entry> {
+  child = load(edit pager, number)
+  if Int(child.level) + 1 != parent_level { fail damage(number, "is at the wrong level") }
+  child
+}
+
+fn load(edit pager: Pager, number: PageNumber) -> Node<Entry> {
+  :spatial(node) = take pager.read(number) else fail damage(number, "isn't part of the R-tree")
+  node
+}
+
+pub fn insert(edit pager: Pager, piece: Piece) {
+  var root = load_root(edit pager)
+  insert_at(edit pager, edit root, :piece(piece), 0)
+  pager.write(spatial_root, :spatial(root))
+}
+
+// Adds the entry to a page at the given level, and leaves the root for the caller to save.
+fn insert_at(edit pager: Pager, edit root: Node<Entry>, entry: Entry, level: u8) {
+  insert_below(edit pager, edit root, entry, level)
+  if root.items.size > pager.header.fanout {
+    (parent_level, sibling) = (root.level + 1, split_off(edit pager, edit root))
+    root = Node { level: parent_level, items: [save_new(edit pager, root), sibling] }
+  }
+}
+
+// Leaves `node` for the caller to save. It may then have one entry too many.
+fn insert_below(edit pager: Pager, edit node: Node<Entry>, entry: Entry, level: u8) {
+  if node.level == level { return node.items.push(entry) }
+
+  at = placement.best_child(node.items, bounds(entry))
+  :child(_, number) = node.items[at] else panic("a page above the leaves holds only children")
+  var child = load_child(edit pager, number, node.level)
+  insert_below(edit pager, edit child, entry, level)
+  if child.items.size > pager.header.fanout { node.items.push(split_off(edit pager, edit child)) }
+  node.items[at] = save(edit pager, number, child)
+}
+
+// Moves some of the entries to a new page. Like the two below, it returns the entry for the parent.
+fn split_off(edit pager: Pager, edit node: Node<Entry>) -> Entry {
+  (kept, moved) = placement.split(node.items, pager.min_fill())
+  node.items = kept
+  save_new(edit pager, Node { level: node.level, items: moved })
+}
+
+fn save_new(edit pager: Pager, take node: Node<Entry>) -> Entry {
+  :child(bounds_of_all(node.items), pager.allocate(:spatial(node)))
+}
+
+fn save(edit pager: Pager, number: PageNumber, take node: Node<Entry>) -> Entry {
+  entry = Entry.child(bounds_of_all(node.items), number)
+  pager.write(number, :spatial(node))
+  entry
+}

@@ -1,0 +1,42 @@
+import random
+import system { FakeDisk }
+import ./assets { Asset }
+import ./geometry { Point }
+import ./model
+import ./samples { Spread }
+
+with Fs, Disk, FileInfo, FileControl = FakeDisk.new()
+
+fn index(all: [Asset]) -> Pager {
+  pager.create("park", 4)
+  var store = Pager.open("park", :writing)
+  for asset in all {
+    for piece in asset.pieces() { rtree.insert(edit store, piece) }
+  }
+
+  store
+}
+
+fn at(x: Int, y: Int) -> Point { Point { x, y } }
+
+const ring = Asset {
+  id: 1,
+  kind: :trail,
+  points: [at(0, 0), at(100, 0), at(100, 100), at(0, 100), at(0, 0)],
+}
+
+test "a trail around an area isn't in it, and one that's in it is found once" {
+  var store = index([ring])
+  expect in_area(edit store, Rect.spanning(at(1, 1), at(99, 99)), none).is_empty()
+  expect in_area(edit store, Rect.spanning(at(0, 0), at(100, 100)), none) == [1]
+}
+
+test "area searches agree with checking every asset" (seed: u32, spread: Spread) {
+  var rng = random.new(seed)
+  all = List.filled_by(rng.below(80), id => samples.asset(edit rng, spread, id))
+  var store = index(all)
+  for _ in 0..10 {
+    (area, kind) = (samples.area(edit rng, spread), samples.wanted_kind(edit rng))
+    expect in_area(edit store, area, kind) == model.in_area(all, area, kind)
+  }
+}
