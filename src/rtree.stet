@@ -29,8 +29,9 @@ pub fn insert(edit pager: Pager, piece: Piece) {
 fn insert_at(edit pager: Pager, edit root: Node<Entry>, entry: Entry, level: u8) {
   insert_below(edit pager, edit root, entry, level)
   if root.items.size > pager.header.fanout {
-    (parent_level, sibling) = (root.level + 1, split_off(edit pager, edit root))
-    root = Node { level: parent_level, items: [save_new(edit pager, root), sibling] }
+    var old_root = replace(edit root, Node { level: root.level + 1, items: [] })
+    sibling = split_off(edit pager, edit old_root)
+    root.items = [save_new(edit pager, old_root), sibling]
   }
 }
 

@@ -30,13 +30,15 @@ pub fn parse_point(word: Str) -> Point {
   Point { x, y }
 }
 
+pub fn parse_points(words: [Str]) -> List<Point> { words.map(word => parse_point(word)) }
+
 pub fn parse_edit(words: [Str]) -> Edit {
   match words {
     ["add", id, name, ..] => {
       kind = Kind.from_name(name) else fail Mistake.bad_kind(name)
-      :add(Asset.checked(parse_id(id), kind, words[3..].map(word => parse_point(word))))
+      :add(Asset.checked(parse_id(id), kind, parse_points(words[3..])))
     }
-    ["move", id, _, ..] => :move(parse_id(id), words[2..].map(word => parse_point(word)))
+    ["move", id, _, ..] => :move(parse_id(id), parse_points(words[2..]))
     ["remove", id] => :remove(parse_id(id))
     else => fail Mistake.bad_edit
   }
