@@ -3,12 +3,12 @@
 import cli
 import io
 import system
-import ./assets { Asset, Kind, Refusal }
-import ./geometry { Rect }
+import ./assets { Asset, Edit, Kind, Refusal }
+import ./geometry { Point, Rect }
 import ./page_file { StoreError }
 import ./pager { Saved }
 import ./pages { Damage, Fanout }
-import ./store
+import ./store { Refused }
 import ./syntax { Mistake, asset_text, parse_id, parse_point, parse_points }
 
 // Keeps a park's trees, benches and trails in the folder STORE. A point is X,Y in meters.
@@ -17,6 +17,8 @@ data Options { store: cli.File, command: Command }
 type Command =
   | init(Init)                                 // create an empty store
   | add(id: Text, kind: Kind, points: Points)  // add a tree, a bench or a trail
+  | move(id: Text, points: Points)             // give an asset a new place, or a trail a new path
+  | remove(id: Text)                           // remove an asset
   | show(id: Text)                             // print one asset
   | list                                       // print every asset
   | area(corner: Text, opposite: Text, Area)   // print the assets with any part in a rectangle
@@ -37,10 +39,10 @@ Area is cli.Cli { kind as "--kind" }
 fn run(folder: Path, command: Command) {
   match command {
     :init(init) => store.create(folder, init.fanout)
-    :add(id, kind, points) => {
-      asset = Asset.checked(parse_id(id), kind, parse_points(points.map(point => point[..])))
-      confirm(store.add(folder, asset))
-    }
+    :add(id, kind, points) =>
+      edit_one(folder, :add(Asset.checked(parse_id(id), kind, path(points))))
+    :move(id, points) => edit_one(folder, :move(parse_id(id), path(points)))
+    :remove(id) => edit_one(folder, :remove(parse_id(id)))
     :show(word) => {
       id = parse_id(word)
       print_assets([store.find(folder, id) else fail Refusal.unknown_id(id)])
@@ -51,6 +53,12 @@ fn run(folder: Path, command: Command) {
       print_assets(store.in_area(folder, area, options.kind))
     }
   }
+}
+
+fn path(points: Points) -> List<Point> { parse_points(points.map(point => point[..])) }
+
+fn edit_one(folder: Path, asked: Edit) {
+  confirm(store.change(folder, [asked]) catch Refused(refused) { fail refused.refusal })
 }
 
 fn confirm(saved: Saved) {

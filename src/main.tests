@@ -43,6 +43,14 @@ test "an area search takes any two opposite corners, and a kind" with scenarios 
   })
 }
 
+test "an asset that's moved or removed is no longer found where it was" with scenarios {
+  with_small_park(() => {
+    expect park("move 1 500,500") + park("move 3 400,0 600,0") + park("remove 2") == ""
+    expect park("area -10,-10 100,100") == ""
+    expect park("area 500,0 500,500") == "1 tree 500,500\n3 trail 400,0 600,0\n"
+  })
+}
+
 test "a request that can't be met changes nothing" with scenarios {
   with_machine(() => expect_error("list", 1, "there is no store at park: create one with init"))
   with_small_park(() => {
@@ -50,6 +58,9 @@ test "a request that can't be met changes nothing" with scenarios {
     expect_error("add 1 bench 0,0", 1, "there is already an asset 1")
     expect_error("add 4 trail 0,0", 1, "a trail needs at least two points")
     expect_error("show 4", 1, "there is no asset 4")
+    expect_error("remove 4", 1, "there is no asset 4")
+    expect_error("move 4 0,0", 1, "there is no asset 4")
+    expect_error("move 1 0,0 1,1", 1, "a tree needs exactly one point")
     for misuse in ["show x", "add 4 pond 0,0", "area 0,0 1", "init --fanout 3", ""] {
       expect run_command("park {misuse}").exit_code == 2
     }

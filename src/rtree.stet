@@ -2,7 +2,7 @@
 // rectangle around each of its children.
 import ./assets { Piece }
 import ./pager { Pager }
-import ./pages { Entry, Node, PageNumber, damage, spatial_root }
+import ./pages { Damage, Entry, Node, PageNumber, damage, spatial_root }
 import ./placement { bounds, bounds_of_all }
 
 pub fn load_root(edit pager: Pager) -> Node<Entry> { load(edit pager, spatial_root) }
@@ -45,6 +45,62 @@ fn insert_below(edit pager: Pager, edit node: Node<Entry>, entry: Entry, level: 
   insert_below(edit pager, edit child, entry, level)
   if child.items.size > pager.header.fanout { node.items.push(split_off(edit pager, edit child)) }
   node.items[at] = save(edit pager, number, child)
+}
+
+// If a trail has the same segment twice, this removes one of them.
+pub fn remove(edit pager: Pager, piece: Piece) {
+  var root = load_root(edit pager), dissolved = List<Node<Entry>>()
+  if not remove_below(edit pager, edit root, piece, edit dissolved) {
+    fail Damage { problem: "asset {piece.id} is in the catalog, but not in the R-tree" }
+  }
+
+  // Each entry goes back at its own level, so that all the leaves stay equally deep. That needs the
+  // tree at its full height, so the root is only lowered afterward.
+  for node in reverse dissolved {
+    for entry in node.items { insert_at(edit pager, edit root, entry, node.level) }
+  }
+
+  if root.items is [:child(_, only)] {
+    root = load_child(edit pager, only, root.level)
+    pager.free(only)
+  }
+
+  pager.write(spatial_root, :spatial(root))
+}
+
+// Returns whether it found the piece, and leaves `node` for the caller to save. The pages below it
+// that became too empty are freed, and added to `dissolved`.
+fn remove_below(
+  edit pager: Pager,
+  edit node: Node<Entry>,
+  piece: Piece,
+  edit dissolved: List<Node<Entry>>,
+) -> Bool {
+  if node.level == 0 {
+    at = node.items.find(:piece(piece)) else return false
+    node.items.swap_remove(at)
+    return true
+  }
+
+  target = piece.segment.bounds()
+  for at in 0..node.items.size {
+    :child(rect, number) = node.items[at] else panic("a page above the leaves holds only children")
+    if not rect.covers(target) { continue }
+    var child = load_child(edit pager, number, node.level)
+    if not remove_below(edit pager, edit child, piece, edit dissolved) { continue }
+
+    if child.items.size >= pager.min_fill() {
+      node.items[at] = save(edit pager, number, child)
+    } else {
+      node.items.swap_remove(at)
+      pager.free(number)
+      dissolved.push(child)
+    }
+
+    return true
+  }
+
+  false
 }
 
 // Moves some of the entries to a new page. Like the two below, it returns the entry for the parent.

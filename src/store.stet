@@ -1,6 +1,6 @@
 // The storage engine. Each function is one transaction on the store in `folder`, which it locks
 // only until it returns.
-import ./assets { Asset, Id, Kind, Refusal }
+import ./assets { Asset, Edit, Id, Kind, Refusal }
 import ./catalog
 import ./geometry { Rect }
 import ./pager { Pager, Saved }
@@ -10,11 +10,42 @@ import ./search
 
 pub fn create(folder: Path, fanout: Fanout) { pager.create(folder, fanout) }
 
-pub fn add(folder: Path, asset: Asset) -> Saved {
+// The edit at this position can't be made, so none was.
+pub data Refused { position: Size, refusal: Refusal }
+
+// Makes all of the edits, in order, or none of them.
+pub fn change(folder: Path, edits: [Edit]) -> Saved {
+  claim before Pager.commit(_) {
+    make_edit.calls.size == edits.size and not make_edit failed _
+  }
+
   var writer = Pager.open(folder, :writing)
-  if catalog.find(edit writer, asset.id) is not none { fail Refusal.id_in_use(asset.id) }
-  insert(edit writer, asset)
+  for position, asked in edits {
+    make_edit(edit writer, asked) catch Refusal(refusal) { fail Refused { position, refusal } }
+  }
+
   writer.commit()
+}
+
+fn make_edit(edit writer: Pager, asked: Edit) {
+  match asked {
+    :add(asset) => {
+      if catalog.find(edit writer, asset.id) is not none { fail Refusal.id_in_use(asset.id) }
+      insert(edit writer, asset)
+    }
+    :move(id, points) => {
+      removed = remove(edit writer, id)
+      insert(edit writer, Asset.checked(id, removed.kind, points))
+    }
+    :remove(id) => _ = remove(edit writer, id)
+  }
+}
+
+fn remove(edit writer: Pager, id: Id) -> Asset {
+  asset = catalog.find(edit writer, id) else fail Refusal.unknown_id(id)
+  catalog.remove(edit writer, asset)
+  for piece in asset.pieces() { rtree.remove(edit writer, piece) }
+  asset
 }
 
 fn insert(edit writer: Pager, asset: Asset) {

@@ -16,3 +16,7 @@ expect '' add 2 bench -3,4
 expect '' add 3 trail 0,0 100,0 100,100
 expect '1 tree 10,20.5' area 1,1 99,99
 expect '2 bench -3,4' show 2
+expect '' move 2 50,-1
+expect '' remove 1
+expect '2 bench 50,-1
+3 trail 0,0 100,0 100,100' list

@@ -1,0 +1,66 @@
+import random { Rng }
+import system { FakeDisk }
+import ./model
+import ./samples { Spread }
+
+with Fs, Disk, FileInfo, FileControl = FakeDisk.new()
+
+// Picks an edit that's allowed, and makes it in the plain map.
+fn next_edit(edit rng: Rng, spread: Spread, edit plain: Map<Int, Asset>) -> Edit {
+  id = rng.below(60)
+  if not plain.has(id) {
+    plain[id] = samples.asset(edit rng, spread, id)
+    :add(plain[id])
+  } else if rng.below(2) == 0 {
+    plain[id] = samples.asset_of_kind(edit rng, spread, id, plain[id].kind)
+    :move(id, plain[id].points)
+  } else {
+    _ = plain.swap_remove(id)
+    :remove(id)
+  }
+}
+
+fn expect_same_answers(edit rng: Rng, spread: Spread, plain: Map<Int, Asset>) {
+  kept = plain.values().sorted_by(asset => asset.id)
+  expect all("park") == kept
+  for _ in 0..3 {
+    (area, kind) = (samples.area(edit rng, spread), samples.wanted_kind(edit rng))
+    expect in_area("park", area, kind) == model.in_area(kept, area, kind).map(id => plain[id])
+  }
+}
+
+test "a store agrees with a plain map, as it fills and empties" (seed: u32, spread: Spread) {
+  set_time_limit(120s)
+  var rng = random.new(seed), plain = Map<Int, Asset>()
+  create("park", 4 + rng.below(5))
+  for _ in 0..6 {
+    edits = List.filled_by(rng.below(50), _ => next_edit(edit rng, spread, edit plain))
+    expect change("park", edits) == :applied
+    expect_same_answers(edit rng, spread, plain)
+  }
+
+  expect change("park", plain.keys().map(id => Edit.remove(id))) == :applied
+  expect_same_answers(edit rng, spread, Map())
+}
+
+test "a trail that goes over the same ground again is removed completely" {
+  var rng = random.new(1)
+  ends = [samples.point(edit rng, :ordinary), samples.point(edit rng, :ordinary)]
+  laps = Asset { id: 1, kind: :trail, points: List.filled_by(50, at => ends[at % 2]) }
+  create("park", 4)
+  expect change("park", [:add(laps), :remove(1)]) == :applied
+  expect in_area("park", Rect.spanning(ends[0], ends[1]), none).is_empty()
+}
+
+test "filling and emptying a store again doesn't grow its file" {
+  var rng = random.new(1)
+  additions = List.filled_by(40, id => Edit.add(samples.asset(edit rng, :ordinary, id)))
+  create("park", 4)
+  sizes = List.filled_by(3, _ => {
+    expect change("park", additions) == :applied
+    expect change("park", List.filled_by(40, id => Edit.remove(id))) == :applied
+    Fs.files["park/pages"].size
+  })
+
+  expect sizes[2] == sizes[0]
+}
