@@ -8,7 +8,7 @@ import ./geometry { Point, Rect }
 import ./page_file { StoreError }
 import ./pager { Saved }
 import ./pages { Damage, Fanout }
-import ./store { Refused }
+import ./store { Neighbor, Refused }
 import ./syntax { Mistake, asset_text, parse_id, parse_point, parse_points }
 
 // Keeps a park's trees, benches and trails in the folder STORE. A point is X,Y in meters.
@@ -22,7 +22,9 @@ type Command =
   | show(id: Text)                             // print one asset
   | list                                       // print every asset
   | area(corner: Text, opposite: Text, Area)   // print the assets with any part in a rectangle
+  | nearest(point: Text, Nearest)              // print the nearest assets, each after its distance
 
+type Count = Size where it >= 1
 type Points = List<Text> where it.size > 0
 
 data Init {
@@ -33,8 +35,14 @@ data Area {
   kind: Kind?,  // find only this kind
 }
 
+data Nearest {
+  count: Count = 1,  // how many to print
+  kind: Kind?,       // find only this kind
+}
+
 Options is cli.Cli { store as "STORE", command as "COMMAND" }
 Area is cli.Cli { kind as "--kind" }
+Nearest is cli.Cli { count as "-n --count", kind as "--kind" }
 
 fn run(folder: Path, command: Command) {
   match command {
@@ -51,6 +59,9 @@ fn run(folder: Path, command: Command) {
     :area(corner, opposite, options) => {
       area = Rect.spanning(parse_point(corner), parse_point(opposite))
       print_assets(store.in_area(folder, area, options.kind))
+    }
+    :nearest(point, options) => {
+      print_neighbors(store.nearest(folder, parse_point(point), options.count, options.kind))
     }
   }
 }
@@ -69,6 +80,14 @@ fn confirm(saved: Saved) {
 
 fn print_assets(found: [Asset]) {
   io.with_stdout(print => for asset in found { print("{asset_text(asset)}\n") })
+}
+
+fn print_neighbors(found: [Neighbor]) {
+  io.with_stdout(
+    print => for neighbor in found {
+      print("{syntax.meters(neighbor.distance.centimeters())} {asset_text(neighbor.asset)}\n")
+    }
+  )
 }
 
 table Exit | code: u8 {

@@ -43,6 +43,15 @@ test "an area search takes any two opposite corners, and a kind" with scenarios 
   })
 }
 
+test "a nearest search prints distances, and takes a count and a kind" with scenarios {
+  with_small_park(() => {
+    expect park("nearest 10,21") == "0.50 {oak}"
+    expect park("nearest 10,21 -n 9") == "0.50 {oak}21.00 {bend}21.40 {bench}"
+    expect park("nearest 10,21 --kind bench") == "21.40 {bench}"
+    expect run_command("park nearest 0,0 -n 0").exit_code == 2
+  })
+}
+
 test "an asset that's moved or removed is no longer found where it was" with scenarios {
   with_small_park(() => {
     expect park("move 1 500,500") + park("move 3 400,0 600,0") + park("remove 2") == ""

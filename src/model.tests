@@ -80,3 +80,17 @@ pub fn in_area(all: [Asset], area: Rect, kind: Kind?) -> List<Int> {
 
   found.sorted()
 }
+
+// Returns each asset's id and rounded distance.
+pub fn nearest(all: [Asset], point: Point, count: Size, kind: Kind?) -> List<(Int, Int)> {
+  var measured = List<(Int, Ratio)>()
+  for asset in all.sorted_by(each_asset => each_asset.id) {
+    if kind is some(wanted) and asset.kind != wanted { continue }
+    var gaps = lines(asset).map(((a, b)) => distance_to_line(point, a, b))
+    gaps.sort_with((a, b) => a.compare(b) < 0)
+    measured.push((asset.id, gaps[0]))
+  }
+
+  measured.sort_with((a, b) => a.1.compare(b.1) < 0)
+  measured.first_items(count).map(((id, gap)) => (id, gap.root()))
+}

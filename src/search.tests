@@ -1,7 +1,6 @@
 import random
 import system { FakeDisk }
 import ./assets { Asset }
-import ./geometry { Point }
 import ./model
 import ./samples { Spread }
 
@@ -38,5 +37,30 @@ test "area searches agree with checking every asset" (seed: u32, spread: Spread)
   for _ in 0..10 {
     (area, kind) = (samples.area(edit rng, spread), samples.wanted_kind(edit rng))
     expect in_area(edit store, area, kind) == model.in_area(all, area, kind)
+  }
+}
+
+fn rounded(found: Map<Id, Distance>) -> List<(Int, Int)> {
+  found.map((id, gap) => (Int(id), gap.centimeters()))
+}
+
+test "a bench is nearer than a trail that goes around them both" {
+  var store = index([ring, Asset { id: 2, kind: :bench, points: [at(50, 80)] }])
+  expect rounded(nearest(edit store, at(50, 50), 5, none)) == [(2, 30), (1, 50)]
+}
+
+test "assets in one place come in order of id, even from different pages" {
+  var store = index(List.filled_by(30, n => Asset { id: 30 - n, kind: :tree, points: [at(3, 4)] }))
+  expect rounded(nearest(edit store, at(0, 0), 3, none)) == [(1, 5), (2, 5), (3, 5)]
+}
+
+test "nearest searches agree with measuring to every asset" (seed: u32, spread: Spread) {
+  var rng = random.new(seed)
+  all = List.filled_by(rng.below(60), id => samples.asset(edit rng, spread, id))
+  var store = index(all)
+  for count in [1, 7, 100] {
+    (point, kind) = (samples.point(edit rng, spread), samples.wanted_kind(edit rng))
+    expect rounded(nearest(edit store, point, count, kind))
+      == model.nearest(all, point, count, kind)
   }
 }

@@ -2,7 +2,8 @@
 // only until it returns.
 import ./assets { Asset, Edit, Id, Kind, Refusal }
 import ./catalog
-import ./geometry { Rect }
+import ./distance { Distance }
+import ./geometry { Point, Rect }
 import ./pager { Pager, Saved }
 import ./pages { Damage, Fanout }
 import ./rtree
@@ -69,6 +70,15 @@ pub fn in_area(folder: Path, area: Rect, kind: Kind?) -> List<Asset> {
   var reader = Pager.open(folder, :reading)
   ids = search.in_area(edit reader, area, kind)
   ids.map(id => indexed_asset(edit reader, id))
+}
+
+pub data Neighbor { asset: Asset, distance: Distance }
+
+// Returns up to `count` assets, nearest first, and in order of id where they tie.
+pub fn nearest(folder: Path, point: Point, count: Size, kind: Kind?) -> List<Neighbor> {
+  var reader = Pager.open(folder, :reading)
+  found = search.nearest(edit reader, point, count, kind)
+  found.map((id, distance) => Neighbor { asset: indexed_asset(edit reader, id), distance })
 }
 
 fn indexed_asset(edit reader: Pager, id: Id) -> Asset {

@@ -27,6 +27,10 @@ fn expect_same_answers(edit rng: Rng, spread: Spread, plain: Map<Int, Asset>) {
     (area, kind) = (samples.area(edit rng, spread), samples.wanted_kind(edit rng))
     expect in_area("park", area, kind) == model.in_area(kept, area, kind).map(id => plain[id])
   }
+
+  point = samples.point(edit rng, spread)
+  expect nearest("park", point, 5, none).map(near => (near.asset, near.distance.centimeters()))
+    == model.nearest(kept, point, 5, none).map(((id, gap)) => (plain[id], gap))
 }
 
 test "a store agrees with a plain map, as it fills and empties" (seed: u32, spread: Spread) {

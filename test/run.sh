@@ -20,3 +20,4 @@ expect '' move 2 50,-1
 expect '' remove 1
 expect '2 bench 50,-1
 3 trail 0,0 100,0 100,100' list
+expect '5.00 2 bench 50,-1' nearest 47,-5 --kind bench
