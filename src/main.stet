@@ -4,6 +4,7 @@ import cli
 import io
 import system
 import ./assets { Asset, Edit, Kind, Refusal }
+import ./audit { Summary }
 import ./geometry { Point, Rect }
 import ./page_file { StoreError }
 import ./pager { Saved }
@@ -23,6 +24,7 @@ type Command =
   | list                                       // print every asset
   | area(corner: Text, opposite: Text, Area)   // print the assets with any part in a rectangle
   | nearest(point: Text, Nearest)              // print the nearest assets, each after its distance
+  | check                                      // read the whole store, and report any damage
 
 type Count = Size where it >= 1
 type Points = List<Text> where it.size > 0
@@ -63,6 +65,7 @@ fn run(folder: Path, command: Command) {
     :nearest(point, options) => {
       print_neighbors(store.nearest(folder, parse_point(point), options.count, options.kind))
     }
+    :check => print_summary(store.check(folder))
   }
 }
 
@@ -87,6 +90,13 @@ fn print_neighbors(found: [Neighbor]) {
     print => for neighbor in found {
       print("{syntax.meters(neighbor.distance.centimeters())} {asset_text(neighbor.asset)}\n")
     }
+  )
+}
+
+fn print_summary(summary: Summary) {
+  io.write_stdout(
+    "ok: {summary.assets.with_noun("asset", "assets")}, {summary.pages.with_noun("page", "pages")} "
+      + "({summary.free_pages.with_commas()} free), R-tree height {summary.height}\n"
   )
 }
 

@@ -80,9 +80,12 @@ test "a request that can't be met changes nothing" with scenarios {
 
 test "a damaged page is reported, with no answer" with scenarios {
   with_small_park(() => {
+    expect park("check") == "ok: 3 assets, 3 pages (0 free), R-tree height 1\n"
     var saved = read_file_bytes("park/pages") else panic("the store exists")
     saved[pages.page_size + 20] ^= 1
     write_file("park/pages", saved)
-    expect_error("area 0,0 1,1", 4, "the store is damaged: page 1 fails its checksum")
+    for command in ["check", "area 0,0 1,1", "nearest 0,0", "remove 1"] {
+      expect_error(command, 4, "the store is damaged: page 1 fails its checksum")
+    }
   })
 }

@@ -1,6 +1,7 @@
 // The storage engine. Each function is one transaction on the store in `folder`, which it locks
 // only until it returns.
 import ./assets { Asset, Edit, Id, Kind, Refusal }
+import ./audit { Summary }
 import ./catalog
 import ./distance { Distance }
 import ./geometry { Point, Rect }
@@ -84,4 +85,10 @@ pub fn nearest(folder: Path, point: Point, count: Size, kind: Kind?) -> List<Nei
 fn indexed_asset(edit reader: Pager, id: Id) -> Asset {
   catalog.find(edit reader, id)
     else fail Damage { problem: "asset {id} is in the R-tree, but not in the catalog" }
+}
+
+// Fails with `Damage` if anything in the store is amiss.
+pub fn check(folder: Path) -> Summary {
+  var reader = Pager.open(folder, :reading)
+  audit.run(edit reader)
 }

@@ -22,7 +22,7 @@ fn next_edit(edit rng: Rng, spread: Spread, edit plain: Map<Int, Asset>) -> Edit
 
 fn expect_same_answers(edit rng: Rng, spread: Spread, plain: Map<Int, Asset>) {
   kept = plain.values().sorted_by(asset => asset.id)
-  expect all("park") == kept
+  expect all("park") == kept and check("park").assets == kept.size
   for _ in 0..3 {
     (area, kind) = (samples.area(edit rng, spread), samples.wanted_kind(edit rng))
     expect in_area("park", area, kind) == model.in_area(kept, area, kind).map(id => plain[id])
@@ -45,6 +45,8 @@ test "a store agrees with a plain map, as it fills and empties" (seed: u32, spre
 
   expect change("park", plain.keys().map(id => Edit.remove(id))) == :applied
   expect_same_answers(edit rng, spread, Map())
+  summary = check("park")
+  expect summary.pages - summary.free_pages == 3
 }
 
 test "a trail that goes over the same ground again is removed completely" {

@@ -21,3 +21,4 @@ expect '' remove 1
 expect '2 bench 50,-1
 3 trail 0,0 100,0 100,100' list
 expect '5.00 2 bench 50,-1' nearest 47,-5 --kind bench
+expect 'ok: 2 assets, 3 pages (0 free), R-tree height 1' check
