@@ -10,7 +10,7 @@ import ./page_file { StoreError }
 import ./pager { Saved }
 import ./pages { Damage, Fanout }
 import ./store { Neighbor, Refused }
-import ./syntax { Mistake, asset_text, parse_id, parse_point, parse_points }
+import ./syntax { BadLine, Batch, Mistake, asset_text, parse_id, parse_point, parse_points }
 
 // Keeps a park's trees, benches and trails in the folder STORE. A point is X,Y in meters.
 data Options { store: cli.File, command: Command }
@@ -20,6 +20,7 @@ type Command =
   | add(id: Text, kind: Kind, points: Points)  // add a tree, a bench or a trail
   | move(id: Text, points: Points)             // give an asset a new place, or a trail a new path
   | remove(id: Text)                           // remove an asset
+  | apply                                      // make all of the edits on standard input, or none
   | show(id: Text)                             // print one asset
   | list                                       // print every asset
   | area(corner: Text, opposite: Text, Area)   // print the assets with any part in a rectangle
@@ -53,6 +54,7 @@ fn run(folder: Path, command: Command) {
       edit_one(folder, :add(Asset.checked(parse_id(id), kind, path(points))))
     :move(id, points) => edit_one(folder, :move(parse_id(id), path(points)))
     :remove(id) => edit_one(folder, :remove(parse_id(id)))
+    :apply => edit_batch(folder)
     :show(word) => {
       id = parse_id(word)
       print_assets([store.find(folder, id) else fail Refusal.unknown_id(id)])
@@ -73,6 +75,17 @@ fn path(points: Points) -> List<Point> { parse_points(points.map(point => point[
 
 fn edit_one(folder: Path, asked: Edit) {
   confirm(store.change(folder, [asked]) catch Refused(refused) { fail refused.refusal })
+}
+
+// Reads all of the input before it locks the store, since that may come from a search of it.
+fn edit_batch(folder: Path) {
+  var batch = Batch.new()
+  io.each_stdin_line(line => batch.add_line(line.utf8_lossy()))
+  saved = store.change(folder, batch.edits) catch Refused(refused) {
+    fail BadLine.refusal(batch.line_numbers[refused.position], refused.refusal)
+  }
+
+  confirm(saved)
 }
 
 fn confirm(saved: Saved) {
@@ -120,6 +133,8 @@ fn main() -> u8 {
       StoreError(:no_store) => report(:refused, "there is no store at {name}: create one with init")
       StoreError(:store_exists) => report(:refused, "there is already a store at {name}")
       Mistake(mistake) => report(:misused, mistake.message())
+      BadLine(:refusal(line, refusal)) => report(:refused, "line {line}: {refusal.message()}")
+      BadLine(:mistake(line, mistake)) => report(:misused, "line {line}: {mistake.message()}")
       io.Error(failure) => report(:failed, failure.unquoted())
       Damage(damage) => report(:damaged, "the store is damaged: {damage.problem}")
     }

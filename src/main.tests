@@ -89,3 +89,25 @@ test "a damaged page is reported, with no answer" with scenarios {
     }
   })
 }
+
+test "each edit of a batch sees the ones before it" with scenarios {
+  with_small_park(() => {
+    batch = "# Spring\r\nremove 1\r\n\r\nadd 1 bench 0,0\n  move\t1 7,7\nremove 3"
+    expect park("apply", input: batch) == ""
+    expect park("list") == "1 bench 7,7\n{bench}"
+  })
+}
+
+test "a batch with a bad line changes nothing, and names the line" with scenarios {
+  with_small_park(() => {
+    expect_error("apply", 1, "line 3: there is no asset 1", input: "remove 1\n\nremove 1\n")
+    expect_error("apply", 1, "line 1: a tree needs exactly one point", input: "add 9 tree\n")
+    expect_error(
+      "apply",
+      2,
+      "line 2: 'pond' isn't a kind: write tree, bench or trail",
+      input: "remove 1\nadd 9 pond 0,0\n",
+    )
+    expect park("list") == oak + bench + bend
+  })
+}

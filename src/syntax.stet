@@ -1,5 +1,5 @@
 // How ids, points, assets and edits are written. People work in meters, as in `12.5,-3`.
-import ./assets { Asset, Edit, Id, Kind }
+import ./assets { Asset, Edit, Id, Kind, Refusal }
 import ./geometry { Coordinate, Point }
 
 type Meters = Decimal(2)
@@ -42,6 +42,33 @@ pub fn parse_edit(words: [Str]) -> Edit {
     ["remove", id] => :remove(parse_id(id))
     else => fail Mistake.bad_edit
   }
+}
+
+// Edits that are written one to a line, and the number of the line that each came from.
+pub type Batch {
+  pub readonly edits: List<Edit> = [],
+  pub readonly line_numbers: List<Size> = [],
+  lines_read: Size = 0,
+}
+
+pub type BadLine = mistake(line_number: Size, Mistake) | refusal(line_number: Size, Refusal)
+
+pub fn Batch.new() -> Batch { Batch {} }
+
+// Skips a line that's blank or starts with #.
+pub fn Batch.add_line(edit self, line: Str) {
+  @lines_read += 1
+  if line.is_blank() or line.trim_start().starts_with("#") { return }
+
+  parsed = parse_edit(line.words().list()) catch e {
+    fail match e {
+      Mistake(mistake) => BadLine.mistake(@lines_read, mistake)
+      Refusal(refusal) => BadLine.refusal(@lines_read, refusal)
+    }
+  }
+
+  @edits.push(parsed)
+  @line_numbers.push(@lines_read)
 }
 
 pub fn meters(centimeters: Int) -> Text { Meters.units(centimeters).text() }

@@ -22,3 +22,10 @@ expect '2 bench 50,-1
 3 trail 0,0 100,0 100,100' list
 expect '5.00 2 bench 50,-1' nearest 47,-5 --kind bench
 expect 'ok: 2 assets, 3 pages (0 free), R-tree height 1' check
+
+# A listing can be loaded into another store, and can feed a batch on its own store.
+"$PROGRAM" copy init
+"$PROGRAM" park list | sed 's/^/add /' | "$PROGRAM" copy apply
+expect "$("$PROGRAM" copy list)" list
+"$PROGRAM" park list | awk '{ print "remove", $1 }' | "$PROGRAM" park apply
+expect '' list
