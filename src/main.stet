@@ -16,16 +16,17 @@ import ./syntax { BadLine, Batch, Mistake, asset_text, parse_id, parse_point, pa
 data Options { store: cli.File, command: Command }
 
 type Command =
-  | init(Init)                                 // create an empty store
+  | init(Init)  // create an empty store
   | add(id: Text, kind: Kind, points: Points)  // add a tree, a bench or a trail
-  | move(id: Text, points: Points)             // give an asset a new place, or a trail a new path
-  | remove(id: Text)                           // remove an asset
-  | apply                                      // make all of the edits on standard input, or none
-  | show(id: Text)                             // print one asset
-  | list                                       // print every asset
-  | area(corner: Text, opposite: Text, Area)   // print the assets with any part in a rectangle
-  | nearest(point: Text, Nearest)              // print the nearest assets, each after its distance
-  | check                                      // read the whole store, and report any damage
+  | move(id: Text, points: Points)  // give an asset a new place, or a trail a new path
+  | remove(id: Text)  // remove an asset
+  | apply  // make all of the edits on standard input, or none
+  | show(id: Text)  // print one asset
+  | list  // print every asset
+  | area(corner: Text, opposite: Text, Area)  // print the assets with any part in a rectangle
+  | nearest(point: Text, Nearest)  // print the nearest assets, each after its distance
+  | check  // read the whole store, and report any damage
+  | recover  // finish an interrupted change now, and not at the next edit
 
 type Count = Size where it >= 1
 type Points = List<Text> where it.size > 0
@@ -67,6 +68,7 @@ fn run(folder: Path, command: Command) {
     :nearest(point, options) => {
       print_neighbors(store.nearest(folder, parse_point(point), options.count, options.kind))
     }
+    :recover => store.recover(folder)
     :check => print_summary(store.check(folder))
   }
 }

@@ -1,5 +1,8 @@
 // These tests run the real main on a simulated machine.
-import server/scenarios { CommandResult, read_file_bytes, run_command, write_file }
+import server/scenarios {
+  CommandResult, check_all_or_nothing, check_concurrent, power_loss, main_host, read_file_bytes,
+  run_command, write_file,
+}
 
 fn with_machine(scene: fn()) { scenarios.run(main, autostart: false, scene) }
 
@@ -110,4 +113,92 @@ test "a batch with a bad line changes nothing, and names the line" with scenario
     )
     expect park("list") == oak + bench + bend
   })
+}
+
+// Between them, these read both trees and the free list.
+const reads: List<Text> = ["park list", "park area -99,-99 99,99", "park check"]
+
+// Adds this many trees to a store whose pages hold only four entries.
+fn with_row_of_trees(count: Size, scene: fn()) {
+  with_machine(() => {
+    expect park("init --fanout 4") == ""
+    expect park("apply", input: List.filled_by(count, n => "add {n} tree {n},{n}\n").join("")) == ""
+    scene()
+  })
+}
+
+test "whatever fails, creating a store is all or nothing" with scenarios {
+  with_machine(() => check_all_or_nothing("park init", reads: reads))
+}
+
+test "whatever fails, an edit that splits both roots is all or nothing" with scenarios {
+  set_time_limit(300s)
+  with_row_of_trees(4, () => {
+    expect park("check") == "ok: 4 assets, 3 pages (0 free), R-tree height 1\n"
+    check_all_or_nothing("park add 9 trail 0,5 5,5 5,0", reads: reads)
+  })
+}
+
+test "whatever fails, an edit that dissolves a page is all or nothing" with scenarios {
+  set_time_limit(300s)
+  with_row_of_trees(5, () => {
+    expect park("check") == "ok: 5 assets, 7 pages (0 free), R-tree height 2\n"
+    check_all_or_nothing("park remove 0", reads: reads)
+  })
+}
+
+test "whatever fails, a batch that frees and reuses pages is all or nothing" with scenarios {
+  set_time_limit(300s)
+  batch = "remove 0\nremove 1\nmove 7 -5,5\nadd 20 trail 9,0 9,9 0,9 0,0\n"
+  with_row_of_trees(9, () => check_all_or_nothing("park apply", input: batch, reads: reads))
+}
+
+// Adds a trail while the file of pages can't grow, which leaves the change half applied.
+fn with_half_applied_change(scene: fn()) {
+  with_row_of_trees(30, () => {
+    size = (read_file_bytes("park/pages") else panic("the store exists")).size
+    main_host().edit_disk(disk => disk.max_file_size = size)
+    outcome = run_command("park add 99 trail 0,5 5,5 5,0 0,5")
+    expect outcome.exit_code == 0 and outcome.stderr.contains("the change is saved in the log")
+    expect run_command("park remove 1").exit_code == 3
+    expect park("area 0,5 0,5") == "99 trail 0,5 5,5 5,0 0,5\n"
+    main_host().edit_disk(disk => disk.max_file_size = 1 << 30)
+    scene()
+  })
+}
+
+test "a saved change outlasts a full disk and a power cut, and is then applied" with scenarios {
+  with_half_applied_change(() => {
+    power_loss()
+    before = park("list") + park("check")
+    expect before.contains("99 trail") and park("recover") == ""
+    expect park("list") + park("check") == before and read_file_bytes("park/log") is none
+  })
+}
+
+test "whatever fails in a recovery, nothing is lost" with scenarios {
+  set_time_limit(300s)
+  with_half_applied_change(() => check_all_or_nothing("park recover", reads: reads))
+}
+
+test "whatever fails, an edit that has to recover first is all or nothing" with scenarios {
+  set_time_limit(300s)
+  with_half_applied_change(() => check_all_or_nothing("park remove 3", reads: reads))
+}
+
+table Concurrent | arguments: Str {
+  add            | "park add 9 bench 1,2"
+  move           | "park move 0 8,8"
+  remove         | "park remove 0"
+  search         | "park nearest 0,0 -n 9"
+}
+
+test "two commands at once act as if one ran after the other" with scenarios {
+  set_time_limit(300s)
+  (first, second) = (each(Concurrent.all), each(Concurrent.all))
+  with_row_of_trees(5, () => check_concurrent(first.arguments, second.arguments, reads: reads))
+}
+
+test "of two commands that create a store at once, only one does" with scenarios {
+  with_machine(() => check_concurrent("park init", "park init --fanout 4", reads: reads))
 }

@@ -55,6 +55,9 @@ fn insert(edit writer: Pager, asset: Asset) {
   for piece in asset.pieces() { rtree.insert(edit writer, piece) }
 }
 
+// Finishes a change that was interrupted, as any edit does first.
+pub fn recover(folder: Path) { _writer = Pager.open(folder, :writing) }
+
 pub fn find(folder: Path, id: Id) -> Asset? {
   var reader = Pager.open(folder, :reading)
   catalog.find(edit reader, id)
