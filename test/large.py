@@ -1,0 +1,74 @@
+#!/usr/bin/env python3
+"""Runs each command on a large park, and compares its answers with checking every asset.
+
+The first argument is the number of trees and benches. There's also one trail with a tenth as many
+points.
+"""
+import math
+import os
+import random
+import subprocess
+import sys
+import time
+
+PROGRAM = os.environ["PROGRAM"]
+COUNT = int(sys.argv[1]) if len(sys.argv) > 1 else 100_000
+rng = random.Random(1)
+
+
+def run(*arguments, lines=()):
+    text, start = "".join(lines), time.monotonic()
+    done = subprocess.run([PROGRAM, "park", *arguments], input=text, check=True, text=True, stdout=subprocess.PIPE)
+    print(f"{time.monotonic() - start:7.3f} s  {' '.join(arguments)}")
+    return done.stdout.splitlines()
+
+
+def place():
+    return rng.randrange(100_000), rng.randrange(100_000)
+
+
+def line(id):
+    return f"{id} {'bench' if id % 10 == 0 else 'tree'} {places[id][0]},{places[id][1]}"
+
+
+def check_searches():
+    assert run("check")[0].startswith(f"ok: {len(places) + 1:,} assets")
+    ids = sorted(places)
+    everything = [trail] + [line(id) for id in ids]
+    assert run("list") == everything
+    assert run("area", "-1e7,-1e7", "1e7,1e7") == everything
+    assert len(run("nearest", "0,0", "-n", str(len(everything)))) == len(everything)
+
+    inside = [id for id in ids if all(40_000 <= at <= 42_000 for at in places[id])]
+    assert run("area", "40000,40000", "42000,42000") == [line(id) for id in inside]
+
+    squared = {id: (x - 50_000) ** 2 + (y - 50_000) ** 2 for id, (x, y) in places.items()}
+    nearest = sorted(ids, key=squared.get)[:10]
+    expected = [f"{math.sqrt(squared[id]):.2f} {line(id)}" for id in nearest]
+    assert run("nearest", "50000,50000", "-n", "10") == expected
+    assert run("nearest", "0,-5000") == [f"4000.00 {trail}"]
+
+
+# The trail zigzags south of everything else.
+trail = "0 trail " + " ".join(f"{x},{-1000 + x % 2}" for x in range(COUNT // 10))
+places = {id: place() for id in rng.sample(range(1, 10 * COUNT), COUNT)}
+run("init")
+run("apply", lines=[f"add {trail}\n"] + [f"add {line(id)}\n" for id in places])
+check_searches()
+
+edits = []
+for id in list(places):
+    if id % 3 == 0:
+        del places[id]
+        edits.append(f"remove {id}\n")
+    elif id % 3 == 1:
+        places[id] = place()
+        edits.append(f"move {id} {places[id][0]},{places[id][1]}\n")
+run("apply", lines=edits)
+check_searches()
+
+run("remove", "0")
+run("add", "0", "tree", "1,1")
+run("apply", lines=[f"remove {id}\n" for id in places])
+assert run("list") == ["0 tree 1,1"]
+print(run("check")[0])
