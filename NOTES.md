@@ -16,3 +16,19 @@
 5. A trail is judged by its path, and never by the rectangle around it.
 6. Commands that run at the same time act as if they took turns.
 7. A damaged file is reported, and never turned into a wrong answer.
+
+## Other rules that a user would notice
+- An id runs from 0 to 2^63 - 1, and can be used again once its asset is removed.
+- A move keeps the asset's kind. Assets may share a place, and a trail may repeat a point or cross
+  itself. Removing an asset slows down as more share its place: about 10 ms among 100,000.
+- A coordinate that's finer than a centimeter is refused, and not rounded.
+- Nearest assets are ordered by their exact distances, so two that print the same may not be a tie.
+- A search that finds nothing prints nothing, and exits with 0.
+- A batch skips lines that are blank or start with `#`. Each edit sees the ones before it, and an
+  error names the line. The whole batch is held in memory.
+- Commands wait for each other with no time limit. Searches can run together.
+- If the disk fills once a change is in the log, the edit warns and exits with 0. Searches see the
+  change, and further edits fail until there's room to apply it.
+- The file of pages never shrinks. To compact a store, load its listing into a new one, with `add `
+  before each line.
+- A log that's damaged, or is from another point in the store's history, stops every command.
