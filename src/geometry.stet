@@ -125,22 +125,13 @@ pub fn Segment.touches(self, area: Rect) -> Bool {
   // It's true exactly when some place on the segment is in the area.
   claim result == any along: Along { is_inside(area, self, along) }
 
-  if not @bounds().overlaps(area) {
-    prove every along: Along { not is_inside(area, self, along) } by {
-      stays_in_bounds(self, area, along)
-    }
-
-    return false
-  }
+  if not @bounds().overlaps(area) { return false }
 
   x = Crossing.of_range(area.low.x, area.high.x, @start.x, @end.x)
   y = Crossing.of_range(area.low.y, area.high.y, @start.y, @end.y)
-  prove if x.meets(y) { is_inside(area, self, first_shared(x, y)) } by { first_is_shared(x, y) }
-  prove every along: Along {
-    if is_inside(area, self, along) { x.meets(y) }
-  } by {
-    sharing_means_meeting(x, y, along)
-  }
+
+  // If the crossings meet, this is a place on the segment that's in the area.
+  prove if x.meets(y) { is_inside(area, self, first_shared(x, y)) }
 
   x.meets(y)
 }

@@ -32,9 +32,6 @@ proof fn gap_from_start(f: Frame, along: Along) {
     == (square(f.x) + square(f.y)) * square(along.whole)
       + length_in(f) * square(along.part)
       + 2 * (along.part * along.whole) * -ahead_in(f)
-
-  mul_nonnegative(length_in(f), square(along.part))
-  mul_nonnegative(along.part * along.whole, -ahead_in(f))
 }
 
 // Seen from the other end, this is the case above.
@@ -44,8 +41,6 @@ proof fn gap_from_end(f: Frame, along: Along) {
 
   turned = Frame { run: -f.run, rise: -f.rise, x: f.x - f.run, y: f.y - f.rise }
   back = Along { part: along.whole - along.part, whole: along.whole }
-  prove ahead_in(turned) == length_in(f) - ahead_in(f)
-  prove gap_in(turned, back) == gap_in(f, along)
   gap_from_start(turned, back)
 }
 
@@ -63,18 +58,6 @@ proof fn line_is_no_farther(x: Int, y: Int, run: Int, rise: Int) {
 
   prove square(x * rise - y * run) + square(x * run + y * rise)
     == (x * x + y * y) * (run * run + rise * rise)
-
-  quotient_is_bounded(
-    x * rise - y * run,
-    x * run + y * rise,
-    x * x + y * y,
-    run * run + rise * rise,
-  )
-}
-
-proof fn quotient_is_bounded(a: Int, b: Int, limit: Int, divisor: Int) {
-  require divisor > 0, square(a) + square(b) == limit * divisor
-  claim 0 <= square(a) / divisor <= limit
 }
 
 spec fn is_nearest(distance: Distance, point: Point, segment: Segment) -> Bool {
@@ -126,7 +109,6 @@ proof fn foot_is_nearest(distance: Distance, point: Point, segment: Segment) {
   f = frame(point, segment)
   foot = Along { part: ahead_in(f), whole: length_in(f) }
   prove is_on_segment(foot) and versus(distance, point, segment, foot) == 0 by {
-    gap_is_relative(point, segment, foot)
     gap_from_foot(f, foot)
   }
 
@@ -153,6 +135,7 @@ proof fn range_is_no_farther(at: Int, low: Int, high: Int, start: Int, end: Int,
   if at < low {
     square_grows((low - at) * along.whole, scaled(start, end, along) - at * along.whole)
   } else if at > high {
+    // The mirror image of the case above. Between the two, the range is no distance away.
     square_grows((high - at) * along.whole, scaled(start, end, along) - at * along.whole)
   }
 }
