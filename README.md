@@ -66,9 +66,10 @@ Proved:
 - The rectangle that's worked out for a page covers its entries. If it misses an area, so do the
   segments that it covers, and it's never farther from a point than they are.
 - Splitting an R-tree page's entries loses and repeats none, and leaves neither half too empty.
-- Reading a page can't panic, whatever bytes it holds.
+- Decoding a page can't panic, whatever bytes it holds.
 - A batch is committed only after each of its edits has succeeded. Applying a log removes it only
-  after the pages have been written and synced.
+  after syncing the pages, and writes none after that sync. That it writes the right ones is only
+  tested.
 
 Only tested:
 - That whole searches agree with checking every asset, and that edits keep both trees sound. Random
