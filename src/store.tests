@@ -70,3 +70,64 @@ test "filling and emptying a store again doesn't grow its file" {
 
   expect sizes[2] == sizes[0]
 }
+
+// ## The trees as indexes
+// A search that read every page would still give the right answers, so these count what is read.
+
+const grid_side = 40
+
+fn grid_tree(id: Id) -> Asset {
+  Asset { id, kind: :tree, points: [Point { x: id % grid_side * 100, y: id / grid_side * 100 }] }
+}
+
+// Plants a square of trees a meter apart, in a random order. That takes nearly 700 pages, and
+// each tree is about five levels high.
+fn plant_grid(seed: Int) {
+  var rng = random.new(seed)
+  var additions = List.filled_by(grid_side * grid_side, id => Edit.add(grid_tree(id)))
+  rng.shuffle(edit additions)
+  create("park", 8)
+  expect change("park", additions) == :applied
+  expect check("park").pages > 600
+}
+
+// Does the work at 25 trees all over the grid, and returns the most pages that it read at one.
+fn most_pages_read<E>(work: fn(Asset) fails E) -> Int {
+  var most = 0
+  for column in 1..grid_side by 9 {
+    for row in 1..grid_side by 9 {
+      before = Disk.read_at.calls.size
+      work(grid_tree(row * grid_side + column))
+      most = max(most, Disk.read_at.calls.size - before)
+    }
+  }
+
+  expect most > 0
+  most
+}
+
+test "a small area search reads only a few pages" {
+  plant_grid(each(1, 2, 3))
+  most = most_pages_read(tree => {
+    corner = Point { x: tree.points[0].x + 100, y: tree.points[0].y + 100 }
+    expect in_area("park", Rect.spanning(tree.points[0], corner), none).size == 4
+  })
+
+  expect most <= 25
+}
+
+test "a nearest search reads only a few pages" {
+  plant_grid(each(1, 2, 3))
+  expect most_pages_read(tree => expect nearest("park", tree.points[0], 5, none).size == 5) <= 30
+}
+
+test "finding an asset reads only the header and one page at each level" {
+  plant_grid(each(1, 2, 3))
+  expect most_pages_read(tree => expect find("park", tree.id) == tree) <= 6
+}
+
+test "an edit reads only a few pages" {
+  plant_grid(each(1, 2, 3))
+  most = most_pages_read(tree => expect change("park", [:move(tree.id, tree.points)]) == :applied)
+  expect most <= 25
+}
