@@ -154,15 +154,19 @@ test "whatever fails, a batch that frees and reuses pages is all or nothing" wit
 }
 
 // Adds a trail while the file of pages can't grow, which leaves the change half applied.
+fn leave_change_half_applied() {
+  size = saved_file("pages").size
+  main_host().edit_disk(disk => disk.max_file_size = size)
+  outcome = run_command("park add 99 trail 0,5 5,5 5,0 0,5")
+  expect outcome.exit_code == 0 and outcome.stderr.contains("the change is saved in the log")
+  expect run_command("park remove 1").exit_code == 3
+  expect park("area 0,5 0,5") == "99 trail 0,5 5,5 5,0 0,5\n"
+  main_host().edit_disk(disk => disk.max_file_size = 1 << 30)
+}
+
 fn with_half_applied_change(scene: fn()) {
   with_row_of_trees(30, () => {
-    size = (read_file_bytes("park/pages") else panic("the store exists")).size
-    main_host().edit_disk(disk => disk.max_file_size = size)
-    outcome = run_command("park add 99 trail 0,5 5,5 5,0 0,5")
-    expect outcome.exit_code == 0 and outcome.stderr.contains("the change is saved in the log")
-    expect run_command("park remove 1").exit_code == 3
-    expect park("area 0,5 0,5") == "99 trail 0,5 5,5 5,0 0,5\n"
-    main_host().edit_disk(disk => disk.max_file_size = 1 << 30)
+    leave_change_half_applied()
     scene()
   })
 }
@@ -184,6 +188,44 @@ test "whatever fails in a recovery, nothing is lost" with scenarios {
 test "whatever fails, an edit that has to recover first is all or nothing" with scenarios {
   set_time_limit(300s)
   with_half_applied_change(() => check_all_or_nothing("park remove 3", reads: reads))
+}
+
+// Each of these opens the store.
+const commands: List<Text> = [
+  "list", "show 1", "area 0,0 9,9", "nearest 0,0", "check", "recover", "apply", "add 50 tree 0,0",
+  "move 1 0,0", "remove 1",
+]
+
+fn saved_file(name: Str) -> List<u8> {
+  read_file_bytes("park/{name}") else panic("the store has this file")
+}
+
+fn expect_log_stops_every_command() {
+  before = (saved_file("pages"), saved_file("log"))
+  for command in commands {
+    expect_error(command, 4, "the store is damaged: the log doesn't belong to the pages")
+  }
+
+  expect (saved_file("pages"), saved_file("log")) == before
+}
+
+test "an old log that's put back stops every command" with scenarios {
+  with_half_applied_change(() => {
+    old_log = saved_file("log")
+    expect park("move 1 1,2") == ""
+    write_file("park/log", old_log)
+    expect_log_stops_every_command()
+  })
+}
+
+test "pages that missed a commit before the log's stop every command" with scenarios {
+  with_row_of_trees(30, () => {
+    old_pages = saved_file("pages")
+    expect park("move 29 29,30") == "" and saved_file("pages").size == old_pages.size
+    leave_change_half_applied()
+    write_file("park/pages", old_pages)
+    expect_log_stops_every_command()
+  })
 }
 
 table Concurrent | arguments: Str {

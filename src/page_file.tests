@@ -40,6 +40,14 @@ test "a store has to be created, and only once" {
   expect create_first() fails StoreError.store_exists
 }
 
+test "a store isn't created beside a leftover log, which would be replayed over it" {
+  create_first()
+  log_only(1)
+  _ = Fs.files.swap_remove("park/pages")
+  expect create_first() fails StoreError.store_exists
+  expect Fs.files.keys() == ["park/log"]
+}
+
 test "a reader sees a logged commit, and the next writer applies it and trims the log" {
   create_first()
   log_only(1)
@@ -96,4 +104,45 @@ test "a log isn't replayed over an older copy of the pages" {
   if each(true, false) { backup.grow_by(page_size, 0) }
   Fs.files["park/pages"] = backup
   expect recover() fails Damage { problem: "the log doesn't belong to the pages" }
+}
+
+fn expect_log_is_refused() {
+  before = copy Fs.files
+  for access in Access.all {
+    expect PageFile.open("park", access) fails Damage {
+      problem: "the log doesn't belong to the pages",
+    }
+  }
+
+  expect Fs.files == before
+}
+
+test "a log is only replayed over the pages from just before its commit, or just after" {
+  (applied, logged) = (each(0..6), each(1..6))
+
+  // The file is long enough for any of these logs, so only the header can tell.
+  create("park", images_after(applied).flat_map(image => image))
+  Fs.files["park/pages"].grow_to(7 * page_size, 0)
+  Fs.files["park/log"] = encode_log(commit_number(logged))
+  if applied == logged - 1 or applied == logged {
+    recover()
+    expect reads_as(logged)
+  } else {
+    expect_log_is_refused()
+  }
+}
+
+test "a log isn't replayed over pages that were cut short, even if their header is torn" {
+  create_first()
+  log_only(1)
+  size = each(page_size, 2 * page_size - 1)
+  Fs.files["park/pages"].truncate(size)
+  if each(true, false) { Fs.files["park/pages"][9] ^= 1 }
+  expect_log_is_refused()
+}
+
+test "a log isn't replayed over a file whose first page isn't a header" {
+  create("park", pages.encode(header_page, :free(none)) + images_after(0)[1])
+  Fs.files["park/log"] = encode_log(commit_number(1))
+  expect_log_is_refused()
 }
