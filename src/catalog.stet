@@ -29,6 +29,8 @@ pub fn load_root(edit pager: Pager) -> Node<Row> { load(edit pager, catalog_root
 
 // Levels have to go down by one, so no damage can make a walk go in a circle.
 pub fn load_child(edit pager: Pager, parent: Node<Row>, at: Int) -> Node<Row> {
+  claim if succeeds { result.level == parent.level - 1 }
+
   number = child_page(parent.items[at])
   child = load(edit pager, number)
   if Int(child.level) + 1 != parent.level { fail damage(number, "is at the wrong level") }

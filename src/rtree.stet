@@ -9,6 +9,8 @@ pub fn load_root(edit pager: Pager) -> Node<Entry> { load(edit pager, spatial_ro
 
 // Levels have to go down by one, so no damage can make a walk go in a circle.
 pub fn load_child(edit pager: Pager, number: PageNumber, parent_level: u8) -> Node<Entry> {
+  claim if succeeds { result.level == parent_level - 1 }
+
   child = load(edit pager, number)
   if Int(child.level) + 1 != parent_level { fail damage(number, "is at the wrong level") }
   child

@@ -1,6 +1,8 @@
 import random { Rng }
 import system { FakeDisk }
 import ./model
+import ./pages { PageNumber, catalog_root, page_size, spatial_root }
+import ./placement
 import ./samples { Spread }
 
 with Fs, Disk, FileInfo, FileControl = FakeDisk.new()
@@ -69,6 +71,105 @@ test "filling and emptying a store again doesn't grow its file" {
   })
 
   expect sizes[2] == sizes[0]
+}
+
+// ## Pages that are wrong, but have good checksums
+
+// Points all the links of one root at another page.
+fn relink(root: PageNumber, target: PageNumber) {
+  var writer = Pager.open("park", :writing)
+  var page = writer.read(root)
+  if edit page is :spatial(node) {
+    for edit entry in node.items { entry = :child(placement.bounds(entry), target) }
+  } else if edit page is :catalog(node) {
+    for edit row in node.items { row.value = :child(target) }
+  }
+
+  writer.write(root, page)
+  expect writer.commit() == :applied
+}
+
+// Each of these walks down both trees.
+fn expect_walks_report(problem: Text) {
+  tree = grid_tree(0)
+  expect in_area("park", Rect.spanning(tree.points[0], tree.points[0]), none) fails Damage {
+    problem,
+  }
+
+  expect nearest("park", tree.points[0], 1, none) fails Damage { problem }
+  expect change("park", [:add(grid_tree(99))]) fails Damage { problem }
+  expect change("park", [:remove(0)]) fails Damage { problem }
+  expect check("park") fails Damage { problem }
+}
+
+// Each tree is then three levels high. Page 3 is a leaf of the catalog, and page 5 of the R-tree.
+fn plant_row() {
+  create("park", 4)
+  expect change("park", List.filled_by(16, id => Edit.add(grid_tree(id)))) == :applied
+  expect check("park").height == 3
+}
+
+test "a link that leads in a circle, or skips a level, is reported and not followed" {
+  plant_row()
+  (root, leaf) = each((spatial_root, u32(5)), (catalog_root, u32(3)))
+  target = each(root, leaf)
+  relink(root, target)
+  expect_walks_report("page {target} is at the wrong level")
+}
+
+test "a link from one tree into the other is reported" {
+  plant_row()
+  if each(true, false) {
+    relink(spatial_root, 3)
+    expect_walks_report("page 3 isn't part of the R-tree")
+  } else {
+    relink(catalog_root, 5)
+    expect_walks_report("page 5 isn't part of the catalog")
+  }
+}
+
+// Returns a store's file after some of its pages were put back as they'd been a few edits before.
+fn with_stale_pages(edit rng: Rng, spread: Spread) -> List<u8> {
+  var plain = Map<Int, Asset>()
+  create("park", 4)
+  versions = [40, 1 + rng.below(20)].map(count => {
+    edits = List.filled_by(count, _ => next_edit(edit rng, spread, edit plain))
+    expect change("park", edits) == :applied
+    copy Fs.files["park/pages"]
+  })
+
+  var mixed = List<u8>()
+  for start in 0..versions[1].size by page_size {
+    is_stale = start < versions[0].size and rng.below(12) == 0
+    mixed.extend(versions[if is_stale { 0 } else { 1 }][start..start + page_size])
+  }
+
+  mixed
+}
+
+fn passes_check() -> Bool {
+  _ = check("park") catch Damage(_) { return false }
+  true
+}
+
+test "stale pages never cause a crash, or a wrong search once check has passed" (
+  seed: u32,
+  spread: Spread,
+) {
+  var rng = random.new(seed)
+  mixed = with_stale_pages(edit rng, spread)
+  Fs.files["park/pages"] = mixed
+  if passes_check() {
+    expect_same_answers(edit rng, spread, Map.of(all("park"), asset => (Int(asset.id), asset)))
+  }
+
+  _ = in_area("park", samples.area(edit rng, spread), none) catch Damage(_) { [] }
+  _ = nearest("park", samples.point(edit rng, spread), 60, none) catch Damage(_) { [] }
+  for id in 0..60 by 4 {
+    is_there = (find("park", id) catch Damage(_) { continue }) is not none
+    asked: Edit = if is_there { :remove(id) } else { :add(samples.asset(edit rng, spread, id)) }
+    _ = change("park", [asked]) catch Damage(_) { continue }
+  }
 }
 
 // ## The trees as indexes
