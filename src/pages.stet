@@ -12,6 +12,8 @@ import cursor { Cursor }
 import ./assets { Id, Kind, Piece }
 import ./geometry { Coordinate, Point, Rect, Segment }
 
+part proofs/pages
+
 pub const page_size = 4096
 pub type PageNumber = u32
 
@@ -53,8 +55,55 @@ const signature = "PARKMAP1"
 // Starting from the page's number catches a good page that's in the wrong place.
 fn checksum(number: PageNumber, image: [u8]) -> u32 { crc.crc32(number, image[4..]) }
 
+// Any other page would read back as something else, or not at all.
+pub fn fits_layout(page: Page) -> Bool {
+  match page {
+    :header(header) => header.first_free != header_page
+    :free(next) => next != header_page
+    :spatial(node) => is_shape(node.level, node.items.size) and suit_level(node.items, node.level)
+    :catalog(node) => is_shape(node.level, node.items.size)
+      and node.items.all(row => (row.value is :point(_, _)) == (node.level == 0))
+  }
+}
+
+fn is_shape(level: u8, count: Int) -> Bool {
+  0 <= count <= max_fanout and (level == 0 or count > 0)
+}
+
+fn suit_level(entries: [Entry], level: u8) -> Bool {
+  entries.all(entry => (entry is :piece(_)) == (level == 0))
+}
+
+// A page reads back as it was written.
+pub proof fn page_reads_back(number: PageNumber, page: Page) {
+  require fits_layout(page)
+  claim decode(number, encode(number, page)) == page
+}
+
+// A commit encodes all of its pages before it saves any, so a bad one can't reach the disk.
 pub fn encode(number: PageNumber, page: Page) -> List<u8> {
+  require fits_layout(page)
+  claim never panics
+  claim is_image_of(result, number, page)
+
   var image = List.filled(4, u8(0))
+  put_page(edit image, page)
+  image.grow_by(page_size - image.size, 0)
+  image.store_le32(0, checksum(number, image))
+  image
+}
+
+pub spec fn is_image_of(image: [u8], number: PageNumber, page: Page) -> Bool {
+  image.size == page_size
+    and image.le32(0) == checksum(number, image)
+    and fits_layout(page)
+    and image[4..].starts_with(page_bytes(page))
+}
+
+fn put_page(edit image: List<u8>, page: Page) {
+  proved require fits_layout(page)
+  claim image == old image + page_bytes(page) and page_bytes(page).size <= page_size - 4
+
   match page {
     :header(header) => {
       image.push('H')
@@ -68,22 +117,46 @@ pub fn encode(number: PageNumber, page: Page) -> List<u8> {
       image.push('F')
       image.put_le32(next else 0)
     }
-    :spatial(node) => put_node(edit image, 'S', node, put_entry)
-    :catalog(node) => put_node(edit image, 'C', node, put_row)
+    :spatial(node) => {
+      image.extend(['S', node.level])
+      image.put_le16(u16(node.items.size))
+      put_entries(edit image, node.items)
+    }
+    :catalog(node) => {
+      image.extend(['C', node.level])
+      image.put_le16(u16(node.items.size))
+      put_rows(edit image, node.items)
+    }
   }
-
-  image.grow_by(page_size - image.size, 0)
-  image.store_le32(0, checksum(number, image))
-  image
 }
 
-fn put_node<T>(edit image: List<u8>, tag: u8, node: Node<T>, put_item: fn(edit List<u8>, T)) {
-  image.extend([tag, node.level])
-  image.put_le16(u16(node.items.size))
-  for item in node.items { put_item(edit image, item) }
+fn put_entries(edit image: List<u8>, entries: [Entry]) {
+  claim image == old image + entries.flat_map(entry_bytes)
+  claim image.size <= old image.size + 25 * entries.size
+
+  for at, entry in entries {
+    invariant image == old image + entries[..at].flat_map(entry_bytes)
+    invariant image.size <= old image.size + 25 * at
+
+    put_entry(edit image, entry)
+  }
+}
+
+fn put_rows(edit image: List<u8>, rows: [Row]) {
+  claim image == old image + rows.flat_map(row_bytes)
+  claim image.size <= old image.size + 21 * rows.size
+
+  for at, row in rows {
+    invariant image == old image + rows[..at].flat_map(row_bytes)
+    invariant image.size <= old image.size + 21 * at
+
+    put_row(edit image, row)
+  }
 }
 
 fn put_entry(edit image: List<u8>, entry: Entry) {
+  claim image == old image + entry_bytes(entry)
+
   match entry {
     :piece(piece) => {
       image.put_le64(u64(piece.id))
@@ -100,6 +173,8 @@ fn put_entry(edit image: List<u8>, entry: Entry) {
 }
 
 fn put_row(edit image: List<u8>, row: Row) {
+  claim image == old image + row_bytes(row)
+
   image.put_le64(u64(row.key.0))
   image.put_le32(row.key.1)
   match row.value {
@@ -113,6 +188,8 @@ fn put_row(edit image: List<u8>, row: Row) {
 
 // Coordinates are in two's complement.
 fn put_point(edit image: List<u8>, point: Point) {
+  claim image == old image + point_bytes(point)
+
   image.put_le32(u32.wrap(point.x))
   image.put_le32(u32.wrap(point.y))
 }
@@ -121,6 +198,9 @@ type Malformed {}
 
 pub fn decode(number: PageNumber, image: [u8]) -> Page {
   claim never panics
+  claim every page: Page {
+    if is_image_of(image, number, page) { succeeds and result == page }
+  }
 
   if image.size != page_size or image.le32(0) != checksum(number, image) {
     fail damage(number, "fails its checksum")
@@ -131,16 +211,28 @@ pub fn decode(number: PageNumber, image: [u8]) -> Page {
 }
 
 fn read_page(edit input: Cursor) -> Page {
+  claim every page: Page {
+    if fits_layout(page) and (old input.rest).starts_with(page_bytes(page)) {
+      succeeds and result == page
+    }
+  }
+
   match input.u8() {
     'H' => :header(read_header(edit input))
     'F' => :free(read_link(edit input))
-    'S' => :spatial(read_node(edit input, read_entry))
-    'C' => :catalog(read_node(edit input, read_row))
+    'S' => :spatial(read_spatial(edit input))
+    'C' => :catalog(read_catalog(edit input))
     else => fail Malformed {}
   }
 }
 
 fn read_header(edit input: Cursor) -> Header {
+  claim every header: Header {
+    if header.first_free != header_page and (old input.rest).starts_with(header_bytes(header)) {
+      succeeds and result == header
+    }
+  }
+
   if input.bytes(signature.size) != signature.bytes { fail Malformed {} }
   fanout = Fanout.of(input.le16()) else fail Malformed {}
   page_count = input.le32()
@@ -154,16 +246,80 @@ fn read_link(edit input: Cursor) -> PageNumber? {
   if number == 0 { none } else { number }
 }
 
-fn read_node<T, E>(edit input: Cursor, read_item: fn(edit Cursor, Bool) -> T fails E) -> Node<T> {
-  level = input.u8()
-  count = input.le16()
-  if count > max_fanout or (level > 0 and count == 0) { fail Malformed {} }
-  var items = List<T>()
-  for _ in 0..count { items.push(read_item(edit input, level == 0)) }
+// Returns a node's level, and its number of items.
+fn read_shape(edit input: Cursor) -> (u8, u16) {
+  claim every level: u8 {
+    every count: u16 {
+      if is_shape(level, count) and (old input.rest).starts_with(shape_bytes(level, count)) {
+        succeeds
+          and result == (level, count)
+          and old input.rest == shape_bytes(level, count) + input.rest
+      }
+    }
+  }
+
+  (level, count) = (input.u8(), input.le16())
+  if not is_shape(level, count) { fail Malformed {} }
+  (level, count)
+}
+
+fn read_spatial(edit input: Cursor) -> Node<Entry> {
+  claim every node: Node<Entry> {
+    if fits_layout(:spatial(node)) and (old input.rest).starts_with(spatial_bytes(node)) {
+      succeeds and result == node
+    }
+  }
+
+  (level, count) = read_shape(edit input)
+  var items = List<Entry>()
+  for at in 0..Int(count) {
+    invariant every node: Node<Entry> {
+      if fits_layout(:spatial(node)) and (old input.rest).starts_with(spatial_bytes(node)) {
+        level == node.level
+          and count == node.items.size
+          and items == node.items[..at]
+          and input.rest.starts_with(node.items[at..].flat_map(entry_bytes))
+      }
+    }
+
+    items.push(read_entry(edit input, level == 0))
+  }
+
+  Node { level, items }
+}
+
+fn read_catalog(edit input: Cursor) -> Node<Row> {
+  claim every node: Node<Row> {
+    if fits_layout(:catalog(node)) and (old input.rest).starts_with(catalog_bytes(node)) {
+      succeeds and result == node
+    }
+  }
+
+  (level, count) = read_shape(edit input)
+  var items = List<Row>()
+  for at in 0..Int(count) {
+    invariant every node: Node<Row> {
+      if fits_layout(:catalog(node)) and (old input.rest).starts_with(catalog_bytes(node)) {
+        level == node.level
+          and count == node.items.size
+          and items == node.items[..at]
+          and input.rest.starts_with(node.items[at..].flat_map(row_bytes))
+      }
+    }
+
+    items.push(read_row(edit input, level == 0))
+  }
+
   Node { level, items }
 }
 
 fn read_entry(edit input: Cursor, is_leaf: Bool) -> Entry {
+  claim every entry: Entry {
+    if (entry is :piece(_)) == is_leaf and (old input.rest).starts_with(entry_bytes(entry)) {
+      succeeds and result == entry and old input.rest == entry_bytes(entry) + input.rest
+    }
+  }
+
   if is_leaf {
     (id, kind) = (read_id(edit input), read_kind(edit input))
     segment = Segment { start: read_point(edit input), end: read_point(edit input) }
@@ -176,16 +332,36 @@ fn read_entry(edit input: Cursor, is_leaf: Bool) -> Entry {
 }
 
 fn read_row(edit input: Cursor, is_leaf: Bool) -> Row {
+  claim every row: Row {
+    if (row.value is :point(_, _)) == is_leaf and (old input.rest).starts_with(row_bytes(row)) {
+      succeeds and result == row and old input.rest == row_bytes(row) + input.rest
+    }
+  }
+
   key = (read_id(edit input), input.le32())
   if not is_leaf { return Row { key, value: :child(input.le32()) } }
   Row { key, value: :point(read_kind(edit input), read_point(edit input)) }
 }
 
-fn read_id(edit input: Cursor) -> Id { Id.of(input.le64()) else fail Malformed {} }
+fn read_id(edit input: Cursor) -> Id {
+  claim every id: Id {
+    if (old input.rest).starts_with(bytes64(u64(id))) {
+      succeeds and result == id and old input.rest == bytes64(u64(id)) + input.rest
+    }
+  }
+
+  Id.of(input.le64()) else fail Malformed {}
+}
 
 fn read_kind(edit input: Cursor) -> Kind { Kind.all.get(input.u8()) else fail Malformed {} }
 
 fn read_point(edit input: Cursor) -> Point {
+  claim every point: Point {
+    if (old input.rest).starts_with(point_bytes(point)) {
+      succeeds and result == point and old input.rest == point_bytes(point) + input.rest
+    }
+  }
+
   x = Coordinate.of(i32.wrap(input.le32())) else fail Malformed {}
   y = Coordinate.of(i32.wrap(input.le32())) else fail Malformed {}
   Point { x, y }

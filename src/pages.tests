@@ -31,6 +31,31 @@ test "the layout of saved pages doesn't change" {
     == "53000100" + "0500000000000000" + "01" + "01000000feffffff".repeat(2)
 }
 
+const sample_header =
+  Page.header(Header { fanout: 4, page_count: 7, first_free: 5, commit_count: 9 })
+
+const branch = Page.spatial(Node {
+  level: 1,
+  items: [:child(Rect { low: Point { x: 1, y: 2 }, high: Point { x: 3, y: 4 } }, 6)],
+})
+
+fn catalog_page(level: u8, value: RowValue) -> Page {
+  :catalog(Node { level, items: [Row { key: (5, 2), value }] })
+}
+
+// A change to both the writer and the reader would still read back, but not an existing store.
+test "nor does the layout of the other kinds of page, or the checksum" {
+  expect codec.hex(encode(0, sample_header)[..31])
+    == "53bde6c5" + codec.hex("HPARKMAP1") + "0400" + "07000000" + "05000000" + "0900000000000000"
+  expect codec.hex(encode(3, :free(6))[4..9]) == "46" + "06000000"
+  expect codec.hex(encode(1, branch)[4..28])
+    == "53010100" + "0100000002000000" + "0300000004000000" + "06000000"
+  expect codec.hex(encode(2, catalog_page(0, :point(:trail, Point { x: 1, y: -2 })))[4..29])
+    == "43000100" + "0500000000000000" + "02000000" + "02" + "01000000feffffff"
+  expect codec.hex(encode(2, catalog_page(1, :child(6)))[4..24])
+    == "43010100" + "0500000000000000" + "02000000" + "06000000"
+}
+
 test "a page that's changed, cut short or in the wrong place is refused" (at: u16) {
   var image = encode(7, bench_leaf)
   expect decode(8, image) fails Damage { .. }
@@ -44,6 +69,23 @@ test "nonsense with a good checksum is refused" {
 
   // The tag, the count, the id, the kind and a coordinate.
   image[each(4, 7, 15, 16, 20)] = 0x90
+  image.store_le32(0, checksum(7, image))
+  expect decode(7, image) fails Damage { problem: "page 7 isn't in this version's layout" }
+}
+
+test "so is a header or a branch that this version couldn't have written" {
+  // The signature, the fanout, the count of commits, no children, and a rectangle's low corner.
+  (page, at, byte) = each(
+    (sample_header, 12, 0x32),
+    (sample_header, 13, 3),
+    (sample_header, 30, 0x90),
+    (branch, 6, 0),
+    (branch, 8, 9),
+    (branch, 12, 9),
+    (branch, 15, 0x90),
+  )
+  var image = encode(7, page)
+  image[at] = u8(byte)
   image.store_le32(0, checksum(7, image))
   expect decode(7, image) fails Damage { problem: "page 7 isn't in this version's layout" }
 }
