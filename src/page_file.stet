@@ -51,6 +51,14 @@ fn read_log(folder: Path, file: io.File) -> Commit? {
   // The log's writer may have been killed before it synced the name.
   claim if succeeds and result is not none { io.sync returned _ }
 
+  // Only a log that's missing is passed over, and one that's whole gives just what was logged.
+  claim if succeeds and result is none { io.read failed io.Error { reason: :missing, .. } }
+  claim every io.read(_, _) returned saved {
+    every commit: Commit {
+      if is_log_of(saved, commit) and succeeds { result == commit }
+    }
+  }
+
   saved = io.read("{folder}/log") catch io.Error { reason: :missing, .. } { return none }
   commit = decode_log(saved) else fail Damage { problem: "the log fails its checksum" }
   if not can_replay(commit, file) {
@@ -61,13 +69,28 @@ fn read_log(folder: Path, file: io.File) -> Commit? {
   commit
 }
 
+spec fn is_log_of(saved: [u8], commit: Commit) -> Bool {
+  saved.size >= 4
+    and bytes.spells(saved[..saved.size - 4], commit)
+    and saved.le32(saved.size - 4) == crc.crc32_of(0, saved[..saved.size - 4])
+}
+
+// A log reads back as it was written.
+pub proof fn log_reads_back(commit: Commit) { claim decode_log(encode_log(commit)) == commit }
+
 fn encode_log(commit: Commit) -> List<u8> {
+  claim is_log_of(result, commit)
+
   var saved = bytes.encode(commit)
   saved.put_le32(crc.crc32(0, saved))
   saved
 }
 
 fn decode_log(saved: [u8]) -> Commit? {
+  claim every commit: Commit {
+    if is_log_of(saved, commit) { result == commit }
+  }
+
   checksum = try saved.le32(saved.size - 4)
   body = saved[..saved.size - 4]
   if crc.crc32(0, body) != checksum { return none }
@@ -90,6 +113,13 @@ fn read_image(file: io.File, number: PageNumber) -> List<u8> {
 }
 
 pub fn PageFile.read(self, number: PageNumber) -> List<u8> {
+  // A page that's in the log is never read from the file, where it may be old or torn.
+  claim if @logged is some(commit) and commit.images.get(number) is some(image) {
+    succeeds and result == image
+  }
+
+  claim before io.File.read_exact(_, at, size) { at == number * page_size and size == page_size }
+
   if @logged is some(commit) and commit.images.get(number) is some(image) { return image }
   read_image(@file, number)
 }
@@ -97,7 +127,8 @@ pub fn PageFile.read(self, number: PageNumber) -> List<u8> {
 // Once this returns, the commit survives any crash. If it fails, it may have happened or not.
 pub fn PageFile.log(edit self, take commit: Commit) {
   require @logged is none
-  claim if succeeds { io.save returned _ }
+  claim if succeeds { io.save returned _ and @logged == commit }
+  claim before io.save(_, saved, durable) { durable and is_log_of(saved, commit) }
 
   // Only a commit that's safely in the log can reach `apply_log`.
   claim if fails { @logged is none }
@@ -111,6 +142,31 @@ pub fn PageFile.apply_log(edit self) {
   // The log is only removed after the pages have been synced, and none is written after that sync.
   claim before io.remove(_, _) { last io.File.sync returned _ }
   claim before io.File.write_at(_, _, _) { io.File.sync never called }
+
+  // By that sync, each image has been written to its own page, and nothing else has been written.
+  claim before io.File.sync(_) {
+    old @logged is some(commit) and every number, image in commit.images {
+      io.File.write_at(_, number * page_size, image) returned _
+    }
+  }
+
+  claim before io.File.write_at(_, at, data) {
+    old @logged is some(commit)
+      and any number, image in commit.images { at == number * page_size and data == image }
+  }
+
+  // The file is only cut back to the pages that it had before the commit, and before any is
+  // written.
+  claim before io.File.resize(_, size) {
+    io.File.write_at never called
+      and old @logged is some(commit)
+      and size == commit.old_page_count * page_size
+  }
+
+  claim never uses files except [io.File.resize, io.File.write_at, io.File.sync, io.remove]
+  claim if succeeds {
+    @logged is none and (old @logged is none or io.remove returned _)
+  }
 
   commit = @logged else return
 

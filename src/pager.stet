@@ -73,18 +73,56 @@ pub fn Pager.free(edit self, number: PageNumber) {
 // Either way, the changes are saved. If they're only in the log, the next writer applies them.
 pub type Saved = applied | only_logged(io.Error)
 
+spec fn logs(commit: Commit, number: PageNumber, page: Page) -> Bool {
+  commit.images.get(number) is some(image) and pages.is_image_of(image, number, page)
+}
+
 pub fn Pager.commit(take self) -> Saved {
+  // A change is only reported as saved once it's in the log, as the store's next commit.
+  claim if succeeds { @changed.is_empty() or PageFile.log returned _ }
+  claim before PageFile.log(_, commit) {
+    commit.number == @header.commit_count + 1 and commit.old_page_count == @old_page_count
+  }
+
+  // The log has the new header and each page that was changed, and no others.
+  claim before PageFile.log(_, commit) {
+    logs(commit, header_page, :header(Header { ..@header, commit_count: commit.number }))
+      and (every number, page in @changed { number == header_page or logs(commit, number, page) })
+      and every number, _ in commit.images { number == header_page or @changed.has(number) }
+  }
+
   if @changed.is_empty() { return :applied }
 
   @header.commit_count += 1
   @write(header_page, :header(@header))
-  var images = Map<PageNumber, List<u8>>()
-  for number in @changed.keys().sorted() {
-    page = @changed.swap_remove(number) else panic("the number is one of its keys")
-    images[number] = pages.encode(number, page)
-  }
-
+  images = encode_all(take @changed)
   @file.log(Commit { number: @header.commit_count, old_page_count: @old_page_count, images })
   @file.apply_log() catch e { return :only_logged(e) }
   :applied
+}
+
+// Goes in the order of the file, and drops each page as it goes, to save memory.
+fn encode_all(take changed: Map<PageNumber, Page>) -> Map<PageNumber, List<u8>> {
+  claim every number, page in changed {
+    result.get(number) is some(image) and pages.is_image_of(image, number, page)
+  }
+
+  claim every number, _ in result { changed.has(number) }
+
+  var images = Map<PageNumber, List<u8>>()
+  numbers = changed.keys().sorted()
+  for at, number in numbers {
+    invariant every other, page in changed { (old changed).get(other) == page }
+    invariant every other, _ in images { (old changed).has(other) }
+    invariant every other in numbers[..at] {
+      images.get(other) is some(image)
+        and (old changed).get(other) is some(page)
+        and pages.is_image_of(image, other, page)
+    }
+
+    page = changed.swap_remove(number) else panic("the number is one of its keys")
+    images[number] = pages.encode(number, page)
+  }
+
+  images
 }

@@ -95,7 +95,7 @@ pub fn encode(number: PageNumber, page: Page) -> List<u8> {
 
 pub spec fn is_image_of(image: [u8], number: PageNumber, page: Page) -> Bool {
   image.size == page_size
-    and image.le32(0) == checksum(number, image)
+    and image.le32(0) == crc.crc32_of(number, image[4..])
     and fits_layout(page)
     and image[4..].starts_with(page_bytes(page))
 }
