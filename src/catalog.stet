@@ -6,6 +6,8 @@ import ./pager { Pager }
 import ./pages { Damage, Key, Node, PageNumber, Row, RowValue, catalog_root, damage }
 
 pub fn find(edit pager: Pager, id: Id) -> Asset? {
+  claim if succeeds and result is some(asset) { asset.id == id }
+
   var found = between(edit pager, id, id)
   found.pop()
 }
@@ -53,6 +55,10 @@ fn child_for(node: Node<Row>, key: Key) -> Int {
 }
 
 fn between(edit pager: Pager, first: Id, last: Id) -> List<Asset> {
+  claim if succeeds {
+    every asset in result { first <= asset.id <= last }
+  }
+
   var rows = List<Row>(), found = List<Asset>()
   root = load_root(edit pager)
   collect(edit pager, root, (first, 0), (last, u32.max_value()), edit rows)
@@ -61,6 +67,9 @@ fn between(edit pager: Pager, first: Id, last: Id) -> List<Asset> {
 }
 
 fn collect(edit pager: Pager, node: Node<Row>, first: Key, last: Key, edit rows: List<Row>) {
+  proved require every row in rows { first <= row.key <= last }
+  claim every row in rows { first <= row.key <= last }
+
   for at in child_for(node, first)..node.items.size {
     row = node.items[at]
     if row.key > last { break }

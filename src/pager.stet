@@ -15,6 +15,36 @@ pub type Pager {
   changed: Map<PageNumber, Page> = Map(),
 }
 
+// A proof can't know that the files stay as they are, so that's a condition of the claims about
+// pages. This says that each page that has been read, from the file or the log, was as in `stored`.
+pub spec fn reads_match(stored: [Page]) -> Bool {
+  every load(_, number) returned page { stored.get(number) == page }
+}
+
+// The same, for a transaction that has already cached some pages.
+pub spec fn Pager.is_over(self, stored: [Page]) -> Bool {
+  reads_match(stored) and every number, page in @cached { stored.get(number) == page }
+}
+
+// These are all of a store's pages, by their own header's count.
+pub spec fn is_whole(stored: [Page]) -> Bool {
+  stored.first() is some(:header(header)) and header.page_count == stored.size
+}
+
+// All of the pages as this transaction sees them, which is with its own changes.
+pub spec fn Pager.view(self, stored: [Page]) -> [Page] {
+  opaque
+
+  claim result.size == @header.page_count
+
+  range_list(0, @header.page_count)
+    .map(number => @changed.get(u32.wrap(number)) else stored.get(number) else :free(none))
+}
+
+pub spec fn Pager.sees(self, pages: [Page], stored: [Page]) -> Bool {
+  @is_over(stored) and @view(stored) == pages
+}
+
 pub fn create(folder: Path, fanout: Fanout) {
   header = Header { fanout, page_count: 3, first_free: none, commit_count: 0 }
   page_file.create(folder, concat([
@@ -25,30 +55,63 @@ pub fn create(folder: Path, fanout: Fanout) {
 }
 
 pub fn Pager.open(folder: Path, access: Access) -> Pager {
+  claim every stored: List<Page> {
+    if succeeds and reads_match(stored) and is_whole(stored) { result.sees(stored, stored) }
+  }
+
   file = PageFile.open(folder, access)
-  :header(header) = pages.decode(header_page, file.read(header_page))
-    else fail damage(header_page, "isn't a header")
+  :header(header) = load(file, header_page) else fail damage(header_page, "isn't a header")
   Pager { file, header, old_page_count: header.page_count }
 }
+
+fn load(file: PageFile, number: PageNumber) -> Page { pages.decode(number, file.read(number)) }
 
 // A page other than a root is too empty with fewer items than this.
 pub fn Pager.min_fill(self) -> Int { max(2, @header.fanout * 2 / 5) }
 
 pub fn Pager.read(edit self, number: PageNumber) -> Page {
+  claim every stored: List<Page> {
+    if succeeds and (old self).is_over(stored) {
+      @sees((old self).view(stored), stored) and @view(stored).get(number) == result
+    }
+  }
+
+  if number >= @header.page_count { fail damage(number, "is past the end of the store") }
   if @changed.get(number) is some(page) { return page }
   if @cached.get(number) is some(page) { return page }
-  if number >= @header.page_count { fail damage(number, "is past the end of the store") }
 
-  page = pages.decode(number, @file.read(number))
+  page = load(@file, number)
   if @cached.size >= max_cached_pages { @cached.clear() }
   @cached[number] = page
   page
 }
 
-pub fn Pager.write(edit self, number: PageNumber, take page: Page) { @changed[number] = page }
+pub fn Pager.write(edit self, number: PageNumber, take page: Page) {
+  claim every stored: List<Page> {
+    if number < @header.page_count {
+      @view(stored) == (old self).view(stored).with_item_at(number, page)
+    }
+  }
+
+  @changed[number] = page
+}
 
 // Reuses the page that was freed last, and only grows the file if none is free.
 pub fn Pager.allocate(edit self, take page: Page) -> PageNumber {
+  // No page that's in use is ever handed out.
+  claim every stored: List<Page> {
+    before = (old self).view(stored)
+    if succeeds and (old self).is_over(stored) {
+      @is_over(stored)
+        and if result == before.size {
+          @view(stored) == before + [page]
+        } else {
+          before.get(result) is some(:free(_))
+            and @view(stored) == before.with_item_at(result, page)
+        }
+    }
+  }
+
   number = @header.first_free else @header.page_count
   if @header.first_free is none {
     @header.page_count += 1

@@ -2,8 +2,9 @@
 // rectangle around each of its children.
 import ./assets { Piece }
 import ./pager { Pager }
-import ./pages { Damage, Entry, Node, PageNumber, damage, spatial_root }
+import ./pages { Damage, Entry, Node, Page, PageNumber, damage, spatial_root }
 import ./placement { bounds, bounds_of_all }
+import ./soundness { node_at }
 
 pub fn load_root(edit pager: Pager) -> Node<Entry> { load(edit pager, spatial_root) }
 
@@ -17,6 +18,12 @@ pub fn load_child(edit pager: Pager, number: PageNumber, parent_level: u8) -> No
 }
 
 fn load(edit pager: Pager, number: PageNumber) -> Node<Entry> {
+  claim every stored: List<Page> {
+    if succeeds and (old pager).is_over(stored) {
+      pager.sees((old pager).view(stored), stored) and node_at(pager.view(stored), number) == result
+    }
+  }
+
   :spatial(node) = take pager.read(number) else fail damage(number, "isn't part of the R-tree")
   node
 }

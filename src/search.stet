@@ -3,21 +3,85 @@ import ./assets { Id, Kind, Piece }
 import ./distance { Distance }
 import ./geometry { Point, Rect }
 import ./pager { Pager }
-import ./pages { Entry, Node, PageNumber }
+import ./pages { Entry, Node, Page, PageNumber }
 import ./rtree
+import ./soundness { all_fit, has_piece, is_sound, leads_to, node_fits }
 
 fn is_wanted(piece: Piece, kind: Kind?) -> Bool { kind is none or kind == piece.kind }
 
+pub spec fn is_hit(piece: Piece, area: Rect, kind: Kind?) -> Bool {
+  (if kind is some(wanted) { piece.kind == wanted }) and piece.segment.touches(area)
+}
+
+// What checking every piece would find: each asset that has one in the area, once, in order of id.
+pub spec fn is_area_answer(ids: [Id], pages: [Page], area: Rect, kind: Kind?) -> Bool {
+  (every at in 1..ids.size { ids[at - 1] < ids[at] }) and every id: Id {
+    ids.has(id) == any piece: Piece {
+      has_piece(pages, piece) and piece.id == id and is_hit(piece, area, kind)
+    }
+  }
+}
+
 // Returns the assets that have any part in the area, in order of id.
 pub fn in_area(edit pager: Pager, area: Rect, kind: Kind?) -> List<Id> {
+  claim every stored: List<Page> {
+    pages = (old pager).view(stored)
+    if succeeds and (old pager).is_over(stored) and is_sound(pages) {
+      is_area_answer(result, pages, area, kind)
+    }
+  }
+
   var found = Set<Id>()
   root = rtree.load_root(edit pager)
   collect(edit pager, root, area, kind, edit found)
+  prove every stored: List<Page> {
+    pages = (old pager).view(stored)
+    if (old pager).is_over(stored) and is_sound(pages) { soundness.leads_to_all(pages, root) }
+  } by {
+    soundness.root_leads_to_all((old pager).view(stored), root)
+  }
+
   found.keys().sorted()
 }
 
+// `after` has what `before` had, and the hits that these entries lead to.
+spec fn adds_hits(
+  before: Set<Id>,
+  after: Set<Id>,
+  pages: [Page],
+  entries: [Entry],
+  level: u8,
+  area: Rect,
+  kind: Kind?,
+) -> Bool {
+  every id: Id {
+    after.has(id)
+      == (before.has(id) or any piece: Piece {
+        piece.id == id
+          and is_hit(piece, area, kind)
+          and any entry in entries { leads_to(pages, entry, level, piece) }
+      })
+  }
+}
+
 fn collect(edit pager: Pager, node: Node<Entry>, area: Rect, kind: Kind?, edit found: Set<Id>) {
-  for entry in node.items {
+  claim every stored: List<Page> {
+    pages = (old pager).view(stored)
+    if succeeds and (old pager).is_over(stored) and all_fit(pages) and node_fits(pages, node) {
+      pager.sees(pages, stored)
+        and adds_hits(old found, found, pages, node.items, node.level, area, kind)
+    }
+  }
+
+  for at, entry in node.items {
+    invariant every stored: List<Page> {
+      pages = (old pager).view(stored)
+      if (old pager).is_over(stored) and all_fit(pages) and node_fits(pages, node) {
+        pager.sees(pages, stored)
+          and adds_hits(old found, found, pages, node.items[..at], node.level, area, kind)
+      }
+    }
+
     match entry {
       :piece(piece) => if is_wanted(piece, kind) and piece.segment.touches(area) {
         found.add(piece.id)

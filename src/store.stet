@@ -6,9 +6,15 @@ import ./catalog
 import ./distance { Distance }
 import ./geometry { Point, Rect }
 import ./pager { Pager, Saved }
-import ./pages { Damage, Fanout }
+import ./pages { Damage, Fanout, Page }
 import ./rtree
 import ./search
+import ./soundness
+
+// The pages that were read came from `stored`, which has a sound R-tree.
+spec fn is_sound_store(stored: [Page]) -> Bool {
+  pager.reads_match(stored) and pager.is_whole(stored) and soundness.is_sound(stored)
+}
 
 pub fn create(folder: Path, fanout: Fanout) { pager.create(folder, fanout) }
 
@@ -71,9 +77,17 @@ pub fn all(folder: Path) -> List<Asset> {
 
 // In order of id.
 pub fn in_area(folder: Path, area: Rect, kind: Kind?) -> List<Asset> {
+  claim every stored: List<Page> {
+    if succeeds and is_sound_store(stored) {
+      search.is_area_answer(result.map(asset => asset.id), stored, area, kind)
+    }
+  }
+
   var reader = Pager.open(folder, :reading)
   ids = search.in_area(edit reader, area, kind)
-  ids.map(id => indexed_asset(edit reader, id))
+  found = ids.map(id => indexed_asset(edit reader, id))
+  prove found.map(asset => asset.id) == ids
+  found
 }
 
 pub data Neighbor { asset: Asset, distance: Distance }
@@ -86,6 +100,8 @@ pub fn nearest(folder: Path, point: Point, count: Size, kind: Kind?) -> List<Nei
 }
 
 fn indexed_asset(edit reader: Pager, id: Id) -> Asset {
+  claim if succeeds { result.id == id }
+
   catalog.find(edit reader, id)
     else fail Damage { problem: "asset {id} is in the R-tree, but not in the catalog" }
 }
