@@ -5,12 +5,18 @@ import ./geometry { Point, Rect }
 import ./pager { Pager }
 import ./pages { Entry, Node, Page, PageNumber }
 import ./rtree
-import ./soundness { all_fit, has_piece, is_sound, leads_to, node_fits }
+import ./soundness { all_fit, has_node, has_piece, is_sound, leads_to, node_at, node_fits }
+
+part proofs/search
 
 fn is_wanted(piece: Piece, kind: Kind?) -> Bool { kind is none or kind == piece.kind }
 
+pub spec fn is_of_kind(piece: Piece, kind: Kind?) -> Bool {
+  if kind is some(wanted) { piece.kind == wanted }
+}
+
 pub spec fn is_hit(piece: Piece, area: Rect, kind: Kind?) -> Bool {
-  (if kind is some(wanted) { piece.kind == wanted }) and piece.segment.touches(area)
+  is_of_kind(piece, kind) and piece.segment.touches(area)
 }
 
 // What checking every piece would find: each asset that has one in the area, once, in order of id.
@@ -42,26 +48,6 @@ pub fn in_area(edit pager: Pager, area: Rect, kind: Kind?) -> List<Id> {
   }
 
   found.keys().sorted()
-}
-
-// `after` has what `before` had, and the hits that these entries lead to.
-spec fn adds_hits(
-  before: Set<Id>,
-  after: Set<Id>,
-  pages: [Page],
-  entries: [Entry],
-  level: u8,
-  area: Rect,
-  kind: Kind?,
-) -> Bool {
-  every id: Id {
-    after.has(id)
-      == (before.has(id) or any piece: Piece {
-        piece.id == id
-          and is_hit(piece, area, kind)
-          and any entry in entries { leads_to(pages, entry, level, piece) }
-      })
-  }
 }
 
 fn collect(edit pager: Pager, node: Node<Entry>, area: Rect, kind: Kind?, edit found: Set<Id>) {
@@ -108,12 +94,109 @@ fn comes_before(a: Candidate, b: Candidate) -> Bool {
   id < other
 }
 
+// Some piece of the asset is at this distance.
+pub spec fn is_measured(id: Id, gap: Distance, pages: [Page], point: Point, kind: Kind?) -> Bool {
+  any piece: Piece {
+    has_piece(pages, piece)
+      and is_of_kind(piece, kind)
+      and piece.id == id
+      and distance.to_segment(point, piece.segment) == gap
+  }
+}
+
+// The piece is nearer than `gap`, or is as near and has a lower id.
+pub spec fn beats(piece: Piece, id: Id, gap: Distance, point: Point) -> Bool {
+  own = distance.to_segment(point, piece.segment)
+  own.is_less_than(gap) or (not gap.is_less_than(own) and piece.id < id)
+}
+
+// Each asset is at its distance, and only a piece of an asset that's listed earlier can beat it.
+pub spec fn is_ranking(
+  found: [MapEntry<Id, Distance>],
+  pages: [Page],
+  point: Point,
+  kind: Kind?,
+) -> Bool {
+  every at, near in found {
+    is_measured(near.key, near.value, pages, point, kind) and every piece: Piece {
+      if has_piece(pages, piece)
+          and is_of_kind(piece, kind)
+          and beats(piece, near.key, near.value, point) {
+        any earlier in 0..at { found[earlier].key == piece.id }
+      }
+    }
+  }
+}
+
+// What measuring to every piece would find. It's only short of `count` if no other asset is left.
+pub spec fn is_nearest_answer(
+  found: [MapEntry<Id, Distance>],
+  pages: [Page],
+  point: Point,
+  count: Size,
+  kind: Kind?,
+) -> Bool {
+  is_ranking(found, pages, point, kind)
+    and (every at, near in found {
+      every earlier in 0..at { found[earlier].key != near.key }
+    })
+    and found.size <= count
+    and (found.size == count or every piece: Piece {
+      if has_piece(pages, piece) and is_of_kind(piece, kind) {
+        any near in found { near.key == piece.id }
+      }
+    })
+}
+
 // Returns up to `count` assets, nearest first, and in order of id where they tie.
 pub fn nearest(edit pager: Pager, point: Point, count: Size, kind: Kind?) -> Map<Id, Distance> {
+  claim every stored: List<Page> {
+    pages = (old pager).view(stored)
+    if succeeds and (old pager).is_over(stored) and is_sound(pages) {
+      is_nearest_answer(result.entry_list(), pages, point, count, kind)
+    }
+  }
+
   var queue = Heap<Candidate>(), found = Map<Id, Distance>()
-  enqueue(edit queue, rtree.load_root(edit pager), point, kind)
+  root = rtree.load_root(edit pager)
+  prove every stored: List<Page> {
+    pages = (old pager).view(stored)
+    if (old pager).is_over(stored) and is_sound(pages) { soundness.leads_to_all(pages, root) }
+  } by {
+    soundness.root_leads_to_all((old pager).view(stored), root)
+  }
+
+  enqueue(edit queue, root, point, kind)
   while found.size < count {
+    invariant found.size <= count and is_heap(queue.items(), comes_before)
+    invariant every stored: List<Page> {
+      pages = (old pager).view(stored)
+      if (old pager).is_over(stored) and is_sound(pages) {
+        pager.sees(pages, stored)
+          and is_ranking(found.entry_list(), pages, point, kind)
+          and are_real(queue.items(), pages, point, kind)
+          and every piece: Piece {
+            if has_piece(pages, piece) and is_of_kind(piece, kind) {
+              found.has(piece.id) or is_queued(piece, queue.items(), pages, point)
+            }
+          }
+      }
+    }
+
+    spec waiting = queue.items()
+    proof candidates_are_ordered(waiting)
     next = queue.pop(comes_before) else break
+    prove every stored: List<Page> {
+      every piece: Piece {
+        if next.target is :asset(id)
+            and is_queued(piece, waiting, (old pager).view(stored), point) {
+          not beats(piece, id, next.distance, point)
+        }
+      }
+    } by {
+      first_is_unbeaten(next, waiting, piece, (old pager).view(stored), point)
+    }
+
     match next.target {
       // A trail comes up once for each segment, and the first is its nearest.
       :asset(id) => if not found.has(id) { found[id] = next.distance }
@@ -127,7 +210,30 @@ pub fn nearest(edit pager: Pager, point: Point, count: Size, kind: Kind?) -> Map
 }
 
 fn enqueue(edit queue: Heap<Candidate>, node: Node<Entry>, point: Point, kind: Kind?) {
-  for entry in node.items {
+  proved require is_heap(queue.items(), comes_before)
+  claim is_heap(queue.items(), comes_before)
+  claim every pages: List<Page> {
+    if all_fit(pages) and has_node(pages, node) {
+      queues_all(old queue.items(), queue.items(), node.items, node.level, pages, point, kind)
+    }
+  }
+
+  for at, entry in node.items {
+    invariant is_heap(queue.items(), comes_before)
+    invariant every pages: List<Page> {
+      if all_fit(pages) and has_node(pages, node) {
+        queues_all(
+          old queue.items(),
+          queue.items(),
+          node.items[..at],
+          node.level,
+          pages,
+          point,
+          kind,
+        )
+      }
+    }
+
     candidate = match entry {
       :piece(piece) => {
         if not is_wanted(piece, kind) { continue }
@@ -138,6 +244,7 @@ fn enqueue(edit queue: Heap<Candidate>, node: Node<Entry>, point: Point, kind: K
       }
     }
 
+    proof candidates_are_ordered(queue.items() + [candidate])
     queue.push(candidate, comes_before)
   }
 }

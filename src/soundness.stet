@@ -1,6 +1,8 @@
 // What it means for the R-tree in a list of pages to be sound, and what it holds. Only claims use
 // this module. The edits in rtree keep a tree sound, and the searches rely on that.
 import ./assets { Piece }
+import ./distance
+import ./geometry { Point }
 import ./pages { Entry, Node, Page, PageNumber, spatial_root }
 import ./placement { bounds }
 
@@ -104,6 +106,22 @@ pub proof fn root_leads_to_all(pages: [Page], root: Node<Entry>) {
   }
 }
 
+pub spec fn has_node(pages: [Page], node: Node<Entry>) -> Bool {
+  any number in 0..pages.size { node_at(pages, number) == node }
+}
+
+pub proof fn leaf_entries_are_pieces(pages: [Page], node: Node<Entry>) {
+  about has_node(pages, node)
+
+  require has_node(pages, node)
+
+  claim every entry in node.items {
+    if entry is :piece(piece) { has_piece(pages, piece) }
+  } by {
+    if entry is :piece(piece) { copies_are_entries(pages, :piece(piece)) }
+  }
+}
+
 // A rectangle covers all of the pieces below it, however far down they are.
 pub proof fn covers_all_below(pages: [Page], entry: Entry, level: u8, piece: Piece) {
   about leads_to(pages, entry, level, piece)
@@ -121,4 +139,23 @@ pub proof fn covers_all_below(pages: [Page], entry: Entry, level: u8, piece: Pie
       covers_all_below(pages, below, child.level, piece)
     }
   }
+}
+
+// So it is no farther from a point than any of them.
+pub proof fn page_is_no_farther(
+  pages: [Page],
+  entry: Entry,
+  level: u8,
+  piece: Piece,
+  point: Point,
+) {
+  about leads_to(pages, entry, level, piece), distance.to_segment(point, piece.segment)
+
+  require all_fit(pages), fits(pages, entry, level), leads_to(pages, entry, level, piece)
+
+  claim if entry is :child(bounds, _) {
+    not distance.to_segment(point, piece.segment).is_less_than(distance.to_rect(point, bounds))
+  }
+
+  if entry is :child(bounds, _) { distance.bounds_are_no_farther(point, bounds, piece.segment) }
 }

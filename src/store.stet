@@ -92,11 +92,24 @@ pub fn in_area(folder: Path, area: Rect, kind: Kind?) -> List<Asset> {
 
 pub data Neighbor { asset: Asset, distance: Distance }
 
+spec fn ranks(found: [Neighbor]) -> [MapEntry<Id, Distance>] {
+  found.map(near => MapEntry { key: near.asset.id, value: near.distance })
+}
+
 // Returns up to `count` assets, nearest first, and in order of id where they tie.
 pub fn nearest(folder: Path, point: Point, count: Size, kind: Kind?) -> List<Neighbor> {
+  claim every stored: List<Page> {
+    if succeeds and is_sound_store(stored) {
+      search.is_nearest_answer(ranks(result), stored, point, count, kind)
+    }
+  }
+
   var reader = Pager.open(folder, :reading)
   found = search.nearest(edit reader, point, count, kind)
-  found.map((id, distance) => Neighbor { asset: indexed_asset(edit reader, id), distance })
+  neighbors =
+    found.map((id, distance) => Neighbor { asset: indexed_asset(edit reader, id), distance })
+  prove ranks(neighbors) == found.entry_list()
+  neighbors
 }
 
 fn indexed_asset(edit reader: Pager, id: Id) -> Asset {

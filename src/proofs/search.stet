@@ -1,0 +1,111 @@
+part of search
+
+// `after` has what `before` had, and the hits that these entries lead to.
+spec fn adds_hits(
+  before: Set<Id>,
+  after: Set<Id>,
+  pages: [Page],
+  entries: [Entry],
+  level: u8,
+  area: Rect,
+  kind: Kind?,
+) -> Bool {
+  every id: Id {
+    after.has(id)
+      == (before.has(id) or any piece: Piece {
+        piece.id == id
+          and is_hit(piece, area, kind)
+          and any entry in entries { leads_to(pages, entry, level, piece) }
+      })
+  }
+}
+
+proof fn candidates_are_ordered(candidates: [Candidate]) {
+  claim is_strict_weak_order(candidates, comes_before)
+
+  prove every a in candidates {
+    every b in candidates {
+      every c in candidates {
+        not (comes_before(a, b) and comes_before(b, a))
+          and (not comes_before(a, c) or comes_before(a, b) or comes_before(b, c))
+      }
+    }
+  } by {
+    three_are_ordered(a, b, c)
+  }
+}
+
+proof fn three_are_ordered(a: Candidate, b: Candidate, c: Candidate) {
+  claim not (comes_before(a, b) and comes_before(b, a))
+  claim not comes_before(a, c) or comes_before(a, b) or comes_before(b, c)
+
+  distance.order_is_consistent(a.distance, b.distance, c.distance)
+  distance.order_is_consistent(b.distance, c.distance, a.distance)
+  distance.order_is_consistent(c.distance, a.distance, b.distance)
+  distance.order_is_consistent(b.distance, a.distance, c.distance)
+  distance.order_is_consistent(a.distance, c.distance, b.distance)
+  distance.order_is_consistent(c.distance, b.distance, a.distance)
+}
+
+// The candidate is the piece itself, or a page above it that's no farther away.
+spec fn stands_for(candidate: Candidate, piece: Piece, pages: [Page], point: Point) -> Bool {
+  own = distance.to_segment(point, piece.segment)
+  match candidate.target {
+    :asset(id) => id == piece.id and candidate.distance == own
+    :page(number, _) => not own.is_less_than(candidate.distance)
+      and node_at(pages, number) is some(node)
+      and soundness.is_under(pages, node, piece)
+  }
+}
+
+spec fn is_queued(piece: Piece, queue: [Candidate], pages: [Page], point: Point) -> Bool {
+  any candidate in queue { stands_for(candidate, piece, pages, point) }
+}
+
+spec fn are_real(queue: [Candidate], pages: [Page], point: Point, kind: Kind?) -> Bool {
+  every candidate in queue {
+    if candidate.target is :asset(id) { is_measured(id, candidate.distance, pages, point, kind) }
+  }
+}
+
+// `after` stands for all that `before` did, and for the pieces that these entries lead to.
+spec fn queues_all(
+  before: [Candidate],
+  after: [Candidate],
+  entries: [Entry],
+  level: u8,
+  pages: [Page],
+  point: Point,
+  kind: Kind?,
+) -> Bool {
+  (if are_real(before, pages, point, kind) { are_real(after, pages, point, kind) })
+    and (every candidate in before { after.has(candidate) })
+    and every piece: Piece {
+      if is_of_kind(piece, kind) and any entry in entries { leads_to(pages, entry, level, piece) } {
+        is_queued(piece, after, pages, point)
+      }
+    }
+}
+
+// A page in a tie would have come first, so what's still on one is strictly farther away.
+proof fn first_is_unbeaten(
+  first: Candidate,
+  queue: [Candidate],
+  piece: Piece,
+  pages: [Page],
+  point: Point,
+) {
+  require is_minimum(first, queue, comes_before)
+  claim if first.target is :asset(id) and is_queued(piece, queue, pages, point) {
+    not beats(piece, id, first.distance, point)
+  }
+
+  own = distance.to_segment(point, piece.segment)
+  prove every candidate in queue {
+    if first.target is :asset(id) and stands_for(candidate, piece, pages, point) {
+      not beats(piece, id, first.distance, point)
+    }
+  } by {
+    distance.order_is_consistent(first.distance, own, candidate.distance)
+  }
+}
