@@ -4,7 +4,11 @@ import ./assets { Piece }
 import ./pager { Pager }
 import ./pages { Damage, Entry, Node, Page, PageNumber, damage, spatial_root }
 import ./placement { bounds, bounds_of_all }
-import ./soundness { node_at }
+import ./soundness {
+  Item, all_fit, copies, count_in, fits, is_sound, item_of, links_owed, node_at, node_fits,
+}
+
+part proofs/rtree
 
 pub fn load_root(edit pager: Pager) -> Node<Entry> { load(edit pager, spatial_root) }
 
@@ -29,30 +33,190 @@ fn load(edit pager: Pager, number: PageNumber) -> Node<Entry> {
 }
 
 pub fn insert(edit pager: Pager, piece: Piece) {
-  var root = load_root(edit pager)
-  insert_at(edit pager, edit root, :piece(piece), 0)
-  pager.write(spatial_root, :spatial(root))
-}
-
-// Adds the entry to a page at the given level, and leaves the root for the caller to save.
-fn insert_at(edit pager: Pager, edit root: Node<Entry>, entry: Entry, level: u8) {
-  insert_below(edit pager, edit root, entry, level)
-  if root.items.size > pager.header.fanout {
-    var old_root = replace(edit root, Node { level: root.level + 1, items: [] })
-    sibling = split_off(edit pager, edit old_root)
-    root.items = [save_new(edit pager, old_root), sibling]
+  // The tree stays sound, and has one more copy of this piece and just as many of each other.
+  claim every stored: List<Page> {
+    (before, after) = ((old pager).view(stored), pager.view(stored))
+    if succeeds and (old pager).is_over(stored) and is_sound(before) {
+      pager.is_over(stored) and is_sound(after) and every other: Piece {
+        copies(after, :piece(other)) == copies(before, :piece(other)) + one_if(other == piece)
+      }
+    }
   }
+
+  insert_at(edit pager, :piece(piece), 0)
 }
 
-// Leaves `node` for the caller to save. It may then have one entry too many.
-fn insert_below(edit pager: Pager, edit node: Node<Entry>, entry: Entry, level: u8) {
+// Adds the entry to a page at the given level.
+fn insert_at(edit pager: Pager, entry: Entry, level: u8) {
+  claim every stored: List<Page> {
+    before = (old pager).view(stored)
+    if succeeds
+        and (old pager).is_over(stored)
+        and is_nearly_sound(before)
+        and can_add(before, entry, level) {
+      pager.is_over(stored) and is_inserted(before, pager.view(stored), entry)
+    }
+  }
+
+  var root = load_root(edit pager)
+  insert_below(edit pager, edit root, entry, level, proof_only(spatial_root))
+  save_root(edit pager, root)
+}
+
+// If the root is overfull, its entries go down to two new pages.
+fn save_root(edit pager: Pager, take root: Node<Entry>) {
+  claim every stored: List<Page> {
+    before = (old pager).view(stored)
+    if succeeds and (old pager).is_over(stored) and is_root_in_hand(before, root) {
+      pager.is_over(stored) and is_root_saved(before, pager.view(stored), root)
+    }
+  }
+
+  if root.items.size <= pager.header.fanout { return write(edit pager, spatial_root, root) }
+
+  sibling = split_off(edit pager, edit root)
+  spec (between, kept) = (pager, root)
+  raised = Node { level: root.level + 1, items: [save_new(edit pager, root), sibling] }
+  prove every stored: List<Page> {
+    before = (old pager).view(stored)
+    if (old pager).is_over(stored) and is_root_in_hand(before, old root) {
+      is_root_saved(before, with_node(pager.view(stored), spatial_root, raised), old root)
+    }
+  } by {
+    raising_mends(
+      (old pager).view(stored),
+      between.view(stored),
+      pager.view(stored),
+      old root,
+      kept,
+      raised,
+    )
+  }
+
+  write(edit pager, spatial_root, raised)
+}
+
+// Leaves `node`, which is the page `here`, for the caller to save. It may then have one entry too
+// many.
+fn insert_below(
+  edit pager: Pager,
+  edit node: Node<Entry>,
+  entry: Entry,
+  level: u8,
+  here: ProofOnly<PageNumber>,
+) {
+  claim every stored: List<Page> {
+    before = (old pager).view(stored)
+    if succeeds
+        and (old pager).is_over(stored)
+        and is_nearly_sound(before)
+        and can_add(before, entry, level)
+        and node_at(before, here) == old node {
+      pager.is_over(stored) and is_inserted_below(before, pager.view(stored), here, node, entry)
+    }
+  }
+
   if node.level == level { return node.items.push(entry) }
 
   at = placement.best_child(node.items, bounds(entry))
   :child(_, number) = node.items[at] else panic("a page above the leaves holds only children")
   var child = load_child(edit pager, number, node.level)
-  insert_below(edit pager, edit child, entry, level)
-  if child.items.size > pager.header.fanout { node.items.push(split_off(edit pager, edit child)) }
+  insert_below(edit pager, edit child, entry, level, proof_only(number))
+  prove every stored: List<Page> {
+    before = (old pager).view(stored)
+    if (old pager).is_over(stored) and node_at(before, here) == node {
+      copies(before, :link(number)) > 0
+    }
+  } by {
+    entries_are_counted((old pager).view(stored), here, node.items[at])
+  }
+
+  save_child(edit pager, edit node, at, number, child, here)
+}
+
+// Splits the child if it's overfull, and brings the parent's links up to date.
+fn save_child(
+  edit pager: Pager,
+  edit node: Node<Entry>,
+  at: Int,
+  number: PageNumber,
+  take child: Node<Entry>,
+  here: ProofOnly<PageNumber>,
+) {
+  claim every stored: List<Page> {
+    before = (old pager).view(stored)
+    if succeeds
+        and (old pager).is_over(stored)
+        and is_child_in_hand(before, here, old node, at, number, child) {
+      pager.is_over(stored)
+        and is_child_saved(before, pager.view(stored), here, node, number, child)
+    }
+  }
+
+  if child.items.size <= pager.header.fanout {
+    return relink(edit pager, edit node, at, number, child, here)
+  }
+
+  sibling = split_off(edit pager, edit child)
+  spec (between, kept) = (pager, child)
+  node.items[at] = save(edit pager, number, child)
+  node.items.push(sibling)
+  prove every stored: List<Page> {
+    before = (old pager).view(stored)
+    if (old pager).is_over(stored)
+        and is_child_in_hand(before, here, old node, at, number, old child) {
+      is_child_saved(
+        before,
+        with_node(between.view(stored), number, kept),
+        here,
+        node,
+        number,
+        old child,
+      )
+    }
+  } by {
+    splitting_mends(
+      (old pager).view(stored),
+      between.view(stored),
+      here,
+      old node,
+      at,
+      number,
+      old child,
+      kept,
+      sibling,
+      node.items[at],
+      node,
+    )
+  }
+}
+
+fn relink(
+  edit pager: Pager,
+  edit node: Node<Entry>,
+  at: Int,
+  number: PageNumber,
+  take child: Node<Entry>,
+  here: ProofOnly<PageNumber>,
+) {
+  claim every stored: List<Page> {
+    before = (old pager).view(stored)
+    if is_child_in_hand(before, here, old node, at, number, child) {
+      is_child_saved(before, pager.view(stored), here, node, number, child)
+    }
+  } by {
+    relinking_mends(
+      (old pager).view(stored),
+      here,
+      old node,
+      at,
+      number,
+      child,
+      node.items[at],
+      node,
+    )
+  }
+
   node.items[at] = save(edit pager, number, child)
 }
 
@@ -63,18 +227,25 @@ pub fn remove(edit pager: Pager, piece: Piece) {
     fail Damage { problem: "asset {piece.id} is in the catalog, but not in the R-tree" }
   }
 
+  save_root(edit pager, root)
+  if dissolved.is_empty() { return }
+
   // Each entry goes back at its own level, so that all the leaves stay equally deep. That needs the
   // tree at its full height, so the root is only lowered afterward.
   for node in reverse dissolved {
-    for entry in node.items { insert_at(edit pager, edit root, entry, node.level) }
+    for entry in node.items { insert_at(edit pager, entry, node.level) }
   }
 
-  if root.items is [:child(_, only)] {
-    root = load_child(edit pager, only, root.level)
-    pager.free(only)
-  }
+  lower_root(edit pager)
+}
 
-  pager.write(spatial_root, :spatial(root))
+// If the root has only one child, that takes its place.
+fn lower_root(edit pager: Pager) {
+  root = load_root(edit pager)
+  [:child(_, only)] = root.items else return
+  child = load_child(edit pager, only, root.level)
+  pager.free(only)
+  write(edit pager, spatial_root, child)
 }
 
 // Returns whether it found the piece, and leaves `node` for the caller to save. The pages below it
@@ -114,17 +285,42 @@ fn remove_below(
 
 // Moves some of the entries to a new page. Like the two below, it returns the entry for the parent.
 fn split_off(edit pager: Pager, edit node: Node<Entry>) -> Entry {
+  claim every stored: List<Page> {
+    if succeeds and (old pager).is_over(stored) {
+      pager.is_over(stored)
+        and is_split((old pager).view(stored), pager.view(stored), old node, node, result)
+    }
+  }
+
   (kept, moved) = placement.split(node.items, pager.min_fill())
   node.items = kept
   save_new(edit pager, Node { level: node.level, items: moved })
 }
 
 fn save_new(edit pager: Pager, take node: Node<Entry>) -> Entry {
+  claim every stored: List<Page> {
+    if succeeds and (old pager).is_over(stored) {
+      pager.is_over(stored)
+        and is_placed((old pager).view(stored), pager.view(stored), node, result)
+    }
+  }
+
   :child(bounds_of_all(node.items), pager.allocate(:spatial(node)))
 }
 
 fn save(edit pager: Pager, number: PageNumber, take node: Node<Entry>) -> Entry {
+  claim is_link_to(result, number, node)
+
   entry = Entry.child(bounds_of_all(node.items), number)
-  pager.write(number, :spatial(node))
+  write(edit pager, number, node)
   entry
+}
+
+fn write(edit pager: Pager, number: PageNumber, take node: Node<Entry>) {
+  claim every stored: List<Page> {
+    before = (old pager).view(stored)
+    if number < before.size { pager.view(stored) == with_node(before, number, node) }
+  }
+
+  pager.write(number, :spatial(node))
 }
