@@ -220,67 +220,197 @@ fn relink(
   node.items[at] = save(edit pager, number, child)
 }
 
+// An entry of a page that was dissolved.
+data Orphan { entry: Entry, level: u8 }
+
 // If a trail has the same segment twice, this removes one of them.
 pub fn remove(edit pager: Pager, piece: Piece) {
-  var root = load_root(edit pager), dissolved = List<Node<Entry>>()
-  if not remove_below(edit pager, edit root, piece, edit dissolved) {
-    fail Damage { problem: "asset {piece.id} is in the catalog, but not in the R-tree" }
+  // The tree stays sound, and has one copy less of this piece and just as many of each other,
+  // however many pages are dissolved and split on the way.
+  claim every stored: List<Page> {
+    (before, after) = ((old pager).view(stored), pager.view(stored))
+    if succeeds and (old pager).is_over(stored) and is_sound(before) {
+      pager.is_over(stored) and is_sound(after) and every other: Piece {
+        copies(after, :piece(other)) == copies(before, :piece(other)) - one_if(other == piece)
+      }
+    }
   }
 
+  var root = load_root(edit pager)
+  orphans = remove_below(edit pager, edit root, piece, proof_only(spatial_root))
+    else fail Damage { problem: "asset {piece.id} is in the catalog, but not in the R-tree" }
   save_root(edit pager, root)
-  if dissolved.is_empty() { return }
+  if orphans.is_empty() { return }
 
-  // Each entry goes back at its own level, so that all the leaves stay equally deep. That needs the
-  // tree at its full height, so the root is only lowered afterward.
-  for node in reverse dissolved {
-    for entry in node.items { insert_at(edit pager, entry, node.level) }
+  // Reinserting needs the tree at its full height, so the root is only lowered afterward.
+  reinsert(edit pager, orphans)
+  lower_root(edit pager)
+}
+
+// Each entry goes back at its own level, so that all the leaves stay equally deep.
+fn reinsert(edit pager: Pager, orphans: [Orphan]) {
+  claim every stored: List<Page> {
+    before = (old pager).view(stored)
+    if succeeds and (old pager).is_over(stored) and awaits(before, orphans) {
+      pager.is_over(stored) and is_reinserted(before, pager.view(stored), orphans, 0)
+    }
   }
 
-  lower_root(edit pager)
+  for at, orphan in reverse orphans {
+    invariant every stored: List<Page> {
+      before = (old pager).view(stored)
+      if (old pager).is_over(stored) and awaits(before, orphans) {
+        pager.is_over(stored) and is_reinserted(before, pager.view(stored), orphans, at)
+      }
+    }
+
+    insert_at(edit pager, orphan.entry, orphan.level)
+  }
 }
 
 // If the root has only one child, that takes its place.
 fn lower_root(edit pager: Pager) {
+  claim every stored: List<Page> {
+    (before, after) = ((old pager).view(stored), pager.view(stored))
+    if succeeds and (old pager).is_over(stored) and is_nearly_sound(before) {
+      pager.is_over(stored) and is_nearly_sound(after) and has_same_items(before, after)
+    }
+  }
+
   root = load_root(edit pager)
   [:child(_, only)] = root.items else return
   child = load_child(edit pager, only, root.level)
-  pager.free(only)
+  free(edit pager, only)
+  prove every stored: List<Page> {
+    before = (old pager).view(stored)
+    after = with_node(pager.view(stored), spatial_root, child)
+    if (old pager).is_over(stored) and is_nearly_sound(before) {
+      is_nearly_sound(after) and has_same_items(before, after)
+    }
+  } by {
+    lowering_mends((old pager).view(stored), pager.view(stored), root, only, child)
+  }
+
   write(edit pager, spatial_root, child)
 }
 
-// Returns whether it found the piece, and leaves `node` for the caller to save. The pages below it
-// that became too empty are freed, and added to `dissolved`.
+// Returns none if the piece isn't below `node`, and otherwise the entries of the pages that became
+// too empty, from the lowest up. It frees those pages, and leaves `node` for the caller to save.
 fn remove_below(
   edit pager: Pager,
   edit node: Node<Entry>,
   piece: Piece,
-  edit dissolved: List<Node<Entry>>,
-) -> Bool {
+  here: ProofOnly<PageNumber>,
+) -> List<Orphan>? {
+  claim if succeeds and result is none { node == old node }
+  claim every stored: List<Page> {
+    before = (old pager).view(stored)
+    if succeeds
+        and (old pager).is_over(stored)
+        and is_nearly_sound(before)
+        and node_at(before, here) == old node {
+      pager.is_over(stored)
+        and if result is some(orphans) {
+          is_removed_below(before, pager.view(stored), here, node, piece, orphans)
+        } else {
+          pager.view(stored) == before
+        }
+    }
+  }
+
   if node.level == 0 {
-    at = node.items.find(:piece(piece)) else return false
-    node.items.swap_remove(at)
-    return true
+    node.items.swap_remove(try node.items.find(:piece(piece)))
+    return []
   }
 
   target = piece.segment.bounds()
   for at in 0..node.items.size {
+    invariant node == old node
+    invariant every stored: List<Page> {
+      before = (old pager).view(stored)
+      if (old pager).is_over(stored) and is_nearly_sound(before) and node_at(before, here) == node {
+        pager.sees(before, stored)
+      }
+    }
+
     :child(rect, number) = node.items[at] else panic("a page above the leaves holds only children")
     if not rect.covers(target) { continue }
     var child = load_child(edit pager, number, node.level)
-    if not remove_below(edit pager, edit child, piece, edit dissolved) { continue }
-
-    if child.items.size >= pager.min_fill() {
-      node.items[at] = save(edit pager, number, child)
-    } else {
-      node.items.swap_remove(at)
-      pager.free(number)
-      dissolved.push(child)
+    var orphans = remove_below(edit pager, edit child, piece, proof_only(number)) else continue
+    spec (between, lower, left) = (pager, orphans, child)
+    prove every stored: List<Page> {
+      before = (old pager).view(stored)
+      if (old pager).is_over(stored) and is_nearly_sound(before) and node_at(before, here) == node {
+        is_child_in_hand(pager.view(stored), here, node, at, number, child)
+      }
     }
 
-    return true
+    if child.items.size >= pager.min_fill() {
+      relink(edit pager, edit node, at, number, child, here)
+    } else {
+      orphans.append(dissolve(edit pager, edit node, at, number, child, here))
+    }
+
+    prove every stored: List<Page> {
+      before = (old pager).view(stored)
+      if (old pager).is_over(stored)
+          and is_nearly_sound(before)
+          and node_at(before, here) == old node {
+        is_removed_below(before, pager.view(stored), here, node, piece, orphans)
+      }
+    } by {
+      removal_climbs(
+        (old pager).view(stored),
+        between.view(stored),
+        pager.view(stored),
+        here,
+        old node,
+        node,
+        at,
+        number,
+        left,
+        piece,
+        lower,
+        orphans[lower.size..],
+      )
+    }
+
+    return orphans
   }
 
-  false
+  none
+}
+
+fn dissolve(
+  edit pager: Pager,
+  edit node: Node<Entry>,
+  at: Int,
+  number: PageNumber,
+  child: Node<Entry>,
+  here: ProofOnly<PageNumber>,
+) -> List<Orphan> {
+  claim every stored: List<Page> {
+    before = (old pager).view(stored)
+    if is_child_in_hand(before, here, old node, at, number, child) {
+      is_child_left(before, pager.view(stored), here, node, number, child, result)
+    }
+  } by {
+    dissolving_mends(
+      (old pager).view(stored),
+      pager.view(stored),
+      here,
+      old node,
+      at,
+      number,
+      child,
+      node,
+      result,
+    )
+  }
+
+  node.items.swap_remove(at)
+  free(edit pager, number)
+  child.items.map(entry => Orphan { entry, level: child.level })
 }
 
 // Moves some of the entries to a new page. Like the two below, it returns the entry for the parent.
@@ -323,4 +453,13 @@ fn write(edit pager: Pager, number: PageNumber, take node: Node<Entry>) {
   }
 
   pager.write(number, :spatial(node))
+}
+
+fn free(edit pager: Pager, number: PageNumber) {
+  claim every stored: List<Page> {
+    before = (old pager).view(stored)
+    if number < before.size { is_update(before, pager.view(stored), number, none) }
+  }
+
+  pager.free(number)
 }

@@ -381,3 +381,180 @@ proof fn raising_mends(
 
   prove has_same_items(start, end)
 }
+
+spec fn waiting(orphans: [Orphan], item: Item) -> Int {
+  orphans.count(orphan => item_of(orphan.entry) == item)
+}
+
+spec fn orphans_fit(pages: [Page], orphans: [Orphan]) -> Bool {
+  every orphan in orphans { fits(pages, orphan.entry, orphan.level) }
+}
+
+// Once `node` is saved, each item but the piece is either still in the tree or among the orphans.
+spec fn is_removed_below(
+  before: [Page],
+  after: [Page],
+  here: PageNumber,
+  node: Node<Entry>,
+  piece: Piece,
+  orphans: [Orphan],
+) -> Bool {
+  saved = with_node(after, here, node)
+  is_mended_below(before, after, here, node)
+    and orphans_fit(after, orphans)
+    and (every orphan in orphans { orphan.level < node.level })
+    and every item: Item {
+      surplus(saved, item) + waiting(orphans, item) + one_if(item == :piece(piece))
+        == surplus(before, item)
+    }
+}
+
+// The child's entries are either still in the tree or among the orphans.
+spec fn is_child_left(
+  before: [Page],
+  after: [Page],
+  here: PageNumber,
+  node: Node<Entry>,
+  number: PageNumber,
+  child: Node<Entry>,
+  orphans: [Orphan],
+) -> Bool {
+  is_parent_in_hand(before, after, here, node, number)
+    and orphans_fit(after, orphans)
+    and (every orphan in orphans { orphan.level < node.level })
+    and every item: Item {
+      surplus(with_node(after, here, node), item) + waiting(orphans, item)
+        == surplus(with_node(before, number, child), item)
+    }
+}
+
+proof fn dissolving_mends(
+  before: [Page],
+  after: [Page],
+  here: PageNumber,
+  node: Node<Entry>,
+  at: Int,
+  number: PageNumber,
+  child: Node<Entry>,
+  mended: Node<Entry>,
+  orphans: [Orphan],
+) {
+  require is_child_in_hand(before, here, node, at, number, child),
+    is_update(before, after, number, none)
+  require mended.level == node.level, is_permutation(mended.items + [node.items[at]], node.items)
+  require orphans == child.items.map(entry => Orphan { entry, level: child.level })
+  claim is_child_left(before, after, here, mended, number, child, orphans)
+
+  start = with_node(before, number, child)
+  end = with_node(after, here, mended)
+  link_is_unique(start, here, at, number)
+  entries_are_counted(start, here, node.items[at])
+  prove number != spatial_root and number != here
+  prove every item: Item {
+    count_in(mended.items, item) + one_if(item == :link(number)) == count_in(node.items, item)
+  }
+
+  prove count_in(node.items, :link(number)) <= copies(start, :link(number))
+  prove every entry in mended.items { node.items.has(entry) and item_of(entry) != :link(number) }
+  prove every entry in child.items {
+    item_of(entry) != :link(number) and fits(start, entry, child.level)
+  }
+
+  prove orphans_fit(after, orphans)
+  prove every other in 0..end.size {
+    if node_at(end, other) is some(found) {
+      every entry in found.items {
+        item_of(entry) == :link(here) or fits(end, entry, found.level)
+      }
+    }
+  } by {
+    found = node_at(end, other) else mended
+    prove every entry in found.items {
+      item_of(entry) != :link(number) and fits(start, entry, found.level)
+    }
+  }
+
+  prove every item: Item { waiting(orphans, item) == count_in(child.items, item) }
+  prove every item: Item {
+    links_owed(end, item) + one_if(item == :link(number)) == links_owed(start, item)
+  }
+}
+
+proof fn removal_climbs(
+  before: [Page],
+  between: [Page],
+  after: [Page],
+  here: PageNumber,
+  node: Node<Entry>,
+  mended: Node<Entry>,
+  at: Int,
+  number: PageNumber,
+  child: Node<Entry>,
+  piece: Piece,
+  lower: [Orphan],
+  added: [Orphan],
+) {
+  require node_at(before, here) == node,
+    node.items.get(at) is some(:child(_, page)) and page == number
+  require child.level == node.level - 1
+  require is_removed_below(before, between, number, child, piece, lower)
+  require is_child_left(between, after, here, mended, number, child, added)
+  claim is_removed_below(before, after, here, mended, piece, lower + added)
+
+  entries_are_counted(before, here, node.items[at])
+  prove node_at(between, number)?.level == child.level
+  prove orphans_fit(after, lower)
+}
+
+proof fn lowering_mends(
+  before: [Page],
+  freed: [Page],
+  root: Node<Entry>,
+  only: PageNumber,
+  child: Node<Entry>,
+) {
+  require is_nearly_sound(before),
+    node_at(before, spatial_root) == root,
+    node_at(before, only) == child
+  require root.items is [:child(_, page)] and page == only, is_update(before, freed, only, none)
+  claim is_nearly_sound(with_node(freed, spatial_root, child))
+    and has_same_items(before, with_node(freed, spatial_root, child))
+
+  end = with_node(freed, spatial_root, child)
+  link_is_unique(before, spatial_root, 0, only)
+  uncounted_link_is_absent(before, spatial_root)
+  prove only != spatial_root
+  prove every other in 0..end.size {
+    if node_at(end, other) is some(found) { node_fits(end, found) }
+  } by {
+    found = node_at(end, other) else child
+    prove node_at(before, if other == spatial_root { only } else { other }) == found
+    prove every entry in found.items {
+      item_of(entry) != :link(only)
+        and item_of(entry) != :link(spatial_root)
+        and fits(before, entry, found.level)
+    }
+  }
+
+  prove every item: Item { count_in(root.items, item) == one_if(item == :link(only)) }
+  prove every item: Item {
+    links_owed(end, item) + one_if(item == :link(only)) == links_owed(before, item)
+  }
+
+  prove has_same_items(before, end)
+}
+
+// The orphans could all go back in the tree.
+spec fn awaits(pages: [Page], orphans: [Orphan]) -> Bool {
+  is_nearly_sound(pages) and orphans_fit(pages, orphans) and every number: PageNumber {
+    surplus(pages, :link(number)) + waiting(orphans, :link(number)) <= 0
+  }
+}
+
+// All but the first few orphans have gone back.
+spec fn is_reinserted(before: [Page], after: [Page], orphans: [Orphan], left: Int) -> Bool {
+  0 <= left <= orphans.size and awaits(after, orphans[..left]) and every item: Item {
+    surplus(after, item) + waiting(orphans[..left], item)
+      == surplus(before, item) + waiting(orphans, item)
+  }
+}
