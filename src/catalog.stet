@@ -3,10 +3,21 @@
 import ./assets { Asset, Id }
 import ./geometry { Point }
 import ./pager { Pager }
-import ./pages { Damage, Key, Node, PageNumber, Row, RowValue, catalog_root, damage }
+import ./pages { Damage, Key, Node, Page, PageNumber, Row, RowValue, catalog_root, damage }
+import ./soundness { has_same_rtree, node_at }
+
+// The two trees share a file and a free list, but nothing here changes a page of the R-tree.
+pub spec fn spares_rtree(before: Pager, after: Pager) -> Bool {
+  every stored: List<Page> {
+    if before.is_over(stored) {
+      after.is_over(stored) and has_same_rtree(before.view(stored), after.view(stored))
+    }
+  }
+}
 
 pub fn find(edit pager: Pager, id: Id) -> Asset? {
   claim if succeeds and result is some(asset) { asset.id == id }
+  claim if succeeds { spares_rtree(old pager, pager) }
 
   var found = between(edit pager, id, id)
   found.pop()
@@ -17,14 +28,24 @@ pub fn all(edit pager: Pager) -> List<Asset> { between(edit pager, 0, Int.max_va
 
 // The id mustn't be in use.
 pub fn add(edit pager: Pager, asset: Asset) {
+  claim if succeeds { spares_rtree(old pager, pager) }
+
   for position, point in asset.points {
+    invariant spares_rtree(old pager, pager)
+
     change(edit pager, (asset.id, u32(position)), :point(asset.kind, point))
   }
 }
 
 // The asset has to be as `find` returned it.
 pub fn remove(edit pager: Pager, asset: Asset) {
-  for position in 0..asset.points.size { change(edit pager, (asset.id, u32(position)), none) }
+  claim if succeeds { spares_rtree(old pager, pager) }
+
+  for position in 0..asset.points.size {
+    invariant spares_rtree(old pager, pager)
+
+    change(edit pager, (asset.id, u32(position)), none)
+  }
 }
 
 pub fn load_root(edit pager: Pager) -> Node<Row> { load(edit pager, catalog_root) }
@@ -40,6 +61,11 @@ pub fn load_child(edit pager: Pager, parent: Node<Row>, at: Int) -> Node<Row> {
 }
 
 fn load(edit pager: Pager, number: PageNumber) -> Node<Row> {
+  claim if succeeds { spares_rtree(old pager, pager) }
+  claim every stored: List<Page> {
+    if succeeds and (old pager).is_over(stored) { node_at(pager.view(stored), number) is none }
+  }
+
   :catalog(node) = take pager.read(number) else fail damage(number, "isn't part of the catalog")
   node
 }
@@ -69,8 +95,11 @@ fn between(edit pager: Pager, first: Id, last: Id) -> List<Asset> {
 fn collect(edit pager: Pager, node: Node<Row>, first: Key, last: Key, edit rows: List<Row>) {
   proved require every row in rows { first <= row.key <= last }
   claim every row in rows { first <= row.key <= last }
+  claim if succeeds { spares_rtree(old pager, pager) }
 
   for at in child_for(node, first)..node.items.size {
+    invariant spares_rtree(old pager, pager)
+
     row = node.items[at]
     if row.key > last { break }
     if node.level > 0 {
@@ -102,6 +131,8 @@ fn asset_of(rows: [Row]) -> Asset {
 
 // Adds a row, or removes it if there's no value.
 fn change(edit pager: Pager, key: Key, value: RowValue?) {
+  claim if succeeds { spares_rtree(old pager, pager) }
+
   var root = load_root(edit pager)
   change_below(edit pager, edit root, key, value)
   if root.items.size > pager.header.fanout {
@@ -110,14 +141,16 @@ fn change(edit pager: Pager, key: Key, value: RowValue?) {
   } else if root.level > 0 and root.items.size == 1 {
     only = child_page(root.items[0])
     root = load_child(edit pager, root, 0)
-    pager.free(only)
+    free(edit pager, only)
   }
 
-  pager.write(catalog_root, :catalog(root))
+  save(edit pager, catalog_root, root)
 }
 
 // Leaves `node` for the caller to save. It may then have one item too many or too few.
 fn change_below(edit pager: Pager, edit node: Node<Row>, key: Key, value: RowValue?) {
+  claim if succeeds { spares_rtree(old pager, pager) }
+
   if node.level == 0 { return change_leaf(edit node.items, key, value) }
 
   var at = child_for(node, key)
@@ -133,7 +166,7 @@ fn change_below(edit pager: Pager, edit node: Node<Row>, key: Key, value: RowVal
       child.items = load_child(edit pager, node, at).items + child.items
     }
 
-    pager.free(child_page(node.items.remove(at + 1)))
+    free(edit pager, child_page(node.items.remove(at + 1)))
   }
 
   if child.items.size > pager.header.fanout {
@@ -141,7 +174,7 @@ fn change_below(edit pager: Pager, edit node: Node<Row>, key: Key, value: RowVal
   }
 
   node.items[at].key = child.items[0].key
-  pager.write(child_page(node.items[at]), :catalog(child))
+  save(edit pager, child_page(node.items[at]), child)
 }
 
 fn change_leaf(edit rows: List<Row>, key: Key, value: RowValue?) {
@@ -159,6 +192,28 @@ fn split_off(edit pager: Pager, edit node: Node<Row>) -> Row {
 }
 
 fn save_new(edit pager: Pager, take node: Node<Row>) -> Row {
+  claim if succeeds { spares_rtree(old pager, pager) }
+
   key = node.items[0].key
   Row { key, value: :child(pager.allocate(:catalog(node))) }
+}
+
+spec fn spares_rtree_unless_at(before: Pager, after: Pager, number: PageNumber) -> Bool {
+  every stored: List<Page> {
+    if node_at(before.view(stored), number) is none {
+      has_same_rtree(before.view(stored), after.view(stored))
+    }
+  }
+}
+
+fn save(edit pager: Pager, number: PageNumber, take node: Node<Row>) {
+  claim spares_rtree_unless_at(old pager, pager, number)
+
+  pager.write(number, :catalog(node))
+}
+
+fn free(edit pager: Pager, number: PageNumber) {
+  claim spares_rtree_unless_at(old pager, pager, number)
+
+  pager.free(number)
 }

@@ -1,8 +1,10 @@
 // One transaction's view of the pages. Changes stay in memory until `commit`, so dropping a Pager
 // undoes them, and no split or reinsertion is ever partly on disk.
 import io
+import ./assets { Piece }
 import ./page_file { Access, Commit, PageFile }
 import ./pages { Fanout, Header, Node, Page, PageNumber, damage, header_page }
+import ./soundness
 
 // The unchanged pages are forgotten when there are this many, which is some 30 MB.
 const max_cached_pages = 4096
@@ -46,12 +48,21 @@ pub spec fn Pager.sees(self, pages: [Page], stored: [Page]) -> Bool {
 }
 
 pub fn create(folder: Path, fanout: Fanout) {
-  header = Header { fanout, page_count: 3, first_free: none, commit_count: 0 }
-  page_file.create(folder, concat([
-    pages.encode(header_page, :header(header)),
-    pages.encode(pages.spatial_root, :spatial(Node { level: 0, items: [] })),
-    pages.encode(pages.catalog_root, :catalog(Node { level: 0, items: [] })),
-  ]))
+  var images = List<u8>()
+  for number, page in first_pages(fanout) { images.append(pages.encode(u32(number), page)) }
+  page_file.create(folder, images)
+}
+
+// The header, and the two roots.
+fn first_pages(fanout: Fanout) -> List<Page> {
+  claim is_whole(result) and soundness.is_sound(result)
+  claim every piece: Piece { not soundness.has_piece(result, piece) }
+
+  [
+    :header(Header { fanout, page_count: 3, first_free: none, commit_count: 0 }),
+    :spatial(Node { level: 0, items: [] }),
+    :catalog(Node { level: 0, items: [] }),
+  ]
 }
 
 pub fn Pager.open(folder: Path, access: Access) -> Pager {
@@ -90,6 +101,8 @@ pub fn Pager.write(edit self, number: PageNumber, take page: Page) {
   claim every stored: List<Page> {
     if number < @header.page_count {
       @view(stored) == (old self).view(stored).with_item_at(number, page)
+    } else {
+      @view(stored) == (old self).view(stored)
     }
   }
 

@@ -75,6 +75,11 @@ pub spec fn is_sound(pages: [Page]) -> Bool {
 
 pub spec fn has_piece(pages: [Page], piece: Piece) -> Bool { copies(pages, :piece(piece)) > 0 }
 
+pub spec fn has_same_rtree(before: [Page], after: [Page]) -> Bool {
+  (every number: Int { node_at(after, number) == node_at(before, number) })
+    and every item: Item { copies(after, item) == copies(before, item) }
+}
+
 // A walk down from this entry, on a page at this level, can come to the piece.
 pub spec fn leads_to(pages: [Page], entry: Entry, level: u8, piece: Piece) -> Bool {
   decreases level

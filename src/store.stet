@@ -1,6 +1,6 @@
 // The storage engine. Each function is one transaction on the store in `folder`, which it locks
 // only until it returns.
-import ./assets { Asset, Edit, Id, Kind, Refusal }
+import ./assets { Asset, Edit, Id, Kind, Piece, Refusal }
 import ./audit { Summary }
 import ./catalog
 import ./distance { Distance }
@@ -9,11 +9,11 @@ import ./pager { Pager, Saved }
 import ./pages { Damage, Fanout, Page }
 import ./rtree
 import ./search
-import ./soundness
+import ./soundness { copies, is_sound }
 
 // The pages that were read came from `stored`, which has a sound R-tree.
 spec fn is_sound_store(stored: [Page]) -> Bool {
-  pager.reads_match(stored) and pager.is_whole(stored) and soundness.is_sound(stored)
+  pager.reads_match(stored) and pager.is_whole(stored) and is_sound(stored)
 }
 
 pub fn create(folder: Path, fanout: Fanout) { pager.create(folder, fanout) }
@@ -27,8 +27,19 @@ pub fn change(folder: Path, edits: [Edit]) -> Saved {
     make_edit.calls.size == edits.size and not make_edit failed _
   }
 
+  // If the R-tree was sound, so is the one that's saved, whatever the edits were.
+  claim before Pager.commit(edited) {
+    every stored: List<Page> {
+      if is_sound_store(stored) { is_sound(edited.view(stored)) }
+    }
+  }
+
   var writer = Pager.open(folder, :writing)
   for position, asked in edits {
+    invariant every stored: List<Page> {
+      if is_sound_store(stored) { writer.is_over(stored) and is_sound(writer.view(stored)) }
+    }
+
     make_edit(edit writer, asked) catch Refusal(refusal) { fail Refused { position, refusal } }
   }
 
@@ -36,6 +47,8 @@ pub fn change(folder: Path, edits: [Edit]) -> Saved {
 }
 
 fn make_edit(edit writer: Pager, asked: Edit) {
+  claim if succeeds { reindexes_soundly(old writer, writer) }
+
   match asked {
     :add(asset) => {
       if catalog.find(edit writer, asset.id) is not none { fail Refusal.id_in_use(asset.id) }
@@ -49,16 +62,54 @@ fn make_edit(edit writer: Pager, asked: Edit) {
   }
 }
 
+spec fn reindexes_soundly(before: Pager, after: Pager) -> Bool {
+  every stored: List<Page> {
+    if before.is_over(stored) and is_sound(before.view(stored)) {
+      after.is_over(stored) and is_sound(after.view(stored))
+    }
+  }
+}
+
+// The R-tree stays sound, gains and loses just these pieces, and keeps all its others.
+spec fn reindexes(before: Pager, after: Pager, gained: [Piece], lost: [Piece]) -> Bool {
+  every stored: List<Page> {
+    (was, now) = (before.view(stored), after.view(stored))
+    if before.is_over(stored) and is_sound(was) {
+      after.is_over(stored) and is_sound(now) and every piece: Piece {
+        copies(now, :piece(piece))
+          == copies(was, :piece(piece)) + gained.count_of(piece) - lost.count_of(piece)
+      }
+    }
+  }
+}
+
 fn remove(edit writer: Pager, id: Id) -> Asset {
+  claim if succeeds {
+    result.id == id and reindexes(old writer, writer, [], result.pieces())
+  }
+
   asset = catalog.find(edit writer, id) else fail Refusal.unknown_id(id)
   catalog.remove(edit writer, asset)
-  for piece in asset.pieces() { rtree.remove(edit writer, piece) }
+  pieces = asset.pieces()
+  for at, piece in pieces {
+    invariant reindexes(old writer, writer, [], pieces[..at])
+
+    rtree.remove(edit writer, piece)
+  }
+
   asset
 }
 
 fn insert(edit writer: Pager, asset: Asset) {
+  claim if succeeds { reindexes(old writer, writer, asset.pieces(), []) }
+
   catalog.add(edit writer, asset)
-  for piece in asset.pieces() { rtree.insert(edit writer, piece) }
+  pieces = asset.pieces()
+  for at, piece in pieces {
+    invariant reindexes(old writer, writer, pieces[..at], [])
+
+    rtree.insert(edit writer, piece)
+  }
 }
 
 // Finishes a change that was interrupted, as any edit does first.
