@@ -8,7 +8,20 @@ import ./soundness {
   Item, all_fit, copies, count_in, fits, is_sound, item_of, links_owed, node_at, node_fits,
 }
 
-part proofs/rtree
+part proofs/rtree, proofs/rtree_steps
+
+// The tree stays sound, gains and loses just these pieces, and keeps all of its others.
+pub spec fn reindexes(before: Pager, after: Pager, gained: [Piece], lost: [Piece]) -> Bool {
+  every stored: List<Page> {
+    (was, now) = (before.view(stored), after.view(stored))
+    if before.is_over(stored) and is_sound(was) {
+      after.is_over(stored) and is_sound(now) and every piece: Piece {
+        copies(now, :piece(piece))
+          == copies(was, :piece(piece)) + gained.count_of(piece) - lost.count_of(piece)
+      }
+    }
+  }
+}
 
 pub fn load_root(edit pager: Pager) -> Node<Entry> { load(edit pager, spatial_root) }
 
@@ -33,30 +46,14 @@ fn load(edit pager: Pager, number: PageNumber) -> Node<Entry> {
 }
 
 pub fn insert(edit pager: Pager, piece: Piece) {
-  // The tree stays sound, and has one more copy of this piece and just as many of each other.
-  claim every stored: List<Page> {
-    (before, after) = ((old pager).view(stored), pager.view(stored))
-    if succeeds and (old pager).is_over(stored) and is_sound(before) {
-      pager.is_over(stored) and is_sound(after) and every other: Piece {
-        copies(after, :piece(other)) == copies(before, :piece(other)) + one_if(other == piece)
-      }
-    }
-  }
+  claim if succeeds { reindexes(old pager, pager, [piece], []) }
 
   insert_at(edit pager, :piece(piece), 0)
 }
 
 // Adds the entry to a page at the given level.
 fn insert_at(edit pager: Pager, entry: Entry, level: u8) {
-  claim every stored: List<Page> {
-    before = (old pager).view(stored)
-    if succeeds
-        and (old pager).is_over(stored)
-        and is_nearly_sound(before)
-        and can_add(before, entry, level) {
-      pager.is_over(stored) and is_inserted(before, pager.view(stored), entry)
-    }
-  }
+  claim if succeeds { inserts(old pager, pager, entry, level) }
 
   var root = load_root(edit pager)
   insert_below(edit pager, edit root, entry, level, proof_only(spatial_root))
@@ -65,34 +62,12 @@ fn insert_at(edit pager: Pager, entry: Entry, level: u8) {
 
 // If the root is overfull, its entries go down to two new pages.
 fn save_root(edit pager: Pager, take root: Node<Entry>) {
-  claim every stored: List<Page> {
-    before = (old pager).view(stored)
-    if succeeds and (old pager).is_over(stored) and is_root_in_hand(before, root) {
-      pager.is_over(stored) and is_root_saved(before, pager.view(stored), root)
-    }
-  }
+  claim if succeeds { saves_root(old pager, pager, root) }
 
   if root.items.size <= pager.header.fanout { return write(edit pager, spatial_root, root) }
 
   sibling = split_off(edit pager, edit root)
-  spec (between, kept) = (pager, root)
   raised = Node { level: root.level + 1, items: [save_new(edit pager, root), sibling] }
-  prove every stored: List<Page> {
-    before = (old pager).view(stored)
-    if (old pager).is_over(stored) and is_root_in_hand(before, old root) {
-      is_root_saved(before, with_node(pager.view(stored), spatial_root, raised), old root)
-    }
-  } by {
-    raising_mends(
-      (old pager).view(stored),
-      between.view(stored),
-      pager.view(stored),
-      old root,
-      kept,
-      raised,
-    )
-  }
-
   write(edit pager, spatial_root, raised)
 }
 
@@ -105,32 +80,17 @@ fn insert_below(
   level: u8,
   here: ProofOnly<PageNumber>,
 ) {
-  claim every stored: List<Page> {
-    before = (old pager).view(stored)
-    if succeeds
-        and (old pager).is_over(stored)
-        and is_nearly_sound(before)
-        and can_add(before, entry, level)
-        and node_at(before, here) == old node {
-      pager.is_over(stored) and is_inserted_below(before, pager.view(stored), here, node, entry)
-    }
+  claim if succeeds {
+    inserts_below(old pager, pager, here, old node, node, entry, level)
   }
 
   if node.level == level { return node.items.push(entry) }
 
+  proof links_are_counted(pager, here)
   at = placement.best_child(node.items, bounds(entry))
   :child(_, number) = node.items[at] else panic("a page above the leaves holds only children")
   var child = load_child(edit pager, number, node.level)
   insert_below(edit pager, edit child, entry, level, proof_only(number))
-  prove every stored: List<Page> {
-    before = (old pager).view(stored)
-    if (old pager).is_over(stored) and node_at(before, here) == node {
-      copies(before, :link(number)) > 0
-    }
-  } by {
-    entries_are_counted((old pager).view(stored), here, node.items[at])
-  }
-
   save_child(edit pager, edit node, at, number, child, here)
 }
 
@@ -143,14 +103,8 @@ fn save_child(
   take child: Node<Entry>,
   here: ProofOnly<PageNumber>,
 ) {
-  claim every stored: List<Page> {
-    before = (old pager).view(stored)
-    if succeeds
-        and (old pager).is_over(stored)
-        and is_child_in_hand(before, here, old node, at, number, child) {
-      pager.is_over(stored)
-        and is_child_saved(before, pager.view(stored), here, node, number, child)
-    }
+  claim if succeeds {
+    saves_child(old pager, pager, here, old node, node, at, number, child)
   }
 
   if child.items.size <= pager.header.fanout {
@@ -158,37 +112,8 @@ fn save_child(
   }
 
   sibling = split_off(edit pager, edit child)
-  spec (between, kept) = (pager, child)
   node.items[at] = save(edit pager, number, child)
   node.items.push(sibling)
-  prove every stored: List<Page> {
-    before = (old pager).view(stored)
-    if (old pager).is_over(stored)
-        and is_child_in_hand(before, here, old node, at, number, old child) {
-      is_child_saved(
-        before,
-        with_node(between.view(stored), number, kept),
-        here,
-        node,
-        number,
-        old child,
-      )
-    }
-  } by {
-    splitting_mends(
-      (old pager).view(stored),
-      between.view(stored),
-      here,
-      old node,
-      at,
-      number,
-      old child,
-      kept,
-      sibling,
-      node.items[at],
-      node,
-    )
-  }
 }
 
 fn relink(
@@ -199,23 +124,7 @@ fn relink(
   take child: Node<Entry>,
   here: ProofOnly<PageNumber>,
 ) {
-  claim every stored: List<Page> {
-    before = (old pager).view(stored)
-    if is_child_in_hand(before, here, old node, at, number, child) {
-      is_child_saved(before, pager.view(stored), here, node, number, child)
-    }
-  } by {
-    relinking_mends(
-      (old pager).view(stored),
-      here,
-      old node,
-      at,
-      number,
-      child,
-      node.items[at],
-      node,
-    )
-  }
+  claim relinks(old pager, pager, here, old node, node, at, number, child)
 
   node.items[at] = save(edit pager, number, child)
 }
@@ -225,16 +134,8 @@ data Orphan { entry: Entry, level: u8 }
 
 // If a trail has the same segment twice, this removes one of them.
 pub fn remove(edit pager: Pager, piece: Piece) {
-  // The tree stays sound, and has one copy less of this piece and just as many of each other,
-  // however many pages are dissolved and split on the way.
-  claim every stored: List<Page> {
-    (before, after) = ((old pager).view(stored), pager.view(stored))
-    if succeeds and (old pager).is_over(stored) and is_sound(before) {
-      pager.is_over(stored) and is_sound(after) and every other: Piece {
-        copies(after, :piece(other)) == copies(before, :piece(other)) - one_if(other == piece)
-      }
-    }
-  }
+  // However many pages are dissolved and split on the way, no other piece is lost or repeated.
+  claim if succeeds { reindexes(old pager, pager, [], [piece]) }
 
   var root = load_root(edit pager)
   orphans = remove_below(edit pager, edit root, piece, proof_only(spatial_root))
@@ -249,20 +150,10 @@ pub fn remove(edit pager: Pager, piece: Piece) {
 
 // Each entry goes back at its own level, so that all the leaves stay equally deep.
 fn reinsert(edit pager: Pager, orphans: [Orphan]) {
-  claim every stored: List<Page> {
-    before = (old pager).view(stored)
-    if succeeds and (old pager).is_over(stored) and awaits(before, orphans) {
-      pager.is_over(stored) and is_reinserted(before, pager.view(stored), orphans, 0)
-    }
-  }
+  claim if succeeds { reinserts(old pager, pager, orphans, 0) }
 
   for at, orphan in reverse orphans {
-    invariant every stored: List<Page> {
-      before = (old pager).view(stored)
-      if (old pager).is_over(stored) and awaits(before, orphans) {
-        pager.is_over(stored) and is_reinserted(before, pager.view(stored), orphans, at)
-      }
-    }
+    invariant reinserts(old pager, pager, orphans, at)
 
     insert_at(edit pager, orphan.entry, orphan.level)
   }
@@ -270,27 +161,12 @@ fn reinsert(edit pager: Pager, orphans: [Orphan]) {
 
 // If the root has only one child, that takes its place.
 fn lower_root(edit pager: Pager) {
-  claim every stored: List<Page> {
-    (before, after) = ((old pager).view(stored), pager.view(stored))
-    if succeeds and (old pager).is_over(stored) and is_nearly_sound(before) {
-      pager.is_over(stored) and is_nearly_sound(after) and has_same_items(before, after)
-    }
-  }
+  claim if succeeds { rearranges(old pager, pager) }
 
   root = load_root(edit pager)
   [:child(_, only)] = root.items else return
   child = load_child(edit pager, only, root.level)
   free(edit pager, only)
-  prove every stored: List<Page> {
-    before = (old pager).view(stored)
-    after = with_node(pager.view(stored), spatial_root, child)
-    if (old pager).is_over(stored) and is_nearly_sound(before) {
-      is_nearly_sound(after) and has_same_items(before, after)
-    }
-  } by {
-    lowering_mends((old pager).view(stored), pager.view(stored), root, only, child)
-  }
-
   write(edit pager, spatial_root, child)
 }
 
@@ -302,20 +178,9 @@ fn remove_below(
   piece: Piece,
   here: ProofOnly<PageNumber>,
 ) -> List<Orphan>? {
-  claim if succeeds and result is none { node == old node }
-  claim every stored: List<Page> {
-    before = (old pager).view(stored)
-    if succeeds
-        and (old pager).is_over(stored)
-        and is_nearly_sound(before)
-        and node_at(before, here) == old node {
-      pager.is_over(stored)
-        and if result is some(orphans) {
-          is_removed_below(before, pager.view(stored), here, node, piece, orphans)
-        } else {
-          pager.view(stored) == before
-        }
-    }
+  claim if succeeds and result is none { node == old node and only_reads(old pager, pager) }
+  claim if succeeds {
+    removes_below(old pager, pager, here, old node, node, piece, result)
   }
 
   if node.level == 0 {
@@ -323,56 +188,21 @@ fn remove_below(
     return []
   }
 
+  proof links_are_counted(pager, here)
   target = piece.segment.bounds()
   for at in 0..node.items.size {
-    invariant node == old node
-    invariant every stored: List<Page> {
-      before = (old pager).view(stored)
-      if (old pager).is_over(stored) and is_nearly_sound(before) and node_at(before, here) == node {
-        pager.sees(before, stored)
-      }
-    }
+    invariant node == old node and only_reads(old pager, pager)
 
     :child(rect, number) = node.items[at] else panic("a page above the leaves holds only children")
     if not rect.covers(target) { continue }
     var child = load_child(edit pager, number, node.level)
     var orphans = remove_below(edit pager, edit child, piece, proof_only(number)) else continue
-    spec (between, lower, left) = (pager, orphans, child)
-    prove every stored: List<Page> {
-      before = (old pager).view(stored)
-      if (old pager).is_over(stored) and is_nearly_sound(before) and node_at(before, here) == node {
-        is_child_in_hand(pager.view(stored), here, node, at, number, child)
-      }
-    }
+    prove holds_child(old pager, pager, here, node, at, number, child)
 
     if child.items.size >= pager.min_fill() {
       relink(edit pager, edit node, at, number, child, here)
     } else {
       orphans.append(dissolve(edit pager, edit node, at, number, child, here))
-    }
-
-    prove every stored: List<Page> {
-      before = (old pager).view(stored)
-      if (old pager).is_over(stored)
-          and is_nearly_sound(before)
-          and node_at(before, here) == old node {
-        is_removed_below(before, pager.view(stored), here, node, piece, orphans)
-      }
-    } by {
-      removal_climbs(
-        (old pager).view(stored),
-        between.view(stored),
-        pager.view(stored),
-        here,
-        old node,
-        node,
-        at,
-        number,
-        left,
-        piece,
-        lower,
-        orphans[lower.size..],
-      )
     }
 
     return orphans
@@ -389,24 +219,7 @@ fn dissolve(
   child: Node<Entry>,
   here: ProofOnly<PageNumber>,
 ) -> List<Orphan> {
-  claim every stored: List<Page> {
-    before = (old pager).view(stored)
-    if is_child_in_hand(before, here, old node, at, number, child) {
-      is_child_left(before, pager.view(stored), here, node, number, child, result)
-    }
-  } by {
-    dissolving_mends(
-      (old pager).view(stored),
-      pager.view(stored),
-      here,
-      old node,
-      at,
-      number,
-      child,
-      node,
-      result,
-    )
-  }
+  claim dissolves(old pager, pager, here, old node, node, at, number, child, result)
 
   node.items.swap_remove(at)
   free(edit pager, number)

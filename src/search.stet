@@ -3,7 +3,7 @@ import ./assets { Id, Kind, Piece }
 import ./distance { Distance }
 import ./geometry { Point, Rect }
 import ./pager { Pager }
-import ./pages { Entry, Node, Page, PageNumber }
+import ./pages { Entry, Node, Page, PageNumber, spatial_root }
 import ./rtree
 import ./soundness { all_fit, has_node, has_piece, is_sound, leads_to, node_at, node_fits }
 
@@ -40,33 +40,17 @@ pub fn in_area(edit pager: Pager, area: Rect, kind: Kind?) -> List<Id> {
   var found = Set<Id>()
   root = rtree.load_root(edit pager)
   collect(edit pager, root, area, kind, edit found)
-  prove every stored: List<Page> {
-    pages = (old pager).view(stored)
-    if (old pager).is_over(stored) and is_sound(pages) { soundness.leads_to_all(pages, root) }
-  } by {
-    soundness.root_leads_to_all((old pager).view(stored), root)
-  }
-
+  proof root_hides_nothing(old pager, root)
   found.keys().sorted()
 }
 
 fn collect(edit pager: Pager, node: Node<Entry>, area: Rect, kind: Kind?, edit found: Set<Id>) {
-  claim every stored: List<Page> {
-    pages = (old pager).view(stored)
-    if succeeds and (old pager).is_over(stored) and all_fit(pages) and node_fits(pages, node) {
-      pager.sees(pages, stored)
-        and adds_hits(old found, found, pages, node.items, node.level, area, kind)
-    }
+  claim if succeeds {
+    collects(old pager, pager, node, node.items.size, area, kind, old found, found)
   }
 
   for at, entry in node.items {
-    invariant every stored: List<Page> {
-      pages = (old pager).view(stored)
-      if (old pager).is_over(stored) and all_fit(pages) and node_fits(pages, node) {
-        pager.sees(pages, stored)
-          and adds_hits(old found, found, pages, node.items[..at], node.level, area, kind)
-      }
-    }
+    invariant collects(old pager, pager, node, at, area, kind, old found, found)
 
     match entry {
       :piece(piece) => if is_wanted(piece, kind) and piece.segment.touches(area) {
@@ -159,44 +143,16 @@ pub fn nearest(edit pager: Pager, point: Point, count: Size, kind: Kind?) -> Map
 
   var queue = Heap<Candidate>(), found = Map<Id, Distance>()
   root = rtree.load_root(edit pager)
-  prove every stored: List<Page> {
-    pages = (old pager).view(stored)
-    if (old pager).is_over(stored) and is_sound(pages) { soundness.leads_to_all(pages, root) }
-  } by {
-    soundness.root_leads_to_all((old pager).view(stored), root)
-  }
-
+  proof root_hides_nothing(old pager, root)
   enqueue(edit queue, root, point, kind)
   while found.size < count {
     invariant found.size <= count and is_heap(queue.items(), comes_before)
-    invariant every stored: List<Page> {
-      pages = (old pager).view(stored)
-      if (old pager).is_over(stored) and is_sound(pages) {
-        pager.sees(pages, stored)
-          and is_ranking(found.entry_list(), pages, point, kind)
-          and are_real(queue.items(), pages, point, kind)
-          and every piece: Piece {
-            if has_piece(pages, piece) and is_of_kind(piece, kind) {
-              found.has(piece.id) or is_queued(piece, queue.items(), pages, point)
-            }
-          }
-      }
-    }
+    invariant ranks_so_far(old pager, pager, found, queue.items(), point, kind)
 
     spec waiting = queue.items()
     proof candidates_are_ordered(waiting)
     next = queue.pop(comes_before) else break
-    prove every stored: List<Page> {
-      every piece: Piece {
-        if next.target is :asset(id)
-            and is_queued(piece, waiting, (old pager).view(stored), point) {
-          not beats(piece, id, next.distance, point)
-        }
-      }
-    } by {
-      first_is_unbeaten(next, waiting, piece, (old pager).view(stored), point)
-    }
-
+    proof first_beats_the_rest(old pager, next, waiting, point)
     match next.target {
       // A trail comes up once for each segment, and the first is its nearest.
       :asset(id) => if not found.has(id) { found[id] = next.distance }
@@ -212,27 +168,11 @@ pub fn nearest(edit pager: Pager, point: Point, count: Size, kind: Kind?) -> Map
 fn enqueue(edit queue: Heap<Candidate>, node: Node<Entry>, point: Point, kind: Kind?) {
   proved require is_heap(queue.items(), comes_before)
   claim is_heap(queue.items(), comes_before)
-  claim every pages: List<Page> {
-    if all_fit(pages) and has_node(pages, node) {
-      queues_all(old queue.items(), queue.items(), node.items, node.level, pages, point, kind)
-    }
-  }
+  claim queues(old queue.items(), queue.items(), node, node.items.size, point, kind)
 
   for at, entry in node.items {
     invariant is_heap(queue.items(), comes_before)
-    invariant every pages: List<Page> {
-      if all_fit(pages) and has_node(pages, node) {
-        queues_all(
-          old queue.items(),
-          queue.items(),
-          node.items[..at],
-          node.level,
-          pages,
-          point,
-          kind,
-        )
-      }
-    }
+    invariant queues(old queue.items(), queue.items(), node, at, point, kind)
 
     candidate = match entry {
       :piece(piece) => {

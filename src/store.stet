@@ -1,15 +1,15 @@
 // The storage engine. Each function is one transaction on the store in `folder`, which it locks
 // only until it returns.
-import ./assets { Asset, Edit, Id, Kind, Piece, Refusal }
+import ./assets { Asset, Edit, Id, Kind, Refusal }
 import ./audit { Summary }
 import ./catalog
 import ./distance { Distance }
 import ./geometry { Point, Rect }
 import ./pager { Pager, Saved }
 import ./pages { Damage, Fanout, Page }
-import ./rtree
+import ./rtree { reindexes }
 import ./search
-import ./soundness { copies, is_sound }
+import ./soundness { is_sound }
 
 // The pages that were read came from `stored`, which has a sound R-tree.
 spec fn is_sound_store(stored: [Page]) -> Bool {
@@ -66,19 +66,6 @@ spec fn reindexes_soundly(before: Pager, after: Pager) -> Bool {
   every stored: List<Page> {
     if before.is_over(stored) and is_sound(before.view(stored)) {
       after.is_over(stored) and is_sound(after.view(stored))
-    }
-  }
-}
-
-// The R-tree stays sound, gains and loses just these pieces, and keeps all its others.
-spec fn reindexes(before: Pager, after: Pager, gained: [Piece], lost: [Piece]) -> Bool {
-  every stored: List<Page> {
-    (was, now) = (before.view(stored), after.view(stored))
-    if before.is_over(stored) and is_sound(was) {
-      after.is_over(stored) and is_sound(now) and every piece: Piece {
-        copies(now, :piece(piece))
-          == copies(was, :piece(piece)) + gained.count_of(piece) - lost.count_of(piece)
-      }
     }
   }
 }

@@ -14,6 +14,8 @@ spec fn one_if(condition: Bool) -> Int {
 spec fn with_node(pages: [Page], number: PageNumber, node: Node<Entry>) -> [Page] {
   opaque
 
+  claim result.size == pages.size
+
   if number < pages.size { pages.with_item_at(number, :spatial(node)) } else { pages }
 }
 
@@ -116,6 +118,7 @@ spec fn is_inserted(before: [Page], after: [Page], entry: Entry) -> Bool {
 // The node has been put on a page that wasn't in the tree, and `link` leads to it.
 spec fn is_placed(before: [Page], after: [Page], node: Node<Entry>, link: Entry) -> Bool {
   link is :child(rect, number)
+    and after.size <= 1 << 32
     and node_at(before, number) is none
     and is_update(before, after, number, node)
     and every entry in node.items { rect.covers(bounds(entry)) }
@@ -156,9 +159,18 @@ proof fn link_is_unique(pages: [Page], here: PageNumber, at: Int, number: PageNu
   }
 }
 
-proof fn entries_are_counted(pages: [Page], number: Int, entry: Entry) {
-  require node_at(pages, number) is some(node) and node.items.has(entry)
-  claim copies(pages, item_of(entry)) > 0
+proof fn entries_are_counted(pages: [Page], number: Int) {
+  claim if node_at(pages, number) is some(node) {
+    every entry in node.items { copies(pages, item_of(entry)) > 0 }
+  }
+}
+
+proof fn links_are_counted(pager: Pager, here: PageNumber) {
+  claim every stored: List<Page> {
+    if node_at(pager.view(stored), here) is some(node) {
+      every entry in node.items { copies(pager.view(stored), item_of(entry)) > 0 }
+    }
+  }
 }
 
 spec fn has_no_link_to(pages: [Page], target: PageNumber) -> Bool {
@@ -238,8 +250,13 @@ proof fn relinking_mends(
   link: Entry,
   mended: Node<Entry>,
 ) {
+  about is_child_in_hand(pages, here, node, at, number, child),
+    is_link_to(link, number, child),
+    is_child_saved(pages, with_node(pages, number, child), here, mended, number, child)
+
   require is_child_in_hand(pages, here, node, at, number, child), is_link_to(link, number, child)
   require mended.level == node.level, mended.items == node.items.with_item_at(at, link)
+
   claim is_child_saved(pages, with_node(pages, number, child), here, mended, number, child)
 
   link_is_unique(with_node(pages, number, child), here, at, number)
@@ -258,9 +275,15 @@ proof fn splitting_mends(
   link: Entry,
   mended: Node<Entry>,
 ) {
+  about is_child_in_hand(before, here, node, at, number, child),
+    is_split(before, between, child, kept, sibling),
+    is_link_to(link, number, kept),
+    is_child_saved(before, with_node(between, number, kept), here, mended, number, child)
+
   require is_child_in_hand(before, here, node, at, number, child)
   require is_split(before, between, child, kept, sibling), is_link_to(link, number, kept)
   require mended.level == node.level, mended.items == node.items.with_item_at(at, link) + [sibling]
+
   claim is_child_saved(before, with_node(between, number, kept), here, mended, number, child)
 
   start = with_node(before, number, child)
@@ -354,29 +377,72 @@ proof fn root_needs_no_link(pages: [Page], root: Node<Entry>) {
   uncounted_link_is_absent(with_node(pages, spatial_root, root), spatial_root)
 }
 
+proof fn links_to_root_are_moot(pages: [Page]) {
+  require all_fit_but(pages, spatial_root), has_no_link_to(pages, spatial_root)
+  claim all_fit(pages)
+}
+
 proof fn raising_mends(
   before: [Page],
   between: [Page],
   after: [Page],
   root: Node<Entry>,
   kept: Node<Entry>,
+  sibling: Entry,
   raised: Node<Entry>,
 ) {
+  about is_root_in_hand(before, root),
+    is_split(before, between, root, kept, sibling),
+    is_root_saved(before, with_node(after, spatial_root, raised), root)
+
   require is_root_in_hand(before, root), raised.level == root.level + 1, raised.items.size == 2
-  require is_split(before, between, root, kept, raised.items[1]),
+  require is_split(before, between, root, kept, sibling),
+    sibling == raised.items[1],
     is_placed(between, after, kept, raised.items[0])
+
   claim is_root_saved(before, with_node(after, spatial_root, raised), root)
 
   start = with_node(before, spatial_root, root)
   end = with_node(after, spatial_root, raised)
+  :child(_, lower) = raised.items[0] else return
+  :child(_, upper) = sibling else return
+  prove node_at(start, lower) is none and node_at(start, upper) is none and lower != upper
+  prove every other in 0..end.size {
+    other == spatial_root
+      or other == lower
+      or other == upper
+      or node_at(end, other) == node_at(start, other)
+  }
+
   uncounted_link_is_absent(start, spatial_root)
+  links_to_root_are_moot(start)
   prove every entry in root.items { fits(end, entry, root.level) }
   prove node_fits(end, raised)
-  prove all_fit(end)
+  prove every other in 0..end.size {
+    if node_at(end, other) is some(found) { node_fits(end, found) }
+  } by {
+    found = node_at(end, other) else raised
+    if other == lower or other == upper {
+      prove found.level == root.level and every entry in found.items { root.items.has(entry) }
+    } else if other != spatial_root {
+      prove node_at(start, other) == found
+      prove node_fits(start, found)
+      prove every entry in found.items { item_of(entry) != :link(spatial_root) }
+    }
+  }
+
   prove raised.items == [raised.items[0], raised.items[1]]
   prove every item: Item {
     count_in(raised.items, item)
       == one_if(item == item_of(raised.items[0])) + one_if(item == item_of(raised.items[1]))
+  }
+
+  prove every item: Item {
+    copies(end, item) == copies(start, item) + count_in(raised.items, item)
+  }
+
+  prove every item: Item {
+    links_owed(end, item) == links_owed(start, item) + count_in(raised.items, item)
   }
 
   prove has_same_items(start, end)
@@ -439,16 +505,20 @@ proof fn dissolving_mends(
   mended: Node<Entry>,
   orphans: [Orphan],
 ) {
+  about is_child_in_hand(before, here, node, at, number, child),
+    is_child_left(before, after, here, mended, number, child, orphans)
+
   require is_child_in_hand(before, here, node, at, number, child),
     is_update(before, after, number, none)
   require mended.level == node.level, is_permutation(mended.items + [node.items[at]], node.items)
   require orphans == child.items.map(entry => Orphan { entry, level: child.level })
+
   claim is_child_left(before, after, here, mended, number, child, orphans)
 
   start = with_node(before, number, child)
   end = with_node(after, here, mended)
   link_is_unique(start, here, at, number)
-  entries_are_counted(start, here, node.items[at])
+  entries_are_counted(start, here)
   prove number != spatial_root and number != here
   prove every item: Item {
     count_in(mended.items, item) + one_if(item == :link(number)) == count_in(node.items, item)
@@ -485,41 +555,40 @@ proof fn removal_climbs(
   between: [Page],
   after: [Page],
   here: PageNumber,
-  node: Node<Entry>,
   mended: Node<Entry>,
-  at: Int,
   number: PageNumber,
   child: Node<Entry>,
   piece: Piece,
   lower: [Orphan],
   added: [Orphan],
 ) {
-  require node_at(before, here) == node,
-    node.items.get(at) is some(:child(_, page)) and page == number
-  require child.level == node.level - 1
+  about is_removed_below(before, between, number, child, piece, lower),
+    is_child_left(between, after, here, mended, number, child, added)
+
+  require node_at(before, here)?.level == mended.level, child.level == mended.level - 1
+  require copies(before, :link(number)) > 0
   require is_removed_below(before, between, number, child, piece, lower)
   require is_child_left(between, after, here, mended, number, child, added)
-  claim is_removed_below(before, after, here, mended, piece, lower + added)
 
-  entries_are_counted(before, here, node.items[at])
-  prove node_at(between, number)?.level == child.level
-  prove orphans_fit(after, lower)
+  claim is_removed_below(before, after, here, mended, piece, lower + added)
 }
 
-proof fn lowering_mends(
-  before: [Page],
-  freed: [Page],
-  root: Node<Entry>,
-  only: PageNumber,
-  child: Node<Entry>,
-) {
+proof fn lowering_mends(before: [Page], freed: [Page], only: PageNumber, child: Node<Entry>) {
+  about is_nearly_sound(before),
+    is_update(before, freed, only, none),
+    with_node(freed, spatial_root, child)
+
   require is_nearly_sound(before),
-    node_at(before, spatial_root) == root,
+    node_at(before, spatial_root) is some(root)
+      and root.items is [:child(_, page)]
+      and page == only,
     node_at(before, only) == child
-  require root.items is [:child(_, page)] and page == only, is_update(before, freed, only, none)
+  require is_update(before, freed, only, none)
+
   claim is_nearly_sound(with_node(freed, spatial_root, child))
     and has_same_items(before, with_node(freed, spatial_root, child))
 
+  root = node_at(before, spatial_root) else return
   end = with_node(freed, spatial_root, child)
   link_is_unique(before, spatial_root, 0, only)
   uncounted_link_is_absent(before, spatial_root)

@@ -1,5 +1,38 @@
 part of search
 
+proof fn root_hides_nothing(pager: Pager, root: Node<Entry>) {
+  claim every stored: List<Page> {
+    pages = pager.view(stored)
+    if is_sound(pages) and node_at(pages, spatial_root) == root {
+      soundness.leads_to_all(pages, root)
+    }
+  } by {
+    soundness.root_leads_to_all(pager.view(stored), root)
+  }
+}
+
+// ## Area searches
+
+// The hits below the node's first few entries have been added, and the pages are as they were.
+spec fn collects(
+  before: Pager,
+  after: Pager,
+  node: Node<Entry>,
+  done: Int,
+  area: Rect,
+  kind: Kind?,
+  had: Set<Id>,
+  found: Set<Id>,
+) -> Bool {
+  0 <= done <= node.items.size and every stored: List<Page> {
+    pages = before.view(stored)
+    if before.is_over(stored) and all_fit(pages) and node_fits(pages, node) {
+      after.sees(pages, stored)
+        and adds_hits(had, found, pages, node.items[..done], node.level, area, kind)
+    }
+  }
+}
+
 // `after` has what `before` had, and the hits that these entries lead to.
 spec fn adds_hits(
   before: Set<Id>,
@@ -17,6 +50,47 @@ spec fn adds_hits(
           and is_hit(piece, area, kind)
           and any entry in entries { leads_to(pages, entry, level, piece) }
       })
+  }
+}
+
+// ## Nearest searches
+
+// What's been found is in order, and the queue stands for every piece of the other assets.
+spec fn ranks_so_far(
+  before: Pager,
+  after: Pager,
+  found: Map<Id, Distance>,
+  queue: [Candidate],
+  point: Point,
+  kind: Kind?,
+) -> Bool {
+  every stored: List<Page> {
+    pages = before.view(stored)
+    if before.is_over(stored) and is_sound(pages) {
+      after.sees(pages, stored)
+        and is_ranking(found.entry_list(), pages, point, kind)
+        and are_real(queue, pages, point, kind)
+        and every piece: Piece {
+          if has_piece(pages, piece) and is_of_kind(piece, kind) {
+            found.has(piece.id) or is_queued(piece, queue, pages, point)
+          }
+        }
+    }
+  }
+}
+
+spec fn queues(
+  before: [Candidate],
+  after: [Candidate],
+  node: Node<Entry>,
+  done: Int,
+  point: Point,
+  kind: Kind?,
+) -> Bool {
+  0 <= done <= node.items.size and every pages: List<Page> {
+    if all_fit(pages) and has_node(pages, node) {
+      queues_all(before, after, node.items[..done], node.level, pages, point, kind)
+    }
   }
 }
 
@@ -107,5 +181,18 @@ proof fn first_is_unbeaten(
     }
   } by {
     distance.order_is_consistent(first.distance, own, candidate.distance)
+  }
+}
+
+proof fn first_beats_the_rest(pager: Pager, first: Candidate, queue: [Candidate], point: Point) {
+  require is_minimum(first, queue, comes_before)
+  claim every stored: List<Page> {
+    every piece: Piece {
+      if first.target is :asset(id) and is_queued(piece, queue, pager.view(stored), point) {
+        not beats(piece, id, first.distance, point)
+      }
+    }
+  } by {
+    first_is_unbeaten(first, queue, piece, pager.view(stored), point)
   }
 }
