@@ -87,3 +87,32 @@ test "a stale key is found" {
   expect problem_after(store => edit_rows(edit store, 3, items => items.remove_range(0, 1)))
     == "page 2 has the wrong key for page 3"
 }
+
+test "a page that's too full is found in the R-tree" {
+  expect problem_after(store => edit_entries(edit store, 5, items => items.append(copy items)))
+    == "page 5 is too full"
+}
+
+test "a page that's too full is found in the catalog" {
+  expect problem_after(store => edit_rows(edit store, 3, items => items.append(copy items)))
+    == "page 3 is too full"
+}
+
+test "a root with only one child is found" {
+  expect problem_after(store => edit_entries(edit store, 1, items => items.truncate(1)))
+    == "page 1 is too empty"
+}
+
+test "a row that's there twice is found" {
+  expect problem_after(store => edit_rows(edit store, 3, items => items.push(items[2])))
+    == "page 3 is out of order"
+}
+
+test "a free list that goes in a circle is found" {
+  problem = problem_after(store => {
+    number = store.allocate(:free(none))
+    for _ in 0..2 { store.free(number) }
+  })
+
+  expect problem == "page 7 is used twice"
+}

@@ -38,3 +38,27 @@ test "the catalog agrees with a map, and ends as one empty page" (seed: u32) {
   for _, asset in model { remove(edit store, asset) }
   expect load_root(edit store) == Node { level: 0, items: [] }
 }
+
+test "a trail whose rows don't fit together is reported, and not given another path" {
+  var store = new_pager()
+  add(edit store, trail(1, 3))
+  match each(0..3) {
+    0 => change(edit store, (1, 1), none)
+    1 => for position in [1, 2] { change(edit store, (1, u32(position)), none) }
+    else => change(edit store, (1, 3), :point(:bench, Point { x: 0, y: 0 }))
+  }
+
+  expect find(edit store, 1) fails Damage { problem: "the points of asset 1 don't fit together" }
+}
+
+test "a row isn't added twice, and another isn't removed in place of one that's missing" {
+  var store = new_pager()
+  add(edit store, trail(5, 2))
+  expect add(edit store, trail(5, 2)) fails Damage {
+    problem: "the catalog is out of order at asset 5",
+  }
+
+  expect remove(edit store, trail(4, 2)) fails Damage {
+    problem: "the catalog is out of order at asset 4",
+  }
+}

@@ -127,6 +127,16 @@ fn with_row_of_trees(count: Size, scene: fn()) {
   })
 }
 
+test "by default, a page splits only once it has more than 160 entries" with scenarios {
+  with_machine(() => {
+    expect park("init") == ""
+    expect park("apply", input: List.filled_by(160, n => "add {n} tree {n},0\n").join("")) == ""
+    expect park("check") == "ok: 160 assets, 3 pages (0 free), R-tree height 1\n"
+    expect park("add 160 tree 160,0") == ""
+    expect park("check") == "ok: 161 assets, 7 pages (0 free), R-tree height 2\n"
+  })
+}
+
 test "whatever fails, creating a store is all or nothing" with scenarios {
   with_machine(() => check_all_or_nothing("park init", reads: reads))
 }

@@ -146,3 +146,16 @@ test "a log isn't replayed over a file whose first page isn't a header" {
   Fs.files["park/log"] = encode_log(commit_number(1))
   expect_log_is_refused()
 }
+
+test "a header that can't be read isn't taken for a torn one" {
+  create_first()
+  file = io.open("park/pages")
+  Disk.read_at.answer_next(:failed(:denied))
+  expect can_replay(commit_number(1), file) fails io.Error { .. }
+}
+
+test "readers don't wait for each other" {
+  create_first()
+  _first = PageFile.open("park", :reading)
+  expect reads_as(0)
+}

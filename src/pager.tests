@@ -48,3 +48,31 @@ test "a commit that's logged is saved, even if the pages can't be written" {
   var reader = Pager.open("park", :reading)
   expect reader.read(3) == marked(1)
 }
+
+test "a free list that leads to a page in use is reported, and that page isn't reused" {
+  var writer = new_pager()
+  writer.free(writer.allocate(marked(1)))
+  writer.write(3, marked(1))
+  expect writer.allocate(marked(2)) fails Damage {
+    problem: "page 3 is in the free list, but isn't free",
+  }
+}
+
+test "a change outlasts reading more pages than the cache holds" {
+  var first = new_pager()
+  last = max_cached_pages + 9
+  for number in 3..=last { expect first.allocate(marked(u32(number))) == number }
+  expect first.commit() == :applied
+
+  var second = Pager.open("park", :writing)
+  second.write(3, marked(0))
+  for number in 4..=last { expect second.read(u32(number)) == marked(u32(number)) }
+  expect second.cached.size <= max_cached_pages
+  expect second.read(3) == marked(0) and second.read(4) == marked(4)
+}
+
+test "a page is too empty below 40% of the fanout, or with only one item" {
+  (fanout, least) = each((4, 2), (10, 4), (160, 64))
+  create("park", fanout)
+  expect Pager.open("park", :reading).min_fill() == least
+}

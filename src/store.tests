@@ -128,6 +128,21 @@ test "a link from one tree into the other is reported" {
   }
 }
 
+test "an asset that's in only one tree is reported" {
+  plant_row()
+  var writer = Pager.open("park", :writing)
+  rtree.remove(edit writer, grid_tree(1).pieces()[0])
+  catalog.remove(edit writer, grid_tree(2))
+  expect writer.commit() == :applied
+  expect change("park", [:remove(1)]) fails Damage {
+    problem: "asset 1 is in the catalog, but not in the R-tree",
+  }
+
+  expect nearest("park", grid_tree(2).points[0], 1, none) fails Damage {
+    problem: "asset 2 is in the R-tree, but not in the catalog",
+  }
+}
+
 // Returns a store's file after some of its pages were put back as they'd been a few edits before.
 fn with_stale_pages(edit rng: Rng, spread: Spread) -> List<u8> {
   var plain = Map<Int, Asset>()
