@@ -66,6 +66,7 @@ fn first_pages(fanout: Fanout) -> List<Page> {
 }
 
 pub fn Pager.open(folder: Path, access: Access) -> Pager {
+  claim if succeeds { result.old_page_count == result.header.page_count }
   claim every stored: List<Page> {
     if succeeds and reads_match(stored) and is_whole(stored) { result.sees(stored, stored) }
   }
