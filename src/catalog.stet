@@ -31,8 +31,6 @@ pub fn add(edit pager: Pager, asset: Asset) {
   claim if succeeds { spares_rtree(old pager, pager) }
 
   for position, point in asset.points {
-    invariant spares_rtree(old pager, pager)
-
     change(edit pager, (asset.id, u32(position)), :point(asset.kind, point))
   }
 }
@@ -41,11 +39,7 @@ pub fn add(edit pager: Pager, asset: Asset) {
 pub fn remove(edit pager: Pager, asset: Asset) {
   claim if succeeds { spares_rtree(old pager, pager) }
 
-  for position in 0..asset.points.size {
-    invariant spares_rtree(old pager, pager)
-
-    change(edit pager, (asset.id, u32(position)), none)
-  }
+  for position in 0..asset.points.size { change(edit pager, (asset.id, u32(position)), none) }
 }
 
 pub fn load_root(edit pager: Pager) -> Node<Row> { load(edit pager, catalog_root) }
@@ -98,8 +92,6 @@ fn collect(edit pager: Pager, node: Node<Row>, first: Key, last: Key, edit rows:
   claim if succeeds { spares_rtree(old pager, pager) }
 
   for at in child_for(node, first)..node.items.size {
-    invariant spares_rtree(old pager, pager)
-
     row = node.items[at]
     if row.key > last { break }
     if node.level > 0 {

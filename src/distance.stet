@@ -128,9 +128,3 @@ pub proof fn bounds_are_no_farther(point: Point, bounds: Rect, segment: Segment)
     )
   }
 }
-
-// Distances are in one consistent order, which a sort or a heap needs.
-pub proof fn order_is_consistent(a: Distance, b: Distance, c: Distance) {
-  claim not (a.is_less_than(b) and b.is_less_than(a))
-  claim if a.is_less_than(c) { a.is_less_than(b) or b.is_less_than(c) }
-}

@@ -135,7 +135,6 @@ fn put_entries(edit image: List<u8>, entries: [Entry]) {
   claim image.size <= old image.size + 25 * entries.size
 
   for at, entry in entries {
-    invariant image == old image + entries[..at].flat_map(entry_bytes)
     invariant image.size <= old image.size + 25 * at
 
     put_entry(edit image, entry)
@@ -147,7 +146,6 @@ fn put_rows(edit image: List<u8>, rows: [Row]) {
   claim image.size <= old image.size + 21 * rows.size
 
   for at, row in rows {
-    invariant image == old image + rows[..at].flat_map(row_bytes)
     invariant image.size <= old image.size + 21 * at
 
     put_row(edit image, row)

@@ -122,8 +122,6 @@ pub proof fn leaf_entries_are_pieces(pages: [Page], node: Node<Entry>) {
 
   claim every entry in node.items {
     if entry is :piece(piece) { has_piece(pages, piece) }
-  } by {
-    if entry is :piece(piece) { copies_are_entries(pages, :piece(piece)) }
   }
 }
 

@@ -426,19 +426,7 @@ proof fn raising_mends(
       prove found.level == root.level and every entry in found.items { root.items.has(entry) }
     } else if other != spatial_root {
       prove node_at(start, other) == found
-      prove node_fits(start, found)
-      prove every entry in found.items { item_of(entry) != :link(spatial_root) }
     }
-  }
-
-  prove raised.items == [raised.items[0], raised.items[1]]
-  prove every item: Item {
-    count_in(raised.items, item)
-      == one_if(item == item_of(raised.items[0])) + one_if(item == item_of(raised.items[1]))
-  }
-
-  prove every item: Item {
-    copies(end, item) == copies(start, item) + count_in(raised.items, item)
   }
 
   prove every item: Item {
@@ -524,7 +512,6 @@ proof fn dissolving_mends(
     count_in(mended.items, item) + one_if(item == :link(number)) == count_in(node.items, item)
   }
 
-  prove count_in(node.items, :link(number)) <= copies(start, :link(number))
   prove every entry in mended.items { node.items.has(entry) and item_of(entry) != :link(number) }
   prove every entry in child.items {
     item_of(entry) != :link(number) and fits(start, entry, child.level)
@@ -598,17 +585,9 @@ proof fn lowering_mends(before: [Page], freed: [Page], only: PageNumber, child: 
   } by {
     found = node_at(end, other) else child
     prove node_at(before, if other == spatial_root { only } else { other }) == found
-    prove every entry in found.items {
-      item_of(entry) != :link(only)
-        and item_of(entry) != :link(spatial_root)
-        and fits(before, entry, found.level)
-    }
   }
 
   prove every item: Item { count_in(root.items, item) == one_if(item == :link(only)) }
-  prove every item: Item {
-    links_owed(end, item) + one_if(item == :link(only)) == links_owed(before, item)
-  }
 
   prove has_same_items(before, end)
 }

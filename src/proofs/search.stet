@@ -96,29 +96,6 @@ spec fn queues(
 
 proof fn candidates_are_ordered(candidates: [Candidate]) {
   claim is_strict_weak_order(candidates, comes_before)
-
-  prove every a in candidates {
-    every b in candidates {
-      every c in candidates {
-        not (comes_before(a, b) and comes_before(b, a))
-          and (not comes_before(a, c) or comes_before(a, b) or comes_before(b, c))
-      }
-    }
-  } by {
-    three_are_ordered(a, b, c)
-  }
-}
-
-proof fn three_are_ordered(a: Candidate, b: Candidate, c: Candidate) {
-  claim not (comes_before(a, b) and comes_before(b, a))
-  claim not comes_before(a, c) or comes_before(a, b) or comes_before(b, c)
-
-  distance.order_is_consistent(a.distance, b.distance, c.distance)
-  distance.order_is_consistent(b.distance, c.distance, a.distance)
-  distance.order_is_consistent(c.distance, a.distance, b.distance)
-  distance.order_is_consistent(b.distance, a.distance, c.distance)
-  distance.order_is_consistent(a.distance, c.distance, b.distance)
-  distance.order_is_consistent(c.distance, b.distance, a.distance)
 }
 
 // The candidate is the piece itself, or a page above it that's no farther away.
@@ -162,28 +139,6 @@ spec fn queues_all(
 }
 
 // A page in a tie would have come first, so what's still on one is strictly farther away.
-proof fn first_is_unbeaten(
-  first: Candidate,
-  queue: [Candidate],
-  piece: Piece,
-  pages: [Page],
-  point: Point,
-) {
-  require is_minimum(first, queue, comes_before)
-  claim if first.target is :asset(id) and is_queued(piece, queue, pages, point) {
-    not beats(piece, id, first.distance, point)
-  }
-
-  own = distance.to_segment(point, piece.segment)
-  prove every candidate in queue {
-    if first.target is :asset(id) and stands_for(candidate, piece, pages, point) {
-      not beats(piece, id, first.distance, point)
-    }
-  } by {
-    distance.order_is_consistent(first.distance, own, candidate.distance)
-  }
-}
-
 proof fn first_beats_the_rest(pager: Pager, first: Candidate, queue: [Candidate], point: Point) {
   require is_minimum(first, queue, comes_before)
   claim every stored: List<Page> {
@@ -192,7 +147,5 @@ proof fn first_beats_the_rest(pager: Pager, first: Candidate, queue: [Candidate]
         not beats(piece, id, first.distance, point)
       }
     }
-  } by {
-    first_is_unbeaten(first, queue, piece, pager.view(stored), point)
   }
 }

@@ -1,11 +1,5 @@
 part of soundness
 
-proof fn copies_are_entries(pages: [Page], item: Item) {
-  claim (copies(pages, item) > 0) == any number in 0..pages.size {
-    node_at(pages, number) is some(node) and any entry in node.items { item_of(entry) == item }
-  }
-}
-
 // Each page but the root has a parent one level up, and levels can't go up for ever.
 proof fn climb(pages: [Page], root: Node<Entry>, number: Int, piece: Piece) {
   require is_sound(pages), node_at(pages, spatial_root) == root
@@ -15,7 +9,6 @@ proof fn climb(pages: [Page], root: Node<Entry>, number: Int, piece: Piece) {
 
   if number != spatial_root {
     link = Item.link(u32(number))
-    copies_are_entries(pages, link)
     prove every parent in 0..pages.size {
       if node_at(pages, parent) is some(above)
           and any entry in above.items { item_of(entry) == link } {
@@ -34,7 +27,6 @@ proof fn leads_to_stored(pages: [Page], entry: Entry, level: u8, piece: Piece) {
 
   decreases level
 
-  copies_are_entries(pages, :piece(piece))
   if entry is :child(_, number) and node_at(pages, number) is some(child) and child.level < level {
     prove every below in child.items {
       if leads_to(pages, below, child.level, piece) { has_piece(pages, piece) }
@@ -48,7 +40,6 @@ proof fn root_leads_to(pages: [Page], root: Node<Entry>, piece: Piece) {
   require is_sound(pages), node_at(pages, spatial_root) == root
   claim is_under(pages, root, piece) == has_piece(pages, piece)
 
-  copies_are_entries(pages, :piece(piece))
   if has_piece(pages, piece) {
     prove every number in 0..pages.size {
       if node_at(pages, number) is some(node) and is_under(pages, node, piece) {
