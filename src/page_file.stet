@@ -34,6 +34,14 @@ pub fn create(folder: Path, images: [u8]) {
 // Waits for its turn. A writer first finishes any commit that was interrupted. A reader changes
 // nothing, and reads that commit's pages from the log, so it works even on a full disk.
 pub fn PageFile.open(folder: Path, access: Access) -> PageFile {
+  claim if succeeds and access is :reading {
+    any read_log(_, _) returned logged { result.logged == logged }
+  }
+
+  claim if succeeds and access is :writing {
+    PageFile.apply_log returned _ and result.logged is none
+  }
+
   if not io.exists("{folder}/pages") { fail StoreError.no_store }
   lock = io.lock("{folder}/", shared: access is :reading)
   file = match access {

@@ -27,6 +27,8 @@ pub fn change(folder: Path, edits: [Edit]) -> Saved {
     make_edit.calls.size == edits.size and not make_edit failed _
   }
 
+  claim if succeeds { Pager.commit returned _ }
+
   // If the R-tree was sound, so is the one that's saved, whatever the edits were.
   claim before Pager.commit(edited) {
     every stored: List<Page> {
