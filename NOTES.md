@@ -31,4 +31,7 @@
   change, and further edits fail until there's room to apply it.
 - The file of pages never shrinks. To compact a store, load its listing into a new one, with `add `
   before each line.
-- A log that's damaged, or is from another point in the store's history, stops every command.
+- A log that's damaged, or is from another point in the store's history, stops every command. Its
+  place in that history is told by its commit number and the size of the pages. So a log from
+  another store with the same number isn't noticed, and nor is an old one beside a damaged header.
+- `init` refuses a folder that has a log, even if its pages are gone.

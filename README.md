@@ -59,24 +59,49 @@ memory and 85 MB of disk. A small search or a single edit then took 2 to 20 ms.
 
 ## What's proved, and what's only tested
 Proved:
-- A segment is said to touch a rectangle exactly when some place on it is in the rectangle. The
-  distance to a segment is exactly the least to any place on it, and can't overflow. Distances are
-  compared exactly, and rounded to the nearest centimeter.
-- A trail's entries are exactly the segments between its points.
-- The rectangle that's worked out for a page covers its entries. If it misses an area, so do the
-  segments that it covers, and it's never farther from a point than they are.
-- Splitting an R-tree page's entries loses and repeats none, and leaves neither half too empty.
-- Decoding a page can't panic, whatever bytes it holds.
-- A batch is committed only after each of its edits has succeeded. Applying a log removes it only
-  after syncing the pages, and writes none after that sync. That it writes the right ones is only
+- **Geometry.** A segment is said to touch a rectangle exactly when some place on it is in the
+  rectangle. The distance to a segment is exactly the least to any place on it, and can't overflow.
+  Distances are compared exactly, and rounded to the nearest centimeter. A trail's entries are
+  exactly the segments between its points.
+- **Edits keep the R-tree sound.** Sound means that each of its pages but the root has exactly one
+  link, from one level up, whose rectangle covers the page (src/soundness.stet). A new store's tree
+  is sound, and a batch that starts from a sound tree commits one.
+- **No entry is lost or repeated.** Adding or removing an asset adds or removes just its own
+  entries, whatever splits and reinsertions that takes. A split leaves neither half too empty. The
+  catalog never changes a page of the R-tree, and only a free or a new page is handed out.
+- **Searches of a sound tree are exact.** An area search gives the ids that checking every entry
+  would, once each and in order. A nearest search gives the ids and distances that measuring to
+  every entry would, in the same order. These claims are on the functions that main calls.
+- **Pages and logs read back as they were written.** Decoding a page can't panic, whatever bytes it
+  holds.
+- **Commits.** A batch is committed only after each of its edits has succeeded, and one that changes
+  a page succeeds only once its log is saved. The log has the next commit number, the header, and
+  each changed page. A page that's in the log is read from there. Applying a log writes each of its
+  images to its own page, and no others, and then syncs them before it removes the log.
+
+Where those proofs stop:
+- The claims about the R-tree are each about one command, and suppose that every page it reads comes
+  from one unchanging set of pages. They cover the cache. That the next command reads the pages
+  which this one created or committed rests on the files and the lock, and is only tested.
+- They cover edits and searches that succeed. That a sound store never reports damage is only
   tested.
+- The catalog's contents are only tested. It gives a removal the entries to remove, and a search the
+  kind and points to print for each id. So it's only tested that the two trees hold the same assets,
+  and that each edit does to them what was asked.
+- They begin and end at src/store.stet. Reading the command line, printing the answer and choosing
+  the exit code are only tested.
 
 Only tested:
-- That whole searches agree with checking every asset, and that edits keep both trees sound. Random
-  edits and searches are compared with a plain model, and `check` runs after each batch.
+- Whole edits and searches, which are compared with a plain model, with `check` after each batch.
+- That the trees work as indexes. In a park of nearly 700 pages, a small search or an edit may read
+  30 at most. That pages stay full enough is tested too.
 - Crash safety as a whole. A simulation tries a kill, a power cut and a failing disk at each file
   operation of a split, a reinsertion and a recovery. test/kill.py kills the real program.
-- That commands which run at once take turns, and that pages and text read back as they were written.
+- That commands which run at once take turns, and that text reads back as it was written.
+- That damage is reported: a changed byte, a log from another point in the store's history, a link
+  that leads in a circle or into the other tree, and what `check` looks for.
 
-Checked as it runs: the checksum of each page and log that's read. A page that's intact but out of
-date, as from a backup that was copied during an edit, can only be found by `check`.
+Checked as it runs: the checksum of each page and log that's read, that a log's commit number fits
+the pages, that each link leads one level down, and that a page fits the layout before it's saved. A
+page that's intact but out of date, as from a backup that was copied during an edit, may only be
+found by `check`.
