@@ -501,6 +501,8 @@ proof fn dissolving_mends(
   require mended.level == node.level, is_permutation(mended.items + [node.items[at]], node.items)
   require orphans == child.items.map(entry => Orphan { entry, level: child.level })
 
+  require after.size <= 1 << 32
+
   claim is_child_left(before, after, here, mended, number, child, orphans)
 
   start = with_node(before, number, child)
@@ -571,6 +573,8 @@ proof fn lowering_mends(before: [Page], freed: [Page], only: PageNumber, child: 
       and page == only,
     node_at(before, only) == child
   require is_update(before, freed, only, none)
+
+  require freed.size <= 1 << 32
 
   claim is_nearly_sound(with_node(freed, spatial_root, child))
     and has_same_items(before, with_node(freed, spatial_root, child))
