@@ -238,6 +238,29 @@ test "pages that missed a commit before the log's stop every command" with scena
   })
 }
 
+test "a log stops every command if the pages were swapped for another store's" with scenarios {
+  with_half_applied_change(() => {
+    // Like the pages that the log was made for, these have had one commit.
+    benches = List.filled_by(99, n => "add {n} bench {n},0\n").join("")
+    expect run_command("other init --fanout 4").exit_code == 0
+    expect run_command("other apply", input: benches).exit_code == 0
+    write_file("park/pages", read_file_bytes("other/pages") else panic("the store exists"))
+    expect_log_stops_every_command()
+  })
+}
+
+test "an old log stops every command, even beside a damaged header" with scenarios {
+  with_half_applied_change(() => {
+    old_log = saved_file("log")
+    expect park("add 100 bench 1,2") == ""
+    var damaged = saved_file("pages")
+    damaged[9] ^= 1
+    write_file("park/pages", damaged)
+    write_file("park/log", old_log)
+    expect_log_stops_every_command()
+  })
+}
+
 table Concurrent | arguments: Str {
   add            | "park add 9 bench 1,2"
   move           | "park move 0 8,8"
