@@ -187,6 +187,84 @@ test "stale pages never cause a crash, or a wrong search once check has passed" 
   }
 }
 
+// ## Files that don't belong together
+
+// A copy of the file of pages, and the assets that it holds.
+data Backup { file: List<u8>, plain: Map<Int, Asset> }
+
+fn back_up(plain: Map<Int, Asset>) -> Backup { Backup { file: Fs.files["park/pages"], plain } }
+
+// Restores the backup, and commits up to `most` edits to it.
+fn edited(edit rng: Rng, spread: Spread, backup: Backup, most: Int) -> Backup {
+  Fs.files["park/pages"] = backup.file
+  var plain = copy backup.plain
+  edits = List.filled_by(1 + rng.below(most), _ => next_edit(edit rng, spread, edit plain))
+  expect change("park", edits) == :applied
+  back_up(plain)
+}
+
+fn new_park(edit rng: Rng, spread: Spread) -> Backup {
+  create("park", 4)
+  edited(edit rng, spread, back_up(Map()), 40)
+}
+
+fn recovers() -> Bool {
+  before = copy Fs.files
+  recover("park") catch Damage(_) {
+    expect Fs.files == before
+    return false
+  }
+
+  true
+}
+
+test "whatever pages a log is put beside, it harms no asset that its own edits left alone" (
+  seed: u32,
+  spread: Spread,
+) {
+  set_time_limit(120s)
+  var rng = random.new(seed)
+  start = new_park(edit rng, spread)
+  before = edited(edit rng, spread, start, 5)
+
+  var plain = copy before.plain
+  edits = List.filled_by(1 + rng.below(5), _ => next_edit(edit rng, spread, edit plain))
+  named = edits.map(asked => match asked {
+    :add(asset) => asset.id
+    :move(id, _) | :remove(id) => id
+  })
+
+  Disk.resize.answer_next(:failed(:full))
+  expect change("park", edits) is :only_logged(_)
+  log = copy Fs.files["park/log"]
+  recover("park")
+  after = back_up(plain)
+
+  // The pages just before and after the log, and from the past, the future and two other copies.
+  var backups: List<Backup> = [before, after, start]
+  for origin in [after, before, start] { backups.push(edited(edit rng, spread, origin, 9)) }
+  for backup in backups {
+    for is_header_damaged in [false, true] {
+      Fs.files["park/pages"] = backup.file
+      Fs.files["park/log"] = log
+      if is_header_damaged { Fs.files["park/pages"][9] ^= 1 }
+      if backup == before or backup == after {
+        expect recovers() and Fs.files["park/pages"] == after.file
+      } else if recovers() {
+        kept = backup.plain.values().filter(asset => not named.has(asset.id))
+        everywhere = Rect.spanning(
+          Point { x: -spread.reach, y: -spread.reach },
+          Point { x: spread.reach, y: spread.reach },
+        )
+
+        for found in [all("park"), in_area("park", everywhere, none)] {
+          expect found.filter(asset => not named.has(asset.id)) == kept.sorted_by(asset => asset.id)
+        }
+      }
+    }
+  }
+}
+
 // ## The trees as indexes
 // A search that read every page would still give the right answers, so these count what is read.
 
