@@ -31,7 +31,8 @@
   change, and further edits fail until there's room to apply it.
 - The file of pages never shrinks. To compact a store, load its listing into a new one, with `add `
   before each line.
-- A log that's damaged, or is from another point in the store's history, stops every command. Its
-  place in that history is told by its commit number and the size of the pages. So a log from
-  another store with the same number isn't noticed, and nor is an old one beside a damaged header.
+- A log that's damaged, or doesn't belong to the pages, stops every command and changes nothing. It
+  belongs if each page that it would overwrite or cut off is as its commit found it, as its commit
+  wrote it, or torn. So the wrong log gets by only if the header and both roots are damaged, or if
+  the store has never been edited.
 - `init` refuses a folder that has a log, even if its pages are gone.

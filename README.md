@@ -52,7 +52,8 @@ either completely or not at all, and `show` tells you which.
   reinserted. A B+tree in the same file finds assets by id (src/catalog.stet).
 - **The log.** A change is worked out in memory, with all its splits and reinsertions. Its new pages
   are saved whole as `STORE/log`, which commits it. They're then written in place and synced, and
-  the log is removed. Recovery just repeats those last steps (src/page_file.stet).
+  the log is removed. Recovery just repeats those last steps (src/page_file.stet). The log also has
+  the checksums of the pages that it replaces, so it isn't replayed over any others.
 
 On the machine it was written on, loading a million assets in one batch took 9 s, some 350 MB of
 memory and 85 MB of disk. A small search or a single edit then took 2 to 20 ms.
@@ -98,10 +99,10 @@ Only tested:
 - Crash safety as a whole. A simulation tries a kill, a power cut and a failing disk at each file
   operation of a split, a reinsertion and a recovery. test/kill.py kills the real program.
 - That commands which run at once take turns, and that text reads back as it was written.
-- That damage is reported: a changed byte, a log from another point in the store's history, a link
-  that leads in a circle or into the other tree, and what `check` looks for.
+- That damage is reported: a changed byte, a log from another store or another point in this one's
+  history, a link that leads in a circle or into the other tree, and what `check` looks for.
 
-Checked as it runs: the checksum of each page and log that's read, that a log's commit number fits
+Checked as it runs: the checksum of each page and log that's read, that a log belongs to
 the pages, that each link leads one level down, and that a page fits the layout before it's saved. A
 page that's intact but out of date, as from a backup that was copied during an edit, may only be
 found by `check`.

@@ -12,6 +12,9 @@ pub data Commit {
   number: Size,         // the header's `commit_count` after this commit
   old_page_count: u32,  // every page from here on is among the images
   images: Map<PageNumber, List<u8>>,
+
+  // Of the pages that the images replace. Logs from before this field was added have none.
+  old_checksums: Map<PageNumber, u32>? = none,
 }
 
 Commit is Bytes { is_saved = true }
@@ -19,7 +22,13 @@ Commit is Bytes { is_saved = true }
 // Readers share a store, and a writer has it to itself.
 pub type Access = reading | writing
 
-pub type PageFile { folder: Path, lock: io.Lock, file: io.File, logged: Commit? }
+pub type PageFile {
+  folder: Path,
+  lock: io.Lock,
+  file: io.File,
+  logged: Commit?,
+  checksums: Map<PageNumber, u32> = Map(),  // of the pages that have been read from `file`
+}
 
 pub type StoreError = no_store | store_exists
 
@@ -105,13 +114,38 @@ fn decode_log(saved: [u8]) -> Commit? {
   bytes.try_decode<Commit>(body)
 }
 
-// This is false if, say, an old copy of the pages was restored beside a newer log.
+// This is false if, say, a backup or another store's pages were put beside the log.
 fn can_replay(commit: Commit, file: io.File) -> Bool {
-  if file.size() < offset(commit.old_page_count) { return false }
+  size = file.size()
+  if size < offset(commit.old_page_count) or not has_number_for(commit, file) { return false }
 
-  // A crash may have torn the header, and then the log is all there is to go by.
+  // A replay overwrites these pages, and cuts off the rest.
+  for number, _ in commit.images {
+    if number < commit.old_page_count and not may_replace(commit, file, number) { return false }
+  }
+
+  for number in Int(commit.old_page_count)..size / page_size {
+    if not may_replace(commit, file, u32(number)) { return false }
+  }
+
+  true
+}
+
+fn has_number_for(commit: Commit, file: io.File) -> Bool {
+  // A crash may have torn the header, and then the other pages are all there is to go by.
   page = pages.decode(header_page, read_image(file, header_page)) catch Damage(_) { return true }
   page is :header(header) and commit.number - 1 <= header.commit_count <= commit.number
+}
+
+// A crash leaves a page torn, as the commit wrote it, or as the commit found it. Any other page
+// holds another commit's changes. Each commit stamps the header and both roots, so any one of those
+// that's intact is enough to tell.
+fn may_replace(commit: Commit, file: io.File, number: PageNumber) -> Bool {
+  found = read_image(file, number)
+  if not pages.is_intact(number, found) or commit.images.get(number) == found { return true }
+
+  old_checksums = commit.old_checksums else return number < commit.old_page_count
+  old_checksums.get(number) == pages.saved_checksum(found)
 }
 
 fn offset(number: PageNumber) -> Int { Int(number) * page_size }
@@ -120,7 +154,7 @@ fn read_image(file: io.File, number: PageNumber) -> List<u8> {
   file.read_exact(offset(number), page_size) else fail pages.damage(number, "is missing")
 }
 
-pub fn PageFile.read(self, number: PageNumber) -> List<u8> {
+pub fn PageFile.read(edit self, number: PageNumber) -> List<u8> {
   // A page that's in the log is never read from the file, where it may be old or torn.
   claim if @logged is some(commit) and commit.images.get(number) is some(image) {
     succeeds and result == image
@@ -129,7 +163,16 @@ pub fn PageFile.read(self, number: PageNumber) -> List<u8> {
   claim before io.File.read_exact(_, at, size) { at == number * page_size and size == page_size }
 
   if @logged is some(commit) and commit.images.get(number) is some(image) { return image }
-  read_image(@file, number)
+  image = read_image(@file, number)
+  @checksums[number] = pages.saved_checksum(image)
+  image
+}
+
+// The checksums that these pages have in the file. A page that was read isn't read again.
+pub fn PageFile.checksums_of(self, numbers: [PageNumber]) -> Map<PageNumber, u32> {
+  Map.of(numbers, number => {
+    (number, @checksums.get(number) else pages.saved_checksum(read_image(@file, number)))
+  })
 }
 
 // Once this returns, the commit survives any crash. If it fails, it may have happened or not.
@@ -177,6 +220,7 @@ pub fn PageFile.apply_log(edit self) {
   }
 
   commit = @logged else return
+  @checksums.clear()
 
   // If an earlier try's sync failed, the blocks that it added can stay lost even when they're
   // written again. Cutting them off first gets new ones.

@@ -26,7 +26,7 @@ fn log_only(number: Size) {
 fn recover() { _ = PageFile.open("park", :writing) }
 
 fn reads_as(number: Size) -> Bool {
-  file = PageFile.open("park", :reading)
+  var file = PageFile.open("park", :reading)
   for at, image in images_after(number) {
     if file.read(u32(at)) != image { return false }
   }

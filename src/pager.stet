@@ -71,12 +71,12 @@ pub fn Pager.open(folder: Path, access: Access) -> Pager {
     if succeeds and reads_match(stored) and is_whole(stored) { result.sees(stored, stored) }
   }
 
-  file = PageFile.open(folder, access)
-  :header(header) = load(file, header_page) else fail damage(header_page, "isn't a header")
+  var file = PageFile.open(folder, access)
+  :header(header) = load(edit file, header_page) else fail damage(header_page, "isn't a header")
   Pager { file, header, old_page_count: header.page_count }
 }
 
-fn load(file: PageFile, number: PageNumber) -> Page { pages.decode(number, file.read(number)) }
+fn load(edit file: PageFile, number: PageNumber) -> Page { pages.decode(number, file.read(number)) }
 
 // A page other than a root is too empty with fewer items than this.
 pub fn Pager.min_fill(self) -> Int { max(2, @header.fanout * 2 / 5) }
@@ -92,7 +92,7 @@ pub fn Pager.read(edit self, number: PageNumber) -> Page {
   if @changed.get(number) is some(page) { return page }
   if @cached.get(number) is some(page) { return page }
 
-  page = load(@file, number)
+  page = load(edit @file, number)
   if @cached.size >= max_cached_pages { @cached.clear() }
   @cached[number] = page
   page
@@ -172,14 +172,21 @@ pub fn Pager.commit(take self) -> Saved {
 
   @header.commit_count += 1
   @write(header_page, :header(@header))
-  images = encode_all(take @changed)
-  @file.log(Commit { number: @header.commit_count, old_page_count: @old_page_count, images })
+  images = encode_all(take @changed, u64(Random.below(Int.max_value())))
+  old_checksums = @file.checksums_of(images.keys().filter(number => number < @old_page_count))
+  @file.log(Commit {
+    number: @header.commit_count,
+    old_page_count: @old_page_count,
+    images,
+    old_checksums,
+  })
+
   @file.apply_log() catch e { return :only_logged(e) }
   :applied
 }
 
 // Goes in the order of the file, and drops each page as it goes, to save memory.
-fn encode_all(take changed: Map<PageNumber, Page>) -> Map<PageNumber, List<u8>> {
+fn encode_all(take changed: Map<PageNumber, Page>, stamp: u64) -> Map<PageNumber, List<u8>> {
   claim every number, page in changed {
     result.get(number) is some(image) and pages.is_image_of(image, number, page)
   }
@@ -198,7 +205,7 @@ fn encode_all(take changed: Map<PageNumber, Page>) -> Map<PageNumber, List<u8>> 
     }
 
     page = changed.swap_remove(number) else panic("the number is one of its keys")
-    images[number] = pages.encode(number, page)
+    images[number] = pages.encode(number, page, stamp)
   }
 
   images

@@ -7,6 +7,9 @@
 //                  or else bounds:16 page:4
 //     catalog      level:1 count:2, then for each row id:8 position:4, followed by kind:1 point:8
 //                  at level 0, or else page:4
+//
+// The last 8 bytes are a stamp, which each commit draws at random. Nothing decodes it. It's there
+// so that two commits never write the same image, even of a page that holds the same things.
 import crc
 import cursor { Cursor }
 import ./assets { Id, Kind, Piece }
@@ -55,6 +58,12 @@ const signature = "PARKMAP1"
 // Starting from the page's number catches a good page that's in the wrong place.
 fn checksum(number: PageNumber, image: [u8]) -> u32 { crc.crc32(number, image[4..]) }
 
+pub fn is_intact(number: PageNumber, image: [u8]) -> Bool {
+  image.size == page_size and image.le32(0) == checksum(number, image)
+}
+
+pub fn saved_checksum(image: [u8]) -> u32 { image.le32(0) else panic("the image is a whole page") }
+
 // Any other page would read back as something else, or not at all.
 pub fn fits_layout(page: Page) -> Bool {
   match page {
@@ -75,20 +84,21 @@ fn suit_level(entries: [Entry], level: u8) -> Bool {
 }
 
 // A page reads back as it was written.
-pub proof fn page_reads_back(number: PageNumber, page: Page) {
+pub proof fn page_reads_back(number: PageNumber, page: Page, stamp: u64) {
   require fits_layout(page)
-  claim decode(number, encode(number, page)) == page
+  claim decode(number, encode(number, page, stamp)) == page
 }
 
 // A commit encodes all of its pages before it saves any, so a bad one can't reach the disk.
-pub fn encode(number: PageNumber, page: Page) -> List<u8> {
+pub fn encode(number: PageNumber, page: Page, stamp: u64 = 0) -> List<u8> {
   require fits_layout(page)
   claim never panics
   claim is_image_of(result, number, page)
 
   var image = List.filled(4, u8(0))
   put_page(edit image, page)
-  image.grow_by(page_size - image.size, 0)
+  image.grow_by(page_size - 8 - image.size, 0)
+  image.put_le64(stamp)
   image.store_le32(0, checksum(number, image))
   image
 }
@@ -102,7 +112,7 @@ pub spec fn is_image_of(image: [u8], number: PageNumber, page: Page) -> Bool {
 
 fn put_page(edit image: List<u8>, page: Page) {
   proved require fits_layout(page)
-  claim image == old image + page_bytes(page) and page_bytes(page).size <= page_size - 4
+  claim image == old image + page_bytes(page) and page_bytes(page).size <= page_size - 4 - 8
 
   match page {
     :header(header) => {
@@ -200,9 +210,7 @@ pub fn decode(number: PageNumber, image: [u8]) -> Page {
     if is_image_of(image, number, page) { succeeds and result == page }
   }
 
-  if image.size != page_size or image.le32(0) != checksum(number, image) {
-    fail damage(number, "fails its checksum")
-  }
+  if not is_intact(number, image) { fail damage(number, "fails its checksum") }
 
   var input = cursor.new(image[4..])
   read_page(edit input) catch _ { fail damage(number, "isn't in this version's layout") }

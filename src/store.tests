@@ -1,3 +1,5 @@
+import clock { FakeRandom }
+import io
 import random { Rng }
 import system { FakeDisk }
 import ./model
@@ -6,6 +8,9 @@ import ./placement
 import ./samples { Spread }
 
 with Fs, Disk, FileInfo, FileControl = FakeDisk.new()
+
+// Generated numbers favor small values, so two commits would often draw the same stamp.
+with Random = FakeRandom.new()
 
 // Picks an edit that's allowed, and makes it in the plain map.
 fn next_edit(edit rng: Rng, spread: Spread, edit plain: Map<Int, Asset>) -> Edit {
@@ -218,22 +223,13 @@ fn recovers() -> Bool {
   true
 }
 
-test "whatever pages a log is put beside, it harms no asset that its own edits left alone" (
-  seed: u32,
-  spread: Spread,
-) {
-  set_time_limit(120s)
+fn expect_log_suits_only_its_own_pages(seed: u32, spread: Spread) {
   var rng = random.new(seed)
   start = new_park(edit rng, spread)
   before = edited(edit rng, spread, start, 5)
 
   var plain = copy before.plain
   edits = List.filled_by(1 + rng.below(5), _ => next_edit(edit rng, spread, edit plain))
-  named = edits.map(asked => match asked {
-    :add(asset) => asset.id
-    :move(id, _) | :remove(id) => id
-  })
-
   Disk.resize.answer_next(:failed(:full))
   expect change("park", edits) is :only_logged(_)
   log = copy Fs.files["park/log"]
@@ -250,19 +246,39 @@ test "whatever pages a log is put beside, it harms no asset that its own edits l
       if is_header_damaged { Fs.files["park/pages"][9] ^= 1 }
       if backup == before or backup == after {
         expect recovers() and Fs.files["park/pages"] == after.file
-      } else if recovers() {
-        kept = backup.plain.values().filter(asset => not named.has(asset.id))
-        everywhere = Rect.spanning(
-          Point { x: -spread.reach, y: -spread.reach },
-          Point { x: spread.reach, y: spread.reach },
-        )
-
-        for found in [all("park"), in_area("park", everywhere, none)] {
-          expect found.filter(asset => not named.has(asset.id)) == kept.sorted_by(asset => asset.id)
-        }
+      } else {
+        expect not recovers()
       }
     }
   }
+}
+
+test "a log is replayed over its own pages, and no others" (seed: u32, spread: Spread) {
+  set_time_limit(120s)
+  expect_log_suits_only_its_own_pages(seed, spread)
+}
+
+// With this seed, the log puts a page of the catalog back just as it was two commits before.
+test "an older page isn't taken for the log's own because it holds the same rows" {
+  expect_log_suits_only_its_own_pages(1820882887, :crowded)
+}
+
+test "a log is replayed wherever the power failed, even if that garbled the pages" (seed: u32) {
+  var rng = random.new(seed)
+  var plain = new_park(edit rng, :ordinary).plain
+  edits = List.filled_by(9, _ => next_edit(edit rng, :ordinary, edit plain))
+  Disk.resize.answer_next(:failed(:full))
+  expect change("park", edits) is :only_logged(_)
+
+  Fs.garbles_torn_writes = true
+  for _ in 0..3 {
+    Disk.power_loss_after = rng.below(40)
+    recover("park") catch io.Error(_) {}
+    Disk.restart(rng.below(9))
+  }
+
+  recover("park")
+  expect_same_answers(edit rng, :ordinary, plain)
 }
 
 // ## The trees as indexes
