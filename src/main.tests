@@ -261,6 +261,25 @@ test "an old log stops every command, even beside a damaged header" with scenari
   })
 }
 
+test "an edit doesn't cut off pages that an old header leaves out" with scenarios {
+  with_row_of_trees(30, () => {
+    old_header = copy saved_file("pages")[..pages.page_size]
+    expect park("apply", input: List.filled_by(9, n => "add {n + 30} tree 99,{n}\n").join("")) == ""
+    mixed = old_header + saved_file("pages")[pages.page_size..]
+    write_file("park/pages", mixed)
+    expect run_command("park move 1 1,1.5").exit_code == 4 and saved_file("pages") == mixed
+  })
+}
+
+test "an edit isn't saved to a file that was cut short" with scenarios {
+  with_row_of_trees(31, () => {
+    var cut = saved_file("pages")
+    cut.truncate(cut.size - pages.page_size)
+    write_file("park/pages", cut)
+    expect run_command("park add 100 tree 0,0").exit_code == 4 and saved_file("pages") == cut
+  })
+}
+
 table Concurrent | arguments: Str {
   add            | "park add 9 bench 1,2"
   move           | "park move 0 8,8"
