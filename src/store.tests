@@ -281,6 +281,25 @@ test "a log is replayed wherever the power failed, even if that garbled the page
   expect_same_answers(edit rng, :ordinary, plain)
 }
 
+test "a file of any length but its header's is reported, and left as it is" (
+  seed: u32,
+  spread: Spread,
+) {
+  var rng = random.new(seed)
+  park = new_park(edit rng, spread)
+  (point, added) = (samples.point(edit rng, spread), samples.asset(edit rng, spread, 99))
+  for difference in [1, page_size, 1 + rng.below(park.file.size)] {
+    shorter = copy park.file[..park.file.size - difference]
+    for file in [shorter, park.file + List.filled(difference, u8(0))] {
+      Fs.files["park/pages"] = file
+      expect change("park", [:add(added)]) fails Damage { .. }
+      expect nearest("park", point, 1, none) fails Damage { .. }
+      expect check("park") fails Damage { .. }
+      expect Fs.files.keys() == ["park/pages"] and Fs.files["park/pages"] == file
+    }
+  }
+}
+
 // ## The trees as indexes
 // A search that read every page would still give the right answers, so these count what is read.
 
