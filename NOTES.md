@@ -35,4 +35,5 @@
   belongs if each page that it would overwrite or cut off is as its commit found it, as its commit
   wrote it, or torn. So the wrong log gets by only if the header and both roots are damaged, or if
   the store has never been edited.
+- A file of pages that's longer or shorter than its header says stops every command too.
 - `init` refuses a folder that has a log, even if its pages are gone.

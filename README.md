@@ -99,8 +99,9 @@ Only tested:
 - Crash safety as a whole. A simulation tries a kill, a power cut and a failing disk at each file
   operation of a split, a reinsertion and a recovery. test/kill.py kills the real program.
 - That commands which run at once take turns, and that text reads back as it was written.
-- That damage is reported: a changed byte, a log from another store or another point in this one's
-  history, a link that leads in a circle or into the other tree, and what `check` looks for.
+- That damage is reported: a changed byte, a file of the wrong length, a log from another store or
+  another point in this one's history, a link that leads in a circle or into the other tree, and
+  what `check` looks for.
 
 Checked as it runs: the checksum of each page and log that's read, that a log belongs to
 the pages, that each link leads one level down, and that a page fits the layout before it's saved. A

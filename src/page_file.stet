@@ -154,6 +154,14 @@ fn read_image(file: io.File, number: PageNumber) -> List<u8> {
   file.read_exact(offset(number), page_size) else fail pages.damage(number, "is missing")
 }
 
+// Only a commit that's still in the log excuses any other size.
+pub fn PageFile.check_size(self, page_count: u32) {
+  (size, expected) = (@file.size(), offset(page_count))
+  if @logged is none and size != expected {
+    fail Damage { problem: "the file of pages has {size} bytes, but its header says {expected}" }
+  }
+}
+
 pub fn PageFile.read(edit self, number: PageNumber) -> List<u8> {
   // A page that's in the log is never read from the file, where it may be old or torn.
   claim if @logged is some(commit) and commit.images.get(number) is some(image) {

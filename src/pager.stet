@@ -73,6 +73,7 @@ pub fn Pager.open(folder: Path, access: Access) -> Pager {
 
   var file = PageFile.open(folder, access)
   :header(header) = load(edit file, header_page) else fail damage(header_page, "isn't a header")
+  file.check_size(header.page_count)
   Pager { file, header, old_page_count: header.page_count }
 }
 
