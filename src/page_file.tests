@@ -1,4 +1,5 @@
 import system { FakeDisk }
+import tasks
 import ./pages { Header }
 
 with Fs, Disk, FileInfo, FileControl = FakeDisk.new()
@@ -158,4 +159,32 @@ test "readers don't wait for each other" {
   create_first()
   _first = PageFile.open("park", :reading)
   expect reads_as(0)
+}
+
+// Each reader keeps the store open for its time, again and again, for a minute. Returns how long a
+// writer has to wait if it comes after `delay`.
+fn writers_wait(times: [Duration], delay: Duration) -> Duration {
+  create_first()
+  end = Clock.monotonic() + 1m
+  (waited, _) = tasks.all(
+    () => {
+      _ = tasks.sleep(delay)
+      start = Clock.monotonic()
+      _writer = PageFile.open("park", :writing)
+      Clock.monotonic() - start
+    },
+    () => tasks.map(
+      times,
+      time => while Clock.monotonic() < end {
+        _reader = PageFile.open("park", :reading)
+        _ = tasks.sleep(time)
+      },
+    ),
+  )
+
+  waited
+}
+
+test "searches that keep overlapping don't keep an edit out" {
+  expect writers_wait([700ms, 900ms], 1s) < 2s
 }
