@@ -1,3 +1,4 @@
+import random
 import system { FakeDisk }
 import tasks
 import ./pages { Header }
@@ -187,4 +188,13 @@ fn writers_wait(times: [Duration], delay: Duration) -> Duration {
 
 test "searches that keep overlapping don't keep an edit out" {
   expect writers_wait([700ms, 900ms], 1s) < 2s
+}
+
+test "an edit only waits for the searches that were running when it came" (seed: u32) {
+  var rng = random.new(seed)
+  times = List.filled_by(1 + rng.below(8), _ => Duration.from_ms(500 + rng.below(5000)))
+  longest = times.max() else panic("there is a reader")
+
+  // A waiter only tries the lock now and then.
+  expect writers_wait(times, Duration.from_ms(rng.below(9000))) <= longest + 200ms
 }
