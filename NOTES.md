@@ -26,7 +26,8 @@
 - A search that finds nothing prints nothing, and exits with 0.
 - A batch skips lines that are blank or start with `#`. Each edit sees the ones before it, and an
   error names the line. The whole batch is held in memory.
-- Commands wait for each other with no time limit. Searches can run together.
+- Commands wait for each other with no time limit. Searches can run together, but those that come
+  while an edit is waiting go after it.
 - If the disk fills once a change is in the log, the edit warns and exits with 0. Searches see the
   change, and further edits fail until there's room to apply it.
 - The file of pages never shrinks. To compact a store, load its listing into a new one, with `add `

@@ -98,7 +98,8 @@ Only tested:
   30 at most. That pages stay full enough is tested too.
 - Crash safety as a whole. A simulation tries a kill, a power cut and a failing disk at each file
   operation of a split, a reinsertion and a recovery. test/kill.py kills the real program.
-- That commands which run at once take turns, and that text reads back as it was written.
+- That commands which run at once take turns, and that searches can't keep an edit out.
+- That text reads back as it was written.
 - That damage is reported: a changed byte, a file of the wrong length, a log from another store or
   another point in this one's history, a link that leads in a circle or into the other tree, and
   what `check` looks for.

@@ -24,8 +24,8 @@ pub type Access = reading | writing
 
 pub type PageFile {
   folder: Path,
-  lock: io.Lock,
-  file: io.File,
+  gate: io.Lock?,
+  file: io.File,  // which is locked
   logged: Commit?,
   checksums: Map<PageNumber, u32> = Map(),  // of the pages that have been read from `file`
 }
@@ -52,14 +52,20 @@ pub fn PageFile.open(folder: Path, access: Access) -> PageFile {
   }
 
   if not io.exists("{folder}/pages") { fail StoreError.no_store }
-  lock = io.lock("{folder}/", shared: access is :reading)
+
+  // A reader only passes through the gate. A writer keeps it shut, so that no new reader gets ahead
+  // while it waits for the lock on the file.
+  var gate: io.Lock? = io.lock("{folder}/", shared: access is :reading)
   file = match access {
     :reading => io.open("{folder}/pages")
     :writing => io.open_to_write("{folder}/pages", create: false)
   }
 
+  file.lock(shared: access is :reading)
+  if access is :reading { gate = none }
+
   logged = read_log(folder, file)
-  var opened = PageFile { folder, lock, file, logged }
+  var opened = PageFile { folder, gate, file, logged }
   if access is :writing { opened.apply_log() }
   opened
 }
