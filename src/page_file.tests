@@ -198,3 +198,19 @@ test "an edit only waits for the searches that were running when it came" (seed:
   // A waiter only tries the lock now and then.
   expect writers_wait(times, Duration.from_ms(rng.below(9000))) <= longest + 200ms
 }
+
+test "a commit stays with its own store, even if another takes that store's name" {
+  create_first()
+  var moved = PageFile.open("park", :writing)
+  io.rename("park", "old")
+
+  // This store has a commit that's saved, but so far only in its log.
+  create_first()
+  log_only(1)
+  log_only(2)
+
+  moved.log(commit_number(1))
+  expect Fs.files.has("old/log") and reads_as(2)
+  moved.apply_log()
+  expect not Fs.files.has("old/log") and reads_as(2)
+}
