@@ -37,4 +37,6 @@
   wrote it, or torn. So the wrong log gets by only if the header and both roots are damaged, or if
   the store has never been edited.
 - A file of pages that's longer or shorter than its header says stops every command too.
+- If a store's folder is moved during an edit, the edit is saved in the moved store. The folder may
+  be a link, but the files in it may not.
 - `init` refuses a folder that has a log, even if its pages are gone.

@@ -8,6 +8,8 @@ import crc
 import io
 import ./pages { Damage, PageNumber, header_page, page_size }
 
+const log_name = "log"
+
 pub data Commit {
   number: Size,         // the header's `commit_count` after this commit
   old_page_count: u32,  // every page from here on is among the images
@@ -23,7 +25,7 @@ Commit is Bytes { is_saved = true }
 pub type Access = reading | writing
 
 pub type PageFile {
-  folder: Path,
+  folder: io.Folder,  // held open, so that the log stays beside `file` even if the store is moved
   gate: io.Lock?,
   file: io.File,  // which is locked
   logged: Commit?,
@@ -36,13 +38,16 @@ pub type StoreError = no_store | store_exists
 pub fn create(folder: Path, images: [u8]) {
   io.make_folders(folder)
   _lock = io.lock("{folder}/")
-  if io.exists("{folder}/log") or io.exists("{folder}/pages") { fail StoreError.store_exists }
+  if io.exists("{folder}/{log_name}") or io.exists("{folder}/pages") {
+    fail StoreError.store_exists
+  }
+
   io.save_new("{folder}/pages", images)
 }
 
 // Waits for its turn. A writer first finishes any commit that was interrupted. A reader changes
 // nothing, and reads that commit's pages from the log, so it works even on a full disk.
-pub fn PageFile.open(folder: Path, access: Access) -> PageFile {
+pub fn PageFile.open(path: Path, access: Access) -> PageFile {
   claim if succeeds and access is :reading {
     any read_log(_, _) returned logged { result.logged == logged }
   }
@@ -51,14 +56,19 @@ pub fn PageFile.open(folder: Path, access: Access) -> PageFile {
     PageFile.apply_log returned _ and result.logged is none
   }
 
-  if not io.exists("{folder}/pages") { fail StoreError.no_store }
+  if not io.exists("{path}/pages") { fail StoreError.no_store }
 
   // A reader only passes through the gate. A writer keeps it shut, so that no new reader gets ahead
   // while it waits for the lock on the file.
-  var gate: io.Lock? = io.lock("{folder}/", shared: access is :reading)
+  var gate: io.Lock? = io.lock("{path}/", shared: access is :reading)
+  folder = match access {
+    :reading => io.Folder.open_to_read(path)
+    :writing => io.Folder.open_to_edit(path)
+  }
+
   file = match access {
-    :reading => io.open("{folder}/pages")
-    :writing => io.open_to_write("{folder}/pages", create: false)
+    :reading => folder.open("pages")
+    :writing => folder.open_to_write("pages", create: false)
   }
 
   file.lock(shared: access is :reading)
@@ -70,25 +80,26 @@ pub fn PageFile.open(folder: Path, access: Access) -> PageFile {
   opened
 }
 
-fn read_log(folder: Path, file: io.File) -> Commit? {
+fn read_log(folder: io.Folder, file: io.File) -> Commit? {
   // The log's writer may have been killed before it synced the name.
-  claim if succeeds and result is not none { io.sync returned _ }
+  claim if succeeds and result is not none { io.Folder.sync returned _ }
 
   // Only a log that's missing is passed over, and one that's whole gives just what was logged.
-  claim if succeeds and result is none { io.read failed io.Error { reason: :missing, .. } }
-  claim every io.read(_, _) returned saved {
+  claim if succeeds and result is none { io.Folder.read failed io.Error { reason: :missing, .. } }
+  claim before io.Folder.read(_, name, _) { name == log_name }
+  claim every io.Folder.read(_, _, _) returned saved {
     every commit: Commit {
       if is_log_of(saved, commit) and succeeds { result == commit }
     }
   }
 
-  saved = io.read("{folder}/log") catch io.Error { reason: :missing, .. } { return none }
+  saved = folder.read(log_name) catch io.Error { reason: :missing, .. } { return none }
   commit = decode_log(saved) else fail Damage { problem: "the log fails its checksum" }
   if not can_replay(commit, file) {
     fail Damage { problem: "the log doesn't belong to the pages" }
   }
 
-  io.sync(folder)
+  folder.sync()
   commit
 }
 
@@ -192,20 +203,24 @@ pub fn PageFile.checksums_of(self, numbers: [PageNumber]) -> Map<PageNumber, u32
 // Once this returns, the commit survives any crash. If it fails, it may have happened or not.
 pub fn PageFile.log(edit self, take commit: Commit) {
   require @logged is none
-  claim if succeeds { io.save returned _ and @logged == commit }
-  claim before io.save(_, saved, durable) { durable and is_log_of(saved, commit) }
+  claim if succeeds { io.Folder.save returned _ and @logged == commit }
+  claim before io.Folder.save(_, name, saved, _, durable) {
+    name == log_name and durable and is_log_of(saved, commit)
+  }
+
+  claim never uses files except [io.Folder.save]
 
   // Only a commit that's safely in the log can reach `apply_log`.
   claim if fails { @logged is none }
 
-  io.save("{@folder}/log", encode_log(commit))
+  @folder.save(log_name, encode_log(commit))
   @logged = commit
 }
 
 // Copies the logged commit to the pages, if there is one, and then trims the log.
 pub fn PageFile.apply_log(edit self) {
   // The log is only removed after the pages have been synced, and none is written after that sync.
-  claim before io.remove(_, _) { last io.File.sync returned _ }
+  claim before io.Folder.remove(_, name, _) { name == log_name and last io.File.sync returned _ }
   claim before io.File.write_at(_, _, _) { io.File.sync never called }
 
   // By that sync, each image has been written to its own page, and nothing else has been written.
@@ -228,9 +243,9 @@ pub fn PageFile.apply_log(edit self) {
       and size == commit.old_page_count * page_size
   }
 
-  claim never uses files except [io.File.resize, io.File.write_at, io.File.sync, io.remove]
+  claim never uses files except [io.File.resize, io.File.write_at, io.File.sync, io.Folder.remove]
   claim if succeeds {
-    @logged is none and (old @logged is none or io.remove returned _)
+    @logged is none and (old @logged is none or io.Folder.remove returned _)
   }
 
   commit = @logged else return
@@ -243,6 +258,6 @@ pub fn PageFile.apply_log(edit self) {
   @file.sync()
 
   // If a power cut brings this log back, it's still the latest commit, and is just replayed.
-  io.remove("{@folder}/log", durable: false)
+  @folder.remove(log_name, durable: false)
   @logged = none
 }
