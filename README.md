@@ -44,6 +44,9 @@ An edit that exits with 0 is saved. The other exit codes are 1 for a refusal, 2 
 an input or output error, and 4 for a damaged store. After a 3 or a kill, the edit has happened
 either completely or not at all, and `show` tells you which.
 
+To back a store up, copy its whole folder while no edit can run, as `flock -s park cp -R park backup`
+does. Never delete its `log`, which may hold a saved change.
+
 ## How it works
 - **Pages.** `STORE/pages` is an array of 4,096-byte pages, each with a checksum (src/pages.stet).
   Freed pages go on a list, and are reused before the file grows.

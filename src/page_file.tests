@@ -214,3 +214,32 @@ test "a commit stays with its own store, even if another takes that store's name
   moved.apply_log()
   expect not Fs.files.has("old/log") and reads_as(2)
 }
+
+test "a replay doesn't cut off an intact page that its commit didn't write" {
+  create_first()
+  log_only(1)
+  number = u32(each(2, 3))
+  Fs.files["park/pages"].grow_to(offset(number), 0)
+  Fs.files["park/pages"].append(pages.encode(number, :free(none)))
+  expect_log_is_refused()
+}
+
+test "the checksum of a page that was read is up to date after a commit" {
+  create_first()
+  var file = PageFile.open("park", :writing)
+  _ = file.read(header_page)
+  file.log(commit_number(1))
+  file.apply_log()
+  expect file.checksums_of([header_page]).get(header_page) == images_after(1)[0].le32(0)
+}
+
+// README.md tells people to take this lock while they copy a store.
+test "a shared lock on the folder can't be had during an edit, but doesn't stop a search" {
+  create_first()
+  writer = PageFile.open("park", :writing)
+  expect io.lock("park/", 0s, shared: true) fails io.Error { reason: :busy, .. }
+  _ = take writer
+
+  _backup = io.lock("park/", 0s, shared: true)
+  expect reads_as(0)
+}
