@@ -23,6 +23,7 @@ pub data Refused { position: Size, refusal: Refusal }
 
 // Makes all of the edits, in order, or none of them.
 pub fn change(folder: Path, edits: [Edit]) -> Saved {
+  claim before make_edit(_, asked) { edits.get(make_edit.calls.size) == asked }
   claim before Pager.commit(_) {
     make_edit.calls.size == edits.size and not make_edit failed _
   }
