@@ -6,6 +6,17 @@
 - The spec gives no units. Coordinates are meters with up to two decimal places, at most 10,000 km
   from the origin on each axis. That holds any UTM grid, and lets every comparison be exact.
 - The spec doesn't say how an asset is named. Whoever adds it gives it a whole number as its id.
+- Must a page that's intact but out of date be caught? A crash can't leave one, but a copy made
+  during an edit can, and so can deleting a log. Such a store can show half of a batch and still
+  pass `check`. We don't catch it. Each link would have to carry its page's checksum, which is a new
+  file format.
+- Will a park have hundreds of thousands of assets at one place, such as 0,0 for "not surveyed"? We
+  assume not. Moving them all away takes 11 s for 100,000, and two minutes for 300,000. To speed
+  that up, links would have to carry a range of ids, which is also a new format.
+- Should a batch have to end with a newline? We say no. So if the program that feeds `apply` dies
+  partway, what it had written is saved, and `add 1 tree 100,2` may be all that came of `100,250`.
+- Should a batch's lines be able to end with a bare CR? We say no. Such a file is one long line,
+  which is refused, unless it starts with `#`. Then all of it is skipped, and the exit code is 0.
 
 ## Rules that must always hold
 1. Once I'm told that a change is saved, no crash loses it, and each asset appears exactly once.
@@ -15,12 +26,13 @@
 4. A nearest search gives the same assets, in the same order, as measuring to every one would.
 5. A trail is judged by its path, and never by the rectangle around it.
 6. Commands that run at the same time act as if they took turns.
-7. A damaged file is reported, and never turned into a wrong answer.
+7. A damaged file is reported, and never turned into a wrong answer. The one exception is a page
+   that's intact but out of date, as above.
 
 ## Other rules that a user would notice
 - An id runs from 0 to 2^63 - 1, and can be used again once its asset is removed.
 - A move keeps the asset's kind. Assets may share a place, and a trail may repeat a point or cross
-  itself. Removing an asset slows down as more share its place: about 10 ms among 100,000.
+  itself.
 - A coordinate that's finer than a centimeter is refused, and not rounded.
 - Nearest assets are ordered by their exact distances, so two that print the same may not be a tie.
 - A search that finds nothing prints nothing, and exits with 0.

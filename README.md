@@ -78,10 +78,11 @@ Proved:
   every entry would, in the same order. These claims are on the functions that main calls.
 - **Pages and logs read back as they were written.** Decoding a page can't panic, whatever bytes it
   holds.
-- **Commits.** A batch is committed only after each of its edits has succeeded, and one that changes
-  a page succeeds only once its log is saved. The log has the next commit number, the header, and
-  each changed page. A page that's in the log is read from there. Applying a log writes each of its
-  images to its own page, and no others, and then syncs them before it removes the log.
+- **Commits.** A batch is committed only after each of its edits has succeeded, in order, and one
+  that changes a page succeeds only once its log is saved. The log has the next commit number, the
+  header, and each changed page. A page that's in the log is read from there. Applying a log cuts
+  the file back to its length before that commit, writes each image to its own page and no others,
+  and syncs them before it removes the log.
 
 Where those proofs stop:
 - The claims about the R-tree are each about one command, and suppose that every page it reads comes
@@ -92,6 +93,7 @@ Where those proofs stop:
 - The catalog's contents are only tested. It gives a removal the entries to remove, and a search the
   kind and points to print for each id. So it's only tested that the two trees hold the same assets,
   and that each edit does to them what was asked.
+- That a log is applied only to the pages that it was made for is only tested.
 - They begin and end at src/store.stet. Reading the command line, printing the answer and choosing
   the exit code are only tested.
 
@@ -107,7 +109,10 @@ Only tested:
   another point in this one's history, a link that leads in a circle or into the other tree, and
   what `check` looks for.
 
-Checked as it runs: the checksum of each page and log that's read, that a log belongs to
-the pages, that each link leads one level down, and that a page fits the layout before it's saved. A
-page that's intact but out of date, as from a backup that was copied during an edit, may only be
-found by `check`.
+Checked as it runs: the checksum of each page and log that's read, the length of the file, that a
+log belongs to the pages, that each link leads one level down, and that a page fits the layout
+before it's saved.
+
+Not checked: that an intact page is up to date. If a store was copied during an edit, or lost its
+log after a crash, it may hold part of a change, and searches may be wrong with no warning. `check`
+often finds that, but not always.
