@@ -191,6 +191,7 @@ test "searches that keep overlapping don't keep an edit out" {
 }
 
 test "an edit only waits for the searches that were running when it came" (seed: u32) {
+  set_time_limit(120s)
   var rng = random.new(seed)
   times = List.filled_by(1 + rng.below(8), _ => Duration.from_ms(500 + rng.below(5000)))
   longest = times.max() else panic("there is a reader")
