@@ -115,6 +115,18 @@ test "a batch with a bad line changes nothing, and names the line" with scenario
   })
 }
 
+const no_newline = "it has no newline, and may be cut short"
+
+test "a batch that's cut short changes nothing, and names its last line" with scenarios {
+  with_small_park(() => {
+    expect_error("apply", 2, "line 2: {no_newline}", input: "add 8 tree 5,5\nadd 9 tree 100,2")
+    expect_error("apply", 2, "line 3: {no_newline}", input: "add 8 tree 5,5\n\n# the north la")
+    expect_error("apply", 2, "line 2: {no_newline}", input: "add 8 tree 5,5\n ")
+    expect park("apply", input: "") == ""
+    expect park("list") == oak + bench + bend
+  })
+}
+
 // Between them, these read both trees and the free list.
 const reads: List<Text> = ["park list", "park area -99,-99 99,99", "park check"]
 
