@@ -1,8 +1,10 @@
 // These tests run the real main on a simulated machine.
+import random
 import server/scenarios {
   CommandResult, check_all_or_nothing, check_concurrent, power_loss, main_host, read_file_bytes,
   run_command, write_file,
 }
+import ./samples
 
 fn with_machine(scene: fn()) { scenarios.run(main, autostart: false, scene) }
 
@@ -125,6 +127,40 @@ test "a batch that's cut short changes nothing, and names its last line" with sc
     expect park("apply", input: "") == ""
     expect park("list") == oak + bench + bend
   })
+}
+
+test "wherever a batch is cut, only whole lines are saved" (seed: u32) with scenarios {
+  set_time_limit(120s)
+  var rng = random.new(seed), batch = "", listing = ""
+
+  // What the store should list if the batch stops after this many bytes.
+  var listings = Map<Int, Text>()
+  listings[0] = ""
+  for id in 0..3 {
+    line = if rng.below(3) == 0 {
+      ["", " ", "# north"][rng.below(3)]
+    } else {
+      added = asset_text(samples.asset(edit rng, :crowded, id))
+      listing.add("{added}\n")
+      "add {added}"
+    }
+
+    batch.add(line + ["\n", "\r\n"][rng.below(2)])
+    listings[batch.size] = listing
+  }
+
+  for size in listings.keys() + List.filled_by(6, _ => rng.below(batch.size)) {
+    input = batch[..size]
+    with_machine(() => {
+      expect park("init") == ""
+      if listings.has(size) {
+        expect park("apply", input: input) == "" and park("list") == listings[size]
+      } else {
+        expect_error("apply", 2, "line {input.count("\n") + 1}: {no_newline}", input: input)
+        expect park("list") == ""
+      }
+    })
+  }
 }
 
 // Between them, these read both trees and the free list.
