@@ -13,8 +13,6 @@
 - Will a park have hundreds of thousands of assets at one place, such as 0,0 for "not surveyed"? We
   assume not. Moving them all away takes 11 s for 100,000, and two minutes for 300,000. To speed
   that up, links would have to carry a range of ids, which is also a new format.
-- Should a batch have to end with a newline? We say no. So if the program that feeds `apply` dies
-  partway, what it had written is saved, and `add 1 tree 100,2` may be all that came of `100,250`.
 - Should a batch's lines be able to end with a bare CR? We say no. Such a file is one long line,
   which is refused, unless it starts with `#`. Then all of it is skipped, and the exit code is 0.
 

@@ -44,6 +44,10 @@ An edit that exits with 0 is saved. The other exit codes are 1 for a refusal, 2 
 an input or output error, and 4 for a damaged store. After a 3 or a kill, the edit has happened
 either completely or not at all, and `show` tells you which.
 
+A batch that isn't empty has to end with a newline, even after a blank line or a comment. Otherwise
+it may have been cut short, so `apply` exits with 2 and saves nothing. A cut just after a newline
+can't be seen, and the lines before it are saved.
+
 To back a store up, copy its whole folder while no edit can run, as `flock -s park cp -R park backup`
 does. Never delete its `log`, which may hold a saved change.
 

@@ -10,7 +10,7 @@ import ./page_file { StoreError }
 import ./pager { Saved }
 import ./pages { Damage, Fanout }
 import ./store { Neighbor, Refused }
-import ./syntax { BadLine, Batch, Mistake, asset_text, parse_id, parse_point, parse_points }
+import ./syntax { BadLine, Mistake, asset_text, parse_id, parse_point, parse_points }
 
 // Keeps a park's trees, benches and trails in the folder STORE. A point is X,Y in meters.
 data Options { store: cli.File, command: Command }
@@ -81,8 +81,7 @@ fn edit_one(folder: Path, asked: Edit) {
 
 // Reads all of the input before it locks the store, since that may come from a search of it.
 fn edit_batch(folder: Path) {
-  var batch = Batch.new()
-  io.each_stdin_line(line => batch.add_line(line.utf8_lossy()))
+  batch = syntax.read_batch(() => io.read_stdin_chunk())
   saved = store.change(folder, batch.edits) catch Refused(refused) {
     fail BadLine.refusal(batch.line_numbers[refused.position], refused.refusal)
   }

@@ -97,7 +97,7 @@ test "a damaged page is reported, with no answer" with scenarios {
 
 test "each edit of a batch sees the ones before it" with scenarios {
   with_small_park(() => {
-    batch = "# Spring\r\nremove 1\r\n\r\nadd 1 bench 0,0\n  move\t1 7,7\nremove 3"
+    batch = "# Spring\r\nremove 1\r\n\r\nadd 1 bench 0,0\n  move\t1 7,7\nremove 3\n"
     expect park("apply", input: batch) == ""
     expect park("list") == "1 bench 7,7\n{bench}"
   })
@@ -126,6 +126,28 @@ test "a batch that's cut short changes nothing, and names its last line" with sc
     expect_error("apply", 2, "line 2: {no_newline}", input: "add 8 tree 5,5\n ")
     expect park("apply", input: "") == ""
     expect park("list") == oak + bench + bend
+  })
+}
+
+test "a cut batch names its first badly written line, and not a refused one" with scenarios {
+  with_small_park(() => {
+    bad_id = "'x' isn't an id: write a whole number from 0 to {Int.max_value()}"
+    expect_error("apply", 2, "line 1: {bad_id}", input: "remove x\nremove 1")
+    expect_error("apply", 2, "line 2: {no_newline}", input: "remove 9\nremove 1")
+    expect_error("apply", 2, "line 2: {no_newline}", input: "add 9 tree\nremove 1")
+    expect_error("apply", 2, "line 2: {bad_id}", input: "add 9 tree\nremove x\nremove y\nremove 1")
+
+    // A batch that's whole stops at its first line that can't be an edit.
+    whole = "add 9 tree\nadd 9 trail\nremove x\n"
+    expect_error("apply", 1, "line 1: a tree needs exactly one point", input: whole)
+  })
+}
+
+test "a byte-order mark is skipped only at the start of a batch" with scenarios {
+  with_small_park(() => {
+    expect run_command("park apply", input: "\n\u{feff}remove 1\n").exit_code == 2
+    expect_error("apply", 2, "line 1: {no_newline}", input: "\u{feff}")
+    expect park("apply", input: "\u{feff}remove 1\n") == "" and park("list") == bench + bend
   })
 }
 

@@ -1,10 +1,12 @@
 // How ids, points, assets and edits are written. People work in meters, as in `12.5,-3`.
+import streams { LineReader, LineTooLong }
+import system
 import ./assets { Asset, Edit, Id, Kind, Refusal }
 import ./geometry { Coordinate, Point }
 
 type Meters = Decimal(2)
 
-pub type Mistake = bad_id(Text) | bad_kind(Text) | bad_point(Text) | bad_edit
+pub type Mistake = bad_id(Text) | bad_kind(Text) | bad_point(Text) | bad_edit | no_newline
 
 pub fn Mistake.message(self) -> Text {
   match self {
@@ -13,6 +15,7 @@ pub fn Mistake.message(self) -> Text {
     :bad_point(word) => "'{word}' isn't a point: write X,Y in meters, from -10000000 to 10000000, "
       + "with at most two decimal places"
     :bad_edit => "expected 'add ID KIND POINT...', 'move ID POINT...' or 'remove ID'"
+    :no_newline => "it has no newline, and may be cut short"
   }
 }
 
@@ -48,27 +51,50 @@ pub fn parse_edit(words: [Str]) -> Edit {
 pub type Batch {
   pub readonly edits: List<Edit> = [],
   pub readonly line_numbers: List<Size> = [],
-  lines_read: Size = 0,
+
+  // Reading goes on after a refusal, in case the input is garbled. That's bad syntax, and then the
+  // first line that's badly written is the one to name.
+  first_refusal: BadLine? = none,
+  first_mistake: BadLine? = none,
 }
 
 pub type BadLine = mistake(line_number: Size, Mistake) | refusal(line_number: Size, Refusal)
 
-pub fn Batch.new() -> Batch { Batch {} }
+const byte_order_mark = "\u{feff}"
 
-// Skips a line that's blank or starts with #.
-pub fn Batch.add_line(edit self, line: Str) {
-  @lines_read += 1
+// `source` gives the input a chunk at a time, and then none.
+pub fn read_batch<E>(source: fn() -> List<u8>? fails E) -> Batch {
+  var batch = Batch {}, lines = LineReader.new(system.no_limit)
+  while lines.next(() => source()) catch LineTooLong(_) { panic("a line may be any length") } {
+    text = lines.line_with_ending().utf8_lossy()
+    line = if lines.number == 1 { text.trim_prefix(byte_order_mark) } else { text[..] }
+    batch.add_line(lines.number, line)
+  }
+
+  if batch.first_refusal is some(refused) { fail refused }
+  batch
+}
+
+// Takes a line with its ending. Skips one that's blank or starts with #.
+fn Batch.add_line(edit self, number: Size, line: Str) {
+  if not line.ends_with("\n") {
+    fail @first_mistake else BadLine.mistake(number, :no_newline)
+  }
+
   if line.is_blank() or line.trim_start().starts_with("#") { return }
 
   parsed = parse_edit(line.words().list()) catch e {
-    fail match e {
-      Mistake(mistake) => BadLine.mistake(@lines_read, mistake)
-      Refusal(refusal) => BadLine.refusal(@lines_read, refusal)
+    match e {
+      Mistake(mistake) if @first_refusal is none => fail BadLine.mistake(number, mistake)
+      Mistake(mistake) => @first_mistake = @first_mistake else BadLine.mistake(number, mistake)
+      Refusal(refusal) => @first_refusal = @first_refusal else BadLine.refusal(number, refusal)
     }
+
+    return
   }
 
   @edits.push(parsed)
-  @line_numbers.push(@lines_read)
+  @line_numbers.push(number)
 }
 
 pub fn meters(centimeters: Int) -> Text { Meters.units(centimeters).text() }
