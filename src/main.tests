@@ -185,6 +185,27 @@ test "wherever a batch is cut, only whole lines are saved" (seed: u32) with scen
   }
 }
 
+const carriage_return = "it has text after a carriage return"
+
+test "a batch with text after a carriage return changes nothing, and names the line"
+    with scenarios {
+  with_small_park(() => {
+    hidden = "add 8 tree 5,5\n# survey\radd 9 tree 6,6\n"
+    expect_error("apply", 2, "line 2: {carriage_return}", input: hidden)
+    expect_error("apply", 2, "line 1: {carriage_return}", input: "remove\r1\nremove x\n")
+    expect_error("apply", 2, "line 2: {carriage_return}", input: "add 9 tree\n\rremove 1\n")
+
+    // With no newline at all, this is one line that has both mistakes.
+    bare = "# survey\radd 8 tree 5,5\radd 9 tree 6,6\r"
+    expect_error("apply", 2, "line 1: {carriage_return}, and {no_newline}", input: bare)
+    expect park("list") == oak + bench + bend
+
+    windows = "# survey\r\n\r\nadd 8 tree 5,5\r\nadd 9 tree 100,250\r\n"
+    expect park("apply", input: windows) == ""
+    expect park("list") == oak + bench + bend + "8 tree 5,5\n9 tree 100,250\n"
+  })
+}
+
 // Between them, these read both trees and the free list.
 const reads: List<Text> = ["park list", "park area -99,-99 99,99", "park check"]
 
