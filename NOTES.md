@@ -13,8 +13,6 @@
 - Will a park have hundreds of thousands of assets at one place, such as 0,0 for "not surveyed"? We
   assume not. Moving them all away takes 11 s for 100,000, and two minutes for 300,000. To speed
   that up, links would have to carry a range of ids, which is also a new format.
-- Should a batch's lines be able to end with a bare CR? We say no. Such a file is one long line,
-  which is refused, unless it starts with `#`. Then all of it is skipped, and the exit code is 0.
 
 ## Rules that must always hold
 1. Once I'm told that a change is saved, no crash loses it, and each asset appears exactly once.
@@ -36,6 +34,8 @@
 - A search that finds nothing prints nothing, and exits with 0.
 - A batch skips lines that are blank or start with `#`. Each edit sees the ones before it, and an
   error names the line. The whole batch is held in memory.
+- An `add` with the wrong number of points is refused, and isn't bad syntax. So a missing newline or
+  a stray carriage return further on still makes the batch exit with 2.
 - Commands wait for each other with no time limit. Searches can run together, but those that come
   while an edit is waiting go after it.
 - If the disk fills once a change is in the log, the edit warns and exits with 0. Searches see the

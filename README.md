@@ -46,7 +46,9 @@ either completely or not at all, and `show` tells you which.
 
 A batch that isn't empty has to end with a newline, even after a blank line or a comment. Otherwise
 it may have been cut short, so `apply` exits with 2 and saves nothing. A cut just after a newline
-can't be seen, and the lines before it are saved.
+can't be seen, and the lines before it are saved. Windows line ends work, but a carriage return with
+anything but white space after it on its line is bad syntax, even in a comment. If several lines are
+badly written, the first is named.
 
 To back a store up, copy its whole folder while no edit can run, as `flock -s park cp -R park backup`
 does. Never delete its `log`, which may hold a saved change.

@@ -187,8 +187,7 @@ test "wherever a batch is cut, only whole lines are saved" (seed: u32) with scen
 
 const carriage_return = "it has text after a carriage return"
 
-test "a batch with text after a carriage return changes nothing, and names the line"
-    with scenarios {
+test "a batch with text after a carriage return changes nothing" with scenarios {
   with_small_park(() => {
     hidden = "add 8 tree 5,5\n# survey\radd 9 tree 6,6\n"
     expect_error("apply", 2, "line 2: {carriage_return}", input: hidden)

@@ -6,7 +6,7 @@ import ./geometry { Coordinate, Point }
 
 type Meters = Decimal(2)
 
-pub type Mistake = bad_id(Text) | bad_kind(Text) | bad_point(Text) | bad_edit | no_newline
+pub type Mistake = bad_id(Text) | bad_kind(Text) | bad_point(Text) | bad_edit | bad_ending(Text)
 
 pub fn Mistake.message(self) -> Text {
   match self {
@@ -15,7 +15,7 @@ pub fn Mistake.message(self) -> Text {
     :bad_point(word) => "'{word}' isn't a point: write X,Y in meters, from -10000000 to 10000000, "
       + "with at most two decimal places"
     :bad_edit => "expected 'add ID KIND POINT...', 'move ID POINT...' or 'remove ID'"
-    :no_newline => "it has no newline, and may be cut short"
+    :bad_ending(problem) => problem
   }
 }
 
@@ -77,8 +77,8 @@ pub fn read_batch<E>(source: fn() -> List<u8>? fails E) -> Batch {
 
 // Takes a line with its ending. Skips one that's blank or starts with #.
 fn Batch.add_line(edit self, number: Size, line: Str) {
-  if not line.ends_with("\n") {
-    fail @first_mistake else BadLine.mistake(number, :no_newline)
+  if ending_problem(line) is some(problem) {
+    fail @first_mistake else BadLine.mistake(number, :bad_ending(problem))
   }
 
   if line.is_blank() or line.trim_start().starts_with("#") { return }
@@ -95,6 +95,17 @@ fn Batch.add_line(edit self, number: Size, line: Str) {
 
   @edits.push(parsed)
   @line_numbers.push(number)
+}
+
+// Either problem means that the line may not be what its writer saw.
+fn ending_problem(line: Str) -> Text? {
+  var problems = List<Text>()
+  if line.cut('\r') is (_, some(rest)) and not rest.is_blank() {
+    problems.push("it has text after a carriage return")
+  }
+
+  if not line.ends_with("\n") { problems.push("it has no newline, and may be cut short") }
+  if problems.is_empty() { none } else { problems.join(", and ") }
 }
 
 pub fn meters(centimeters: Int) -> Text { Meters.units(centimeters).text() }
