@@ -361,6 +361,23 @@ test "an edit doesn't cut off pages that an old header leaves out" with scenario
   })
 }
 
+test "a file that mixes two saved states gives no answer that shows the mix" with scenarios {
+  with_machine(() => {
+    expect park("init") + park("add 1 tree 1,0") + park("add 2 tree 2,0") == ""
+    start = copy saved_file("pages")[..8192]
+    expect park("apply", input: "move 1 1,0.5\nmove 2 2,0.5\n") == ""
+    mixed = start + saved_file("pages")[8192..]
+    write_file("park/pages", mixed)
+
+    expect park("area 0,0.5 10,1") + park("recover") == ""
+    for command in ["list", "show 1", "area 0,0 9,9", "move 1 3,3", "add 3 tree 0,0", "check"] {
+      expect_error(command, 4, "the store is damaged: page 2 is from another saved state")
+    }
+
+    expect saved_file("pages") == mixed
+  })
+}
+
 test "an edit isn't saved to a file that was cut short" with scenarios {
   with_row_of_trees(31, () => {
     var cut = saved_file("pages")
