@@ -300,6 +300,109 @@ test "a file of any length but its header's is reported, and left as it is" (
   }
 }
 
+// ## Files that mix saved states
+
+// Each page of the first state, or now and then that page of one of the others.
+fn mix(edit rng: Rng, first: Backup, others: [Backup]) -> List<u8> {
+  odds = [2, 8, 30][rng.below(3)]
+  var mixed = copy first.file[..page_size]
+  for start in page_size..first.file.size by page_size {
+    other = others[rng.below(others.size)]
+    source = if start < other.file.size and rng.below(odds) == 0 { other } else { first }
+    mixed.extend(source.file[start..start + page_size])
+  }
+
+  mixed
+}
+
+fn expect_same_answers_or_damage(edit rng: Rng, spread: Spread, plain: Map<Int, Asset>) {
+  kept = plain.values().sorted_by(asset => asset.id)
+  expect (all("park") catch Damage(_) { kept }) == kept
+  for _ in 0..4 {
+    (id, area) = (rng.below(60), samples.area(edit rng, spread))
+    expect (find("park", id) catch Damage(_) { plain.get(id) }) == plain.get(id)
+
+    inside = model.in_area(kept, area, none).map(found => plain[found])
+    expect (in_area("park", area, none) catch Damage(_) { inside }) == inside
+
+    found = nearest("park", area.low, 2, none) catch Damage(_) { continue }
+    expect found.map(near => (near.asset, near.distance.centimeters()))
+      == model.nearest(kept, area.low, 2, none).map(((near, gap)) => (plain[near], gap))
+  }
+}
+
+// Every command has to report damage, or act on `state`. That goes on through edits and recoveries,
+// and `check` never passes.
+fn expect_mix_is_harmless(edit rng: Rng, spread: Spread, state: Map<Int, Asset>) {
+  var plain = copy state
+  for _ in 0..4 {
+    expect_same_answers_or_damage(edit rng, spread, plain)
+    expect not passes_check()
+    _ = recovers()
+
+    before = copy Fs.files
+    var after = copy plain
+    _ = change("park", [next_edit(edit rng, spread, edit after)]) catch Damage(_) {
+      expect Fs.files == before
+      continue
+    }
+
+    plain = after
+  }
+
+  expect not passes_check()
+}
+
+fn expect_mixes_are_harmless(edit rng: Rng, spread: Spread, states: [Backup]) {
+  for first in states {
+    mixed = mix(edit rng, first, states)
+    Fs.files["park/pages"] = mixed
+    if mixed == first.file {
+      expect_same_answers(edit rng, spread, first.plain)
+    } else {
+      expect_mix_is_harmless(edit rng, spread, first.plain)
+    }
+  }
+}
+
+test "a mix of saved states is reported, or else acts as its header's state" (
+  seed: u32,
+  spread: Spread,
+) {
+  set_time_limit(120s)
+  var rng = random.new(seed)
+
+  // Three states in a row, and a copy that went its own way.
+  var states = List.filled(1, new_park(edit rng, spread))
+  for origin in [0, 1, 0] { states.push(edited(edit rng, spread, states[origin], 4)) }
+  expect_mixes_are_harmless(edit rng, spread, states)
+}
+
+test "deleting the log after a crash leaves a whole state, or one that's reported" (seed: u32) {
+  set_time_limit(120s)
+  var rng = random.new(seed)
+  before = new_park(edit rng, :ordinary)
+  var plain = copy before.plain
+  edits = List.filled_by(3, _ => next_edit(edit rng, :ordinary, edit plain))
+  Disk.resize.answer_next(:failed(:full))
+  expect change("park", edits) is :only_logged(_)
+
+  Disk.power_loss_after = rng.below(30)
+  recover("park") catch io.Error(_) {}
+  Disk.restart(rng.below(9))
+  crashed = copy Fs.files["park/pages"]
+  recover("park")
+  after = back_up(plain)
+
+  Fs.files["park/pages"] = crashed
+  state = if crashed[..page_size] == before.file[..page_size] { before } else { after }
+  if crashed == state.file {
+    expect_same_answers(edit rng, :ordinary, state.plain)
+  } else {
+    expect_mix_is_harmless(edit rng, :ordinary, state.plain)
+  }
+}
+
 // ## The trees as indexes
 // A search that read every page would still give the right answers, so these count what is read.
 
