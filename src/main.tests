@@ -5,6 +5,7 @@ import server/scenarios {
   run_command, write_file,
 }
 import ./samples
+import ./version_1
 
 fn with_machine(scene: fn()) { scenarios.run(main, autostart: false, scene) }
 
@@ -385,6 +386,35 @@ test "an edit isn't saved to a file that was cut short" with scenarios {
     write_file("park/pages", cut)
     expect run_command("park add 100 tree 0,0").exit_code == 4 and saved_file("pages") == cut
   })
+}
+
+// The log, if there is one, is as a crash left it.
+fn with_version_1_store(has_log: Bool, scene: fn()) {
+  with_machine(() => {
+    expect park("init") == ""
+    write_file("park/pages", version_1.saved_pages)
+    if has_log { write_file("park/log", version_1.saved_log) }
+    power_loss()
+    scene()
+  })
+}
+
+test "a store of version 1 gives the same answers, with or without a log" with scenarios {
+  has_log = each(false, true)
+  with_version_1_store(has_log, () => {
+    first = if has_log { "0 tree 0,0.5\n" } else { "0 tree 0,0\n" }
+    listing = first + List.filled_by(5, n => "{n + 1} tree {n + 1},{n + 1}\n").join("")
+    for command in ["apply", "recover", "move 5 5,5", "recover"] {
+      expect park("list") == listing and park("area 0,0 9,9") == listing
+      expect park("check") == "ok: 6 assets, 7 pages (0 free), R-tree height 2\n"
+      expect park(command) == ""
+    }
+  })
+}
+
+test "whatever fails, the first edit of a store of version 1 is all or nothing" with scenarios {
+  set_time_limit(300s)
+  with_version_1_store(each(false, true), () => check_all_or_nothing("park remove 3", reads: reads))
 }
 
 table Concurrent | arguments: Str {

@@ -2,6 +2,7 @@
 // undoes them, and no split or reinsertion is ever partly on disk.
 import io
 import ./assets { Piece }
+import ./ledger { Ledger, keeper_of }
 import ./page_file { Access, Commit, PageFile }
 import ./pages { Fanout, Header, Node, Page, PageNumber, damage, header_page }
 import ./soundness
@@ -11,6 +12,7 @@ const max_cached_pages = 4096
 
 pub type Pager {
   file: PageFile,
+  ledger: Ledger,
   pub readonly header: Header,
   old_page_count: u32,
   cached: Map<PageNumber, Page> = Map(),
@@ -20,7 +22,7 @@ pub type Pager {
 // A proof can't know that the files stay as they are, so that's a condition of the claims about
 // pages. This says that each page that has been read, from the file or the log, was as in `stored`.
 pub spec fn reads_match(stored: [Page]) -> Bool {
-  every load(_, number) returned page { stored.get(number) == page }
+  every load(_, _, number) returned page { stored.get(number) == page }
 }
 
 // The same, for a transaction that has already cached some pages.
@@ -48,9 +50,9 @@ pub spec fn Pager.sees(self, pages: [Page], stored: [Page]) -> Bool {
 }
 
 pub fn create(folder: Path, fanout: Fanout) {
-  var images = List<u8>()
-  for number, page in first_pages(fanout) { images.append(pages.encode(u32(number), page)) }
-  page_file.create(folder, images)
+  var numbered = Map<PageNumber, Page>()
+  for number, page in first_pages(fanout) { numbered[u32(number)] = page }
+  page_file.create(folder, encode_all(numbered, Ledger.new(), 0).values().flat_map(image => image))
 }
 
 // The header, and the two roots.
@@ -71,13 +73,24 @@ pub fn Pager.open(folder: Path, access: Access) -> Pager {
     if succeeds and reads_match(stored) and is_whole(stored) { result.sees(stored, stored) }
   }
 
-  var file = PageFile.open(folder, access)
-  :header(header) = load(edit file, header_page) else fail damage(header_page, "isn't a header")
+  var file = PageFile.open(folder, access), ledger = Ledger.new()
+  :header(header) =
+    load(edit file, edit ledger, header_page) else fail damage(header_page, "isn't a header")
   file.check_size(header.page_count)
-  Pager { file, header, old_page_count: header.page_count }
+  Pager { file, ledger, header, old_page_count: header.page_count }
 }
 
-fn load(edit file: PageFile, number: PageNumber) -> Page { pages.decode(number, file.read(number)) }
+// Every page comes through here, so all of them are from the same saved state as the header.
+fn load(edit file: PageFile, edit ledger: Ledger, number: PageNumber) -> Page {
+  if keeper_of(number) is some(keeper) and not ledger.has(keeper) {
+    _ = load(edit file, edit ledger, keeper)
+  }
+
+  image = file.read(number)
+  page = pages.decode(number, image)
+  ledger.admit(number, image)
+  page
+}
 
 // A page other than a root is too empty with fewer items than this.
 pub fn Pager.min_fill(self) -> Int { max(2, @header.fanout * 2 / 5) }
@@ -93,7 +106,7 @@ pub fn Pager.read(edit self, number: PageNumber) -> Page {
   if @changed.get(number) is some(page) { return page }
   if @cached.get(number) is some(page) { return page }
 
-  page = load(edit @file, number)
+  page = load(edit @file, edit @ledger, number)
   if @cached.size >= max_cached_pages { @cached.clear() }
   @cached[number] = page
   page
@@ -173,7 +186,8 @@ pub fn Pager.commit(take self) -> Saved {
 
   @header.commit_count += 1
   @write(header_page, :header(@header))
-  images = encode_all(take @changed, u64(Random.below(Int.max_value())))
+  @add_keepers()
+  images = encode_all(take @changed, take @ledger, u64(Random.below(Int.max_value())))
   old_checksums = @file.checksums_of(images.keys().filter(number => number < @old_page_count))
   @file.log(Commit {
     number: @header.commit_count,
@@ -186,27 +200,48 @@ pub fn Pager.commit(take self) -> Saved {
   :applied
 }
 
-// Goes in the order of the file, and drops each page as it goes, to save memory.
-fn encode_all(take changed: Map<PageNumber, Page>, stamp: u64) -> Map<PageNumber, List<u8>> {
+// Adds the pages that have to be rewritten only for the checksums that they keep.
+fn Pager.add_keepers(edit self) {
+  var pending = @changed.keys()
+  while pending.pop() is some(number) {
+    // Overwriting a page unseen would lose the checksums on it, and could hide a mix of states.
+    if number < @old_page_count and not @ledger.has(number) {
+      _ = load(edit @file, edit @ledger, number)
+    }
+
+    if keeper_of(number) is some(keeper) and not @changed.has(keeper) {
+      page = @read(keeper)
+      @write(keeper, page)
+      pending.push(keeper)
+    }
+  }
+}
+
+// Returns the images in the order of the file. Drops each page as it goes, to save memory.
+fn encode_all(
+  take changed: Map<PageNumber, Page>,
+  take ledger: Ledger,
+  stamp: u64,
+) -> Map<PageNumber, List<u8>> {
   claim every number, page in changed {
     result.get(number) is some(image) and pages.is_image_of(image, number, page)
   }
 
   claim every number, _ in result { changed.has(number) }
 
-  var images = Map<PageNumber, List<u8>>()
   numbers = changed.keys().sorted()
-  for at, number in numbers {
+  var images = Map.of(numbers, number => (number, List<u8>()))
+  for at, number in reverse numbers {
     invariant every other, page in changed { (old changed).get(other) == page }
     invariant every other, _ in images { (old changed).has(other) }
-    invariant every other in numbers[..at] {
+    invariant every other in numbers[at..] {
       images.get(other) is some(image)
         and (old changed).get(other) is some(page)
         and pages.is_image_of(image, other, page)
     }
 
     page = changed.swap_remove(number) else panic("the number is one of its keys")
-    images[number] = pages.encode(number, page, stamp)
+    images[number] = ledger.seal(number, page, stamp)
   }
 
   images

@@ -76,3 +76,42 @@ test "a page is too empty below 40% of the fanout, or with only one item" {
   create("park", fanout)
   expect Pager.open("park", :reading).min_fill() == least
 }
+
+// The header keeps the checksum of page 3, which keeps that of page 1,040.
+fn two_states_of_a_long_file() -> (List<u8>, List<u8>) {
+  var first = new_pager()
+  for number in 3..=1040 { _ = first.allocate(marked(u32(number))) }
+  expect first.commit() == :applied
+  before = copy Fs.files["park/pages"]
+
+  var second = Pager.open("park", :writing)
+  second.write(1040, marked(0))
+  expect second.commit() == :applied
+  (before, Fs.files["park/pages"])
+}
+
+fn put_back(file: [u8], number: Int) {
+  for at in number * pages.page_size..(number + 1) * pages.page_size {
+    Fs.files["park/pages"][at] = file[at]
+  }
+}
+
+test "a keeper that's rewritten holds the same, and still vouches for its other pages" {
+  _ = two_states_of_a_long_file()
+  var reader = Pager.open("park", :reading)
+  expect reader.read(1040) == marked(0)
+  for number in 3..1040 { expect reader.read(u32(number)) == marked(u32(number)) }
+}
+
+test "an old page is reported and isn't overwritten, even if its keeper is old too" {
+  (before, _) = two_states_of_a_long_file()
+  put_back(before, 1040)
+  stale = each(1040, 3)
+  put_back(before, stale)
+
+  problem = "page {stale} is from another saved state"
+  var writer = Pager.open("park", :writing)
+  expect writer.read(1040) fails Damage { problem }
+  writer.write(1040, marked(1))
+  expect writer.commit() fails Damage { problem }
+}

@@ -8,8 +8,9 @@
 //     catalog      level:1 count:2, then for each row id:8 position:4, followed by kind:1 point:8
 //                  at level 0, or else page:4
 //
-// The last 8 bytes are a stamp, which each commit draws at random. Nothing decodes it. It's there
-// so that two commits never write the same image, even of a page that holds the same things.
+// Every page ends with the checksums that it keeps for other pages (see ledger), and then version:1
+// stamp:8. Each commit draws a stamp at random, so that two commits never write the same image,
+// even of a page that holds the same things. Version 1 has zeros for the checksums and the version.
 import crc
 import cursor { Cursor }
 import ./assets { Id, Kind, Piece }
@@ -52,8 +53,20 @@ pub fn damage(number: PageNumber, problem: Str) -> Damage {
   Damage { problem: "page {number} {problem}" }
 }
 
-// The last character is the version of the layout.
-const signature = "PARKMAP1"
+// The last character is the version of the layout. Version 1 is still read, but never written.
+const signature = "PARKMAP2"
+const version_1_signature = "PARKMAP1"
+
+const version = 2
+const version_offset = page_size - 9
+
+// How many checksums there's room for.
+pub const kept_by_header = 1000
+pub const kept_by_page = 16
+
+fn room_on(page: Page) -> Size {
+  if page is :header(_) { kept_by_header } else { kept_by_page }
+}
 
 // Starting from the page's number catches a good page that's in the wrong place.
 fn checksum(number: PageNumber, image: [u8]) -> u32 { crc.crc32(number, image[4..]) }
@@ -63,6 +76,13 @@ pub fn is_intact(number: PageNumber, image: [u8]) -> Bool {
 }
 
 pub fn saved_checksum(image: [u8]) -> u32 { image.le32(0) else panic("the image is a whole page") }
+
+pub fn is_version_1(image: [u8]) -> Bool { image[version_offset] == 0 }
+
+pub fn kept_checksums(image: [u8], count: Size) -> List<u32> {
+  start = version_offset - 4 * count
+  List.filled_by(count, at => image.le32(start + 4 * at) else panic("the image is a whole page"))
+}
 
 // Any other page would read back as something else, or not at all.
 pub fn fits_layout(page: Page) -> Bool {
@@ -84,20 +104,22 @@ fn suit_level(entries: [Entry], level: u8) -> Bool {
 }
 
 // A page reads back as it was written.
-pub proof fn page_reads_back(number: PageNumber, page: Page, stamp: u64) {
-  require fits_layout(page)
-  claim decode(number, encode(number, page, stamp)) == page
+pub proof fn page_reads_back(number: PageNumber, page: Page, stamp: u64, kept: [u32]) {
+  require fits_layout(page), kept.size <= room_on(page)
+  claim decode(number, encode(number, page, stamp, kept)) == page
 }
 
 // A commit encodes all of its pages before it saves any, so a bad one can't reach the disk.
-pub fn encode(number: PageNumber, page: Page, stamp: u64 = 0) -> List<u8> {
-  require fits_layout(page)
+pub fn encode(number: PageNumber, page: Page, stamp: u64 = 0, kept: [u32] = []) -> List<u8> {
+  require fits_layout(page), kept.size <= room_on(page)
   claim never panics
   claim is_image_of(result, number, page)
 
   var image = List.filled(4, u8(0))
   put_page(edit image, page)
-  image.grow_by(page_size - 8 - image.size, 0)
+  image.grow_by(version_offset - 4 * kept.size - image.size, 0)
+  for other in kept { image.put_le32(other) }
+  image.push(version)
   image.put_le64(stamp)
   image.store_le32(0, checksum(number, image))
   image
@@ -112,7 +134,8 @@ pub spec fn is_image_of(image: [u8], number: PageNumber, page: Page) -> Bool {
 
 fn put_page(edit image: List<u8>, page: Page) {
   proved require fits_layout(page)
-  claim image == old image + page_bytes(page) and page_bytes(page).size <= page_size - 4 - 8
+  claim image == old image + page_bytes(page)
+  claim 4 + page_bytes(page).size + 4 * room_on(page) <= version_offset
 
   match page {
     :header(header) => {
@@ -239,7 +262,8 @@ fn read_header(edit input: Cursor) -> Header {
     }
   }
 
-  if input.bytes(signature.size) != signature.bytes { fail Malformed {} }
+  found = input.bytes(signature.size)
+  if found != signature.bytes and found != version_1_signature.bytes { fail Malformed {} }
   fanout = Fanout.of(input.le16()) else fail Malformed {}
   page_count = input.le32()
   first_free = read_link(edit input)

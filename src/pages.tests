@@ -46,7 +46,7 @@ fn catalog_page(level: u8, value: RowValue) -> Page {
 // A change to both the writer and the reader would still read back, but not an existing store.
 test "nor does the layout of the other kinds of page, or the checksum" {
   expect codec.hex(encode(0, sample_header)[..31])
-    == "53bde6c5" + codec.hex("HPARKMAP1") + "0400" + "07000000" + "05000000" + "0900000000000000"
+    == "46c54cbf" + codec.hex("HPARKMAP2") + "0400" + "07000000" + "05000000" + "0900000000000000"
   expect codec.hex(encode(3, :free(6))[4..9]) == "46" + "06000000"
   expect codec.hex(encode(1, branch)[4..28])
     == "53010100" + "0100000002000000" + "0300000004000000" + "06000000"
@@ -54,6 +54,26 @@ test "nor does the layout of the other kinds of page, or the checksum" {
     == "43000100" + "0500000000000000" + "02000000" + "02" + "01000000feffffff"
   expect codec.hex(encode(2, catalog_page(1, :child(6)))[4..24])
     == "43010100" + "0500000000000000" + "02000000" + "06000000"
+}
+
+test "a page ends with the checksums that it keeps, its version and its stamp" {
+  image = encode(7, bench_leaf, 9, [1, 2])
+  expect codec.hex(image[page_size - 17..]) == "01000000" + "02000000" + "02" + "0900000000000000"
+}
+
+test "the fullest pages still have room for their checksums" (piece: Piece) {
+  page = each(sample_header, Page.spatial(full(0, Entry.piece(piece))))
+  kept = List.filled_by(room_on(page), at => u32.max_value() - u32(at))
+  image = encode(7, page, 0, kept)
+  expect decode(7, image) == page and kept_checksums(image, kept.size) == kept
+}
+
+test "a header of version 1 is still read" {
+  var image = codec.from_hex(
+    "53bde6c5" + codec.hex("HPARKMAP1") + "0400" + "07000000" + "05000000" + "0900000000000000"
+  ) else panic("that's hex")
+  image.grow_to(page_size, 0)
+  expect decode(0, image) == sample_header and is_version_1(image)
 }
 
 test "a page that's changed, cut short or in the wrong place is refused" (at: u16) {
@@ -76,7 +96,7 @@ test "nonsense with a good checksum is refused" {
 test "so is a header or a branch that this version couldn't have written" {
   // The signature, the fanout, the count of commits, no children, and a rectangle's low corner.
   (page, at, byte) = each(
-    (sample_header, 12, 0x32),
+    (sample_header, 12, 0x33),
     (sample_header, 13, 3),
     (sample_header, 30, 0x90),
     (branch, 6, 0),

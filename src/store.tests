@@ -6,6 +6,7 @@ import ./model
 import ./pages { PageNumber, catalog_root, page_size, spatial_root }
 import ./placement
 import ./samples { Spread }
+import ./version_1
 
 with Fs, Disk, FileInfo, FileControl = FakeDisk.new()
 
@@ -178,7 +179,9 @@ test "stale pages never cause a crash, or a wrong search once check has passed" 
 ) {
   var rng = random.new(seed)
   mixed = with_stale_pages(edit rng, spread)
-  Fs.files["park/pages"] = mixed
+
+  // In version 1, nothing stops such pages from reaching the trees.
+  Fs.files["park/pages"] = if each(false, true) { version_1.downgrade(mixed) } else { mixed }
   if passes_check() {
     expect_same_answers(edit rng, spread, Map.of(all("park"), asset => (Int(asset.id), asset)))
   }
@@ -374,6 +377,21 @@ test "a mix of saved states is reported, or else acts as its header's state" (
 
   // Three states in a row, and a copy that went its own way.
   var states = List.filled(1, new_park(edit rng, spread))
+  for origin in [0, 1, 0] { states.push(edited(edit rng, spread, states[origin], 4)) }
+  expect_mixes_are_harmless(edit rng, spread, states)
+}
+
+fn downgraded(backup: Backup) -> Backup {
+  Backup { ..backup, file: version_1.downgrade(backup.file) }
+}
+
+test "so is a mix of a store's last state in version 1 and its later ones" (
+  seed: u32,
+  spread: Spread,
+) {
+  set_time_limit(120s)
+  var rng = random.new(seed)
+  var states = List.filled(1, downgraded(new_park(edit rng, spread)))
   for origin in [0, 1, 0] { states.push(edited(edit rng, spread, states[origin], 4)) }
   expect_mixes_are_harmless(edit rng, spread, states)
 }
