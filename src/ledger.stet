@@ -3,7 +3,9 @@
 // Each page's checksum is kept on an earlier page, its keeper. The header keeps those of the next
 // 1,000 pages, and each page from 1 on keeps those of the next 16 that are left. A commit rewrites
 // the keeper of each page that it writes, so the header alone settles what every page has to be.
-import ./pages { Page, PageNumber, damage, header_page, kept_by_header, kept_by_page }
+import ./pages {
+  Page, PageNumber, catalog_root, damage, header_page, kept_by_header, kept_by_page, spatial_root,
+}
 
 // Where a page's checksum is kept.
 data Slot { keeper: PageNumber, at: Size }
@@ -23,8 +25,11 @@ fn slot_count(keeper: PageNumber) -> Size {
   if keeper == header_page { kept_by_header } else { kept_by_page }
 }
 
-// The checksums that are kept on each page that one transaction has admitted.
-pub type Ledger { kept: Map<PageNumber, List<u32>> = Map() }
+// What one transaction has learned from the pages that it has admitted.
+pub type Ledger {
+  kept: Map<PageNumber, List<u32>> = Map(),  // the checksums on each of them
+  version_1_stamp: u64? = none,              // the header's, if that's in version 1
+}
 
 pub fn Ledger.new() -> Ledger { Ledger {} }
 
@@ -32,17 +37,24 @@ pub fn Ledger.has(self, number: PageNumber) -> Bool { @kept.has(number) }
 
 // Takes an intact page whose keeper has been admitted, and fails unless it's of the same state.
 pub fn Ledger.admit(edit self, number: PageNumber, image: [u8]) {
-  if slot_of(number) is some(slot) and @kept[slot.keeper][slot.at] != kept_value(image) {
-    fail damage(number, "is from another saved state")
-  }
+  if not @is_current(number, image) { fail damage(number, "is from another saved state") }
 
   @kept[number] = pages.kept_checksums(image, slot_count(number))
+  if number == header_page and pages.is_version_1(image) {
+    @version_1_stamp = pages.saved_stamp(image)
+  }
 }
 
-// Version 1 kept no checksums, and has zeros in their place. So its pages pass for as long as
-// they've never been rewritten, and its header lets no page of version 2 pass.
-fn kept_value(image: [u8]) -> u32 {
-  if pages.is_version_1(image) { 0 } else { pages.saved_checksum(image) }
+fn Ledger.is_current(self, number: PageNumber, image: [u8]) -> Bool {
+  slot = slot_of(number) else return true
+  expected = @kept[slot.keeper][slot.at]
+  if not pages.is_version_1(image) { return expected == pages.saved_checksum(image) }
+
+  // Version 1 has zeros for checksums, so a page of it passes until it has been rewritten. All that
+  // tells its states apart is that each commit gave one stamp to the header and both roots.
+  is_root = number == spatial_root or number == catalog_root
+  if is_root and @version_1_stamp is some(stamp) { return stamp == pages.saved_stamp(image) }
+  expected == 0
 }
 
 // Encodes a page that has been admitted or is new, and gives its checksum to its keeper. So a

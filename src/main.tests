@@ -367,7 +367,8 @@ test "a file that mixes two saved states gives no answer that shows the mix" wit
     expect park("init") + park("add 1 tree 1,0") + park("add 2 tree 2,0") == ""
     start = copy saved_file("pages")[..8192]
     expect park("apply", input: "move 1 1,0.5\nmove 2 2,0.5\n") == ""
-    mixed = start + saved_file("pages")[8192..]
+    var mixed = start + saved_file("pages")[8192..]
+    if each(false, true) { mixed = version_1.downgrade(mixed) }
     write_file("park/pages", mixed)
 
     expect park("area 0,0.5 10,1") + park("recover") == ""

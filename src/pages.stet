@@ -79,6 +79,10 @@ pub fn saved_checksum(image: [u8]) -> u32 { image.le32(0) else panic("the image 
 
 pub fn is_version_1(image: [u8]) -> Bool { image[version_offset] == 0 }
 
+pub fn saved_stamp(image: [u8]) -> u64 {
+  image.le64(page_size - 8) else panic("the image is a whole page")
+}
+
 pub fn kept_checksums(image: [u8], count: Size) -> List<u32> {
   start = version_offset - 4 * count
   List.filled_by(count, at => image.le32(start + 4 * at) else panic("the image is a whole page"))
