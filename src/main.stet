@@ -26,7 +26,7 @@ type Command =
   | area(corner: Text, opposite: Text, Area)  // print the assets with any part in a rectangle
   | nearest(point: Text, Nearest)  // print the nearest assets, each after its distance
   | check  // read the whole store, and report any damage
-  | recover  // finish an interrupted change now, and not at the next edit
+  | recover  // finish an interrupted change now, and upgrade an older store
 
 type Count = Size where it >= 1
 type Points = List<Text> where it.size > 0

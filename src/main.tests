@@ -368,10 +368,13 @@ test "a file that mixes two saved states gives no answer that shows the mix" wit
     start = copy saved_file("pages")[..8192]
     expect park("apply", input: "move 1 1,0.5\nmove 2 2,0.5\n") == ""
     var mixed = start + saved_file("pages")[8192..]
-    if each(false, true) { mixed = version_1.downgrade(mixed) }
+    is_version_1 = each(false, true)
+    if is_version_1 { mixed = version_1.downgrade(mixed) }
     write_file("park/pages", mixed)
 
-    expect park("area 0,0.5 10,1") + park("recover") == ""
+    // These needn't read page 2, unless there's an upgrade to do.
+    expect park("area 0,0.5 10,1") == ""
+    expect run_command("park recover").exit_code == if is_version_1 { 4 } else { 0 }
     for command in ["list", "show 1", "area 0,0 9,9", "move 1 3,3", "add 3 tree 0,0", "check"] {
       expect_error(command, 4, "the store is damaged: page 2 is from another saved state")
     }
@@ -416,6 +419,19 @@ test "a store of version 1 gives the same answers, with or without a log" with s
 test "whatever fails, the first edit of a store of version 1 is all or nothing" with scenarios {
   set_time_limit(300s)
   with_version_1_store(each(false, true), () => check_all_or_nothing("park remove 3", reads: reads))
+}
+
+test "whatever fails in an upgrade, nothing is lost" with scenarios {
+  set_time_limit(300s)
+  with_version_1_store(each(false, true), () => check_all_or_nothing("park recover", reads: reads))
+}
+
+test "a batch that's refused or empty doesn't upgrade a store" with scenarios {
+  with_version_1_store(false, () => {
+    expect_error("apply", 1, "line 2: there is no asset 1", input: "remove 1\nremove 1\n")
+    expect park("apply", input: "# nothing\n") == ""
+      and saved_file("pages") == version_1.saved_pages
+  })
 }
 
 table Concurrent | arguments: Str {

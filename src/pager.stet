@@ -161,6 +161,17 @@ pub fn Pager.free(edit self, number: PageNumber) {
   @header.first_free = number
 }
 
+// Has the commit rewrite every page, so that none is left in version 1.
+pub fn Pager.rewrite_all(edit self) {
+  for number in 0..@header.page_count { @rewrite(u32(number)) }
+  @header.is_upgraded = true
+}
+
+fn Pager.rewrite(edit self, number: PageNumber) {
+  page = @read(number)
+  @write(number, page)
+}
+
 // Either way, the changes are saved. If they're only in the log, the next writer applies them.
 pub type Saved = applied | only_logged(io.Error)
 
@@ -210,8 +221,7 @@ fn Pager.add_keepers(edit self) {
     }
 
     if keeper_of(number) is some(keeper) and not @changed.has(keeper) {
-      page = @read(keeper)
-      @write(keeper, page)
+      @rewrite(keeper)
       pending.push(keeper)
     }
   }

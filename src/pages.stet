@@ -1,7 +1,7 @@
 // The layout of a page. Numbers are little-endian, and unused bytes are zero.
 //
 //     every page   checksum:4 tag:1, and then one of these
-//     header       signature:8 fanout:2 page_count:4 first_free:4 commit_count:8
+//     header       signature:8 fanout:2 page_count:4 first_free:4 commit_count:8 is_upgraded:1
 //     free         next:4
 //     spatial      level:1 count:2, then for each entry id:8 kind:1 segment:16 at level 0,
 //                  or else bounds:16 page:4
@@ -30,7 +30,13 @@ pub const catalog_root: PageNumber = 2
 pub const max_fanout = 160
 pub type Fanout = Int where 4 <= it <= max_fanout
 
-pub data Header { fanout: Fanout, page_count: u32, first_free: PageNumber?, commit_count: Size }
+pub data Header {
+  fanout: Fanout,
+  page_count: u32,
+  first_free: PageNumber?,
+  commit_count: Size,
+  is_upgraded: Bool = true,  // false while any page may still be in version 1
+}
 
 // A page of either tree. Leaves are at level 0, and only they have no children.
 pub data Node<T> { level: u8, items: List<T> }
@@ -149,6 +155,7 @@ fn put_page(edit image: List<u8>, page: Page) {
       image.put_le32(header.page_count)
       image.put_le32(header.first_free else 0)
       image.put_le64(u64(header.commit_count))
+      image.push(u8(Int(header.is_upgraded)))
     }
     :free(next) => {
       image.push('F')
@@ -272,7 +279,7 @@ fn read_header(edit input: Cursor) -> Header {
   page_count = input.le32()
   first_free = read_link(edit input)
   commit_count = Size.of(input.le64()) else fail Malformed {}
-  Header { fanout, page_count, first_free, commit_count }
+  Header { fanout, page_count, first_free, commit_count, is_upgraded: input.u8() != 0 }
 }
 
 fn read_link(edit input: Cursor) -> PageNumber? {

@@ -45,8 +45,14 @@ fn catalog_page(level: u8, value: RowValue) -> Page {
 
 // A change to both the writer and the reader would still read back, but not an existing store.
 test "nor does the layout of the other kinds of page, or the checksum" {
-  expect codec.hex(encode(0, sample_header)[..31])
-    == "46c54cbf" + codec.hex("HPARKMAP2") + "0400" + "07000000" + "05000000" + "0900000000000000"
+  expect codec.hex(encode(0, sample_header)[..32])
+    == "083ed30f"
+      + codec.hex("HPARKMAP2")
+      + "0400"
+      + "07000000"
+      + "05000000"
+      + "0900000000000000"
+      + "01"
   expect codec.hex(encode(3, :free(6))[4..9]) == "46" + "06000000"
   expect codec.hex(encode(1, branch)[4..28])
     == "53010100" + "0100000002000000" + "0300000004000000" + "06000000"
@@ -73,7 +79,9 @@ test "a header of version 1 is still read" {
     "53bde6c5" + codec.hex("HPARKMAP1") + "0400" + "07000000" + "05000000" + "0900000000000000"
   ) else panic("that's hex")
   image.grow_to(page_size, 0)
-  expect decode(0, image) == sample_header and is_version_1(image)
+  :header(header) = sample_header else panic("it's a header")
+  expect decode(0, image) == :header(Header { ..header, is_upgraded: false })
+    and is_version_1(image)
 }
 
 test "a page that's changed, cut short or in the wrong place is refused" (at: u16) {

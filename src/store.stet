@@ -18,6 +18,10 @@ spec fn is_sound_store(stored: [Page]) -> Bool {
 
 pub fn create(folder: Path, fanout: Fanout) { pager.create(folder, fanout) }
 
+// An edit only upgrades a store of up to this many pages, which is 1 MiB, since that reads them
+// all.
+const max_pages_to_upgrade = 256
+
 // The edit at this position can't be made, so none was.
 pub data Refused { position: Size, refusal: Refusal }
 
@@ -38,6 +42,10 @@ pub fn change(folder: Path, edits: [Edit]) -> Saved {
   }
 
   var writer = Pager.open(folder, :writing)
+  if not edits.is_empty() and writer.header.page_count <= max_pages_to_upgrade {
+    upgrade(edit writer)
+  }
+
   for position, asked in edits {
     invariant every stored: List<Page> {
       if is_sound_store(stored) { writer.is_over(stored) and is_sound(writer.view(stored)) }
@@ -102,8 +110,21 @@ fn insert(edit writer: Pager, asset: Asset) {
   }
 }
 
-// Finishes a change that was interrupted, as any edit does first.
-pub fn recover(folder: Path) { _writer = Pager.open(folder, :writing) }
+// Rewrites a store that has pages in version 1, which don't say what state they're from.
+fn upgrade(edit writer: Pager) {
+  if writer.header.is_upgraded { return }
+
+  // Once they're rewritten, a mix of states would pass for one.
+  _ = audit.run(edit writer)
+  writer.rewrite_all()
+}
+
+// Finishes a change that was interrupted, as any edit does first, and upgrades a store of any size.
+pub fn recover(folder: Path) {
+  var writer = Pager.open(folder, :writing)
+  upgrade(edit writer)
+  if writer.commit() is :only_logged(e) { fail e }
+}
 
 pub fn find(folder: Path, id: Id) -> Asset? {
   var reader = Pager.open(folder, :reading)

@@ -385,6 +385,15 @@ fn downgraded(backup: Backup) -> Backup {
   Backup { ..backup, file: version_1.downgrade(backup.file) }
 }
 
+// Makes one edit, as it would be made to a store that's too large for an edit to upgrade.
+fn edited_without_upgrade(edit rng: Rng, spread: Spread, backup: Backup) -> Backup {
+  Fs.files["park/pages"] = backup.file
+  var plain = copy backup.plain, writer = Pager.open("park", :writing)
+  make_edit(edit writer, next_edit(edit rng, spread, edit plain))
+  expect writer.commit() == :applied
+  back_up(plain)
+}
+
 test "so is a mix of a store's last state in version 1 and its later ones" (
   seed: u32,
   spread: Spread,
@@ -392,8 +401,57 @@ test "so is a mix of a store's last state in version 1 and its later ones" (
   set_time_limit(120s)
   var rng = random.new(seed)
   var states = List.filled(1, downgraded(new_park(edit rng, spread)))
-  for origin in [0, 1, 0] { states.push(edited(edit rng, spread, states[origin], 4)) }
+  for origin in [0, 1, 0] {
+    states.push(edited_without_upgrade(edit rng, spread, states[origin]))
+  }
+
+  states.push(edited(edit rng, spread, states[2], 4))
   expect_mixes_are_harmless(edit rng, spread, states)
+}
+
+test "an upgrade protects a store from all of its states in version 1" (seed: u32, spread: Spread) {
+  set_time_limit(120s)
+  var rng = random.new(seed)
+  first = new_park(edit rng, spread)
+  earlier = [first, edited(edit rng, spread, first, 4)].map(backup => downgraded(backup))
+  Fs.files["park/pages"] = earlier[1].file
+  upgraded = if each(false, true) {
+    edited(edit rng, spread, earlier[1], 1)
+  } else {
+    recover("park")
+    back_up(earlier[1].plain)
+  }
+
+  expect_same_answers(edit rng, spread, upgraded.plain)
+  for old_state in earlier {
+    for start in page_size..old_state.file.size by page_size {
+      end = start + page_size
+      Fs.files["park/pages"] =
+        upgraded.file[..start] + old_state.file[start..end] + upgraded.file[end..]
+      expect not passes_check()
+    }
+  }
+}
+
+test "an upgrade doesn't hide a mix in version 1 that check finds" (seed: u32, spread: Spread) {
+  var rng = random.new(seed)
+  mixed = version_1.downgrade(with_stale_pages(edit rng, spread))
+  Fs.files["park/pages"] = mixed
+  if not passes_check() {
+    expect not recovers()
+    expect change("park", [:add(samples.asset(edit rng, spread, 99))]) fails Damage { .. }
+    expect Fs.files["park/pages"] == mixed
+  }
+}
+
+test "a recovery fails if its upgrade can't be applied, and the next one finishes it" {
+  var rng = random.new(1)
+  park = downgraded(new_park(edit rng, :ordinary))
+  Fs.files["park/pages"] = park.file
+  Disk.resize.answer_next(:failed(:full))
+  expect recover("park") fails io.Error { reason: :full, .. }
+  expect_same_answers(edit rng, :ordinary, park.plain)
+  expect recovers() and Fs.files.keys() == ["park/pages"]
 }
 
 test "deleting the log after a crash leaves a whole state, or one that's reported" (seed: u32) {
@@ -480,4 +538,17 @@ test "an edit reads only a few pages" {
   plant_grid(each(1, 2, 3))
   most = most_pages_read(tree => expect change("park", [:move(tree.id, tree.points)]) == :applied)
   expect most <= 25
+}
+
+test "so does an edit of a large store in version 1, which is left for a recovery to upgrade" {
+  plant_grid(1)
+  Fs.files["park/pages"] = version_1.downgrade(Fs.files["park/pages"])
+  most = most_pages_read(tree => expect change("park", [:move(tree.id, tree.points)]) == :applied)
+  expect most <= 25
+    and Fs.files["park/pages"].chunks(page_size).any(image => pages.is_version_1(image))
+
+  recover("park")
+  expect not Fs.files["park/pages"].chunks(page_size).any(image => pages.is_version_1(image))
+  expect check("park").assets == grid_side * grid_side
+  expect most_pages_read(_ => recover("park")) == 1
 }

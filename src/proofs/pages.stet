@@ -56,6 +56,7 @@ spec fn header_bytes(header: Header) -> List<u8> {
     + bytes32(header.page_count)
     + bytes32(header.first_free else 0)
     + bytes64(u64(header.commit_count))
+    + [u8(Int(header.is_upgraded))]
 }
 
 spec fn shape_bytes(level: u8, count: Int) -> List<u8> { [level] + bytes16(u16.wrap(count)) }
