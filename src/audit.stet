@@ -1,6 +1,6 @@
 // Reads every page, and fails with `Damage` unless the store is just as the other modules keep it.
 import ./assets { Piece }
-import ./catalog
+import ./catalog { spares_rtree }
 import ./pager { Pager }
 import ./pages { Damage, Entry, Key, Node, PageNumber, Row, catalog_root, damage, spatial_root }
 import ./placement
@@ -17,6 +17,8 @@ type Audit {
 }
 
 pub fn run(edit pager: Pager) -> Summary {
+  claim if succeeds { spares_rtree(old pager, pager) }
+
   var audit = Audit {}
   audit.visit(pages.header_page)
   spatial = rtree.load_root(edit pager)
@@ -57,6 +59,8 @@ fn Audit.visit_node<T>(edit self, pager: Pager, number: PageNumber, node: Node<T
 }
 
 fn Audit.walk_rtree(edit self, edit pager: Pager, number: PageNumber, node: Node<Entry>) {
+  claim if succeeds { spares_rtree(old pager, pager) }
+
   @visit_node(pager, number, node)
   for entry in node.items {
     match entry {
@@ -73,6 +77,8 @@ fn Audit.walk_rtree(edit self, edit pager: Pager, number: PageNumber, node: Node
 }
 
 fn Audit.walk_catalog(edit self, edit pager: Pager, number: PageNumber, node: Node<Row>) {
+  claim if succeeds { spares_rtree(old pager, pager) }
+
   @visit_node(pager, number, node)
   for at, row in node.items {
     if row.value is :child(below) {

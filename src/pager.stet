@@ -163,8 +163,31 @@ pub fn Pager.free(edit self, number: PageNumber) {
 
 // Has the commit rewrite every page, so that none is left in version 1.
 pub fn Pager.rewrite_all(edit self) {
-  for number in 0..@header.page_count { @rewrite(u32(number)) }
+  claim every stored: List<Page> {
+    if succeeds and (old self).is_over(stored) { @sees((old self).view(stored), stored) }
+  }
+
+  for number in 0..@header.page_count {
+    invariant every stored: List<Page> {
+      if (old self).is_over(stored) { @sees((old self).view(stored), stored) }
+    }
+
+    @rewrite(u32(number))
+  }
+
   @header.is_upgraded = true
+}
+
+// Each change stands, and any other page that's now to be written holds what it did.
+spec fn only_rewrites(before: Pager, after: Pager) -> Bool {
+  (every number, page in before.changed { after.changed.get(number) == page })
+    and every stored: List<Page> {
+      if before.is_over(stored) {
+        after.is_over(stored) and every number, page in after.changed {
+          before.changed.has(number) or stored.get(number) == page
+        }
+      }
+    }
 }
 
 fn Pager.rewrite(edit self, number: PageNumber) {
@@ -186,11 +209,27 @@ pub fn Pager.commit(take self) -> Saved {
     commit.number == @header.commit_count + 1 and commit.old_page_count == @old_page_count
   }
 
-  // The log has the new header and each page that was changed, and no others.
+  // The log has the new header and each page that was changed.
   claim before PageFile.log(_, commit) {
     logs(commit, header_page, :header(Header { ..@header, commit_count: commit.number }))
-      and (every number, page in @changed { number == header_page or logs(commit, number, page) })
-      and every number, _ in commit.images { number == header_page or @changed.has(number) }
+      and every number, page in @changed { number == header_page or logs(commit, number, page) }
+  }
+
+  // It has the keeper of each of its pages too, and one that wasn't changed holds what it did.
+  claim before PageFile.log(_, commit) {
+    every number, _ in commit.images {
+      if keeper_of(number) is some(keeper) { commit.images.has(keeper) }
+    }
+  }
+
+  claim before PageFile.log(_, commit) {
+    every stored: List<Page> {
+      every number, _ in commit.images {
+        if @is_over(stored) and number != header_page and not @changed.has(number) {
+          stored.get(number) is some(page) and logs(commit, number, page)
+        }
+      }
+    }
   }
 
   if @changed.is_empty() { return :applied }
@@ -211,10 +250,22 @@ pub fn Pager.commit(take self) -> Saved {
   :applied
 }
 
+spec fn Pager.changes_keeper_of(self, number: PageNumber) -> Bool {
+  if keeper_of(number) is some(keeper) { @changed.has(keeper) }
+}
+
 // Adds the pages that have to be rewritten only for the checksums that they keep.
 fn Pager.add_keepers(edit self) {
+  claim if succeeds { only_rewrites(old self, self) }
+  claim if succeeds {
+    every number, _ in @changed { @changes_keeper_of(number) }
+  }
+
   var pending = @changed.keys()
   while pending.pop() is some(number) {
+    invariant only_rewrites(old self, self)
+    invariant every other, _ in @changed { pending.has(other) or @changes_keeper_of(other) }
+
     // Overwriting a page unseen would lose the checksums on it, and could hide a mix of states.
     if number < @old_page_count and not @ledger.has(number) {
       _ = load(edit @file, edit @ledger, number)

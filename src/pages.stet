@@ -128,7 +128,7 @@ pub fn encode(number: PageNumber, page: Page, stamp: u64 = 0, kept: [u32] = []) 
   var image = List.filled(4, u8(0))
   put_page(edit image, page)
   image.grow_by(version_offset - 4 * kept.size - image.size, 0)
-  for other in kept { image.put_le32(other) }
+  put_checksums(edit image, kept)
   image.push(version)
   image.put_le64(stamp)
   image.store_le32(0, checksum(number, image))
@@ -171,6 +171,17 @@ fn put_page(edit image: List<u8>, page: Page) {
       image.put_le16(u16(node.items.size))
       put_rows(edit image, node.items)
     }
+  }
+}
+
+fn put_checksums(edit image: List<u8>, checksums: [u32]) {
+  claim image == old image + checksums.flat_map(bytes32)
+  claim image.size == old image.size + 4 * checksums.size
+
+  for at, other in checksums {
+    invariant image.size == old image.size + 4 * at
+
+    image.put_le32(other)
   }
 }
 

@@ -112,9 +112,13 @@ fn insert(edit writer: Pager, asset: Asset) {
 
 // Rewrites a store that has pages in version 1, which don't say what state they're from.
 fn upgrade(edit writer: Pager) {
-  if writer.header.is_upgraded { return }
+  claim if succeeds { reindexes(old writer, writer, [], []) }
 
   // Once they're rewritten, a mix of states would pass for one.
+  claim before Pager.rewrite_all(_) { audit.run returned _ }
+
+  if writer.header.is_upgraded { return }
+
   _ = audit.run(edit writer)
   writer.rewrite_all()
 }
