@@ -167,27 +167,9 @@ pub fn Pager.rewrite_all(edit self) {
     if succeeds and (old self).is_over(stored) { @sees((old self).view(stored), stored) }
   }
 
-  for number in 0..@header.page_count {
-    invariant every stored: List<Page> {
-      if (old self).is_over(stored) { @sees((old self).view(stored), stored) }
-    }
-
-    @rewrite(u32(number))
-  }
+  for number in 0..@header.page_count { @rewrite(u32(number)) }
 
   @header.is_upgraded = true
-}
-
-// Each change stands, and any other page that's now to be written holds what it did.
-spec fn only_rewrites(before: Pager, after: Pager) -> Bool {
-  (every number, page in before.changed { after.changed.get(number) == page })
-    and every stored: List<Page> {
-      if before.is_over(stored) {
-        after.is_over(stored) and every number, page in after.changed {
-          before.changed.has(number) or stored.get(number) == page
-        }
-      }
-    }
 }
 
 fn Pager.rewrite(edit self, number: PageNumber) {
@@ -250,6 +232,18 @@ pub fn Pager.commit(take self) -> Saved {
   :applied
 }
 
+// Each change stands, and any other page that's now to be written holds what it did.
+spec fn only_rewrites(before: Pager, after: Pager) -> Bool {
+  (every number, page in before.changed { after.changed.get(number) == page })
+    and every stored: List<Page> {
+      if before.is_over(stored) {
+        after.is_over(stored) and every number, page in after.changed {
+          before.changed.has(number) or stored.get(number) == page
+        }
+      }
+    }
+}
+
 spec fn Pager.changes_keeper_of(self, number: PageNumber) -> Bool {
   if keeper_of(number) is some(keeper) { @changed.has(keeper) }
 }
@@ -294,7 +288,6 @@ fn encode_all(
   var images = Map.of(numbers, number => (number, List<u8>()))
   for at, number in reverse numbers {
     invariant every other, page in changed { (old changed).get(other) == page }
-    invariant every other, _ in images { (old changed).has(other) }
     invariant every other in numbers[at..] {
       images.get(other) is some(image)
         and (old changed).get(other) is some(page)

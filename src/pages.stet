@@ -178,11 +178,7 @@ fn put_checksums(edit image: List<u8>, checksums: [u32]) {
   claim image == old image + checksums.flat_map(bytes32)
   claim image.size == old image.size + 4 * checksums.size
 
-  for at, other in checksums {
-    invariant image.size == old image.size + 4 * at
-
-    image.put_le32(other)
-  }
+  for other in checksums { image.put_le32(other) }
 }
 
 fn put_entries(edit image: List<u8>, entries: [Entry]) {
@@ -200,11 +196,7 @@ fn put_rows(edit image: List<u8>, rows: [Row]) {
   claim image == old image + rows.flat_map(row_bytes)
   claim image.size <= old image.size + 21 * rows.size
 
-  for at, row in rows {
-    invariant image.size <= old image.size + 21 * at
-
-    put_row(edit image, row)
-  }
+  for row in rows { put_row(edit image, row) }
 }
 
 fn put_entry(edit image: List<u8>, entry: Entry) {

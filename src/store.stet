@@ -18,8 +18,7 @@ spec fn is_sound_store(stored: [Page]) -> Bool {
 
 pub fn create(folder: Path, fanout: Fanout) { pager.create(folder, fanout) }
 
-// An edit only upgrades a store of up to this many pages, which is 1 MiB, since that reads them
-// all.
+// An upgrade reads every page, so an edit only does one on a store of up to 1 MiB.
 const max_pages_to_upgrade = 256
 
 // The edit at this position can't be made, so none was.

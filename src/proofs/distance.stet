@@ -130,6 +130,7 @@ proof fn range_is_no_farther(at: Int, low: Int, high: Int, start: Int, end: Int,
   claim square(max(low, min(at, high)) - at) * square(along.whole)
     <= square(scaled(start, end, along) - at * along.whole)
 
+  // The place is in the range, since both ends are.
   prove low * along.whole <= scaled(start, end, along) <= high * along.whole
 
   if at < low {
