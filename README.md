@@ -37,8 +37,8 @@ point is `X,Y` in meters, with up to two decimal places, from -10000000 to 10000
 | `show ID`, `list` | Prints one asset, or all of them in order of id |
 | `area CORNER OPPOSITE [--kind KIND]` | Prints the assets with any part in the rectangle or on its edge, in order of id |
 | `nearest POINT [-n COUNT] [--kind KIND]` | Prints the nearest asset, or COUNT of them, each after its distance in meters. Ties go in order of id |
-| `check` | Reads every page, and checks the two trees and the free list against each other |
-| `recover` | Finishes an interrupted change now. Any edit does that first, and searches don't need it |
+| `check` | Reads every page, checks that all are from one saved state, and checks the two trees and the free list against each other |
+| `recover` | Finishes an interrupted change now. Any edit does that first, and searches don't need it. It also upgrades an older store |
 
 An edit that exits with 0 is saved. The other exit codes are 1 for a refusal, 2 for bad syntax, 3 for
 an input or output error, and 4 for a damaged store. After a 3 or a kill, the edit has happened
@@ -50,12 +50,40 @@ can't be seen, and the lines before it are saved. Windows line ends work, but a 
 anything but white space after it on its line is bad syntax, even in a comment. If several lines are
 badly written, the first is named.
 
+Edits may be slow where 100,000 or more assets share one place. Moving them all away takes about
+11 s for 100,000, and two minutes for 300,000.
+
+## Backups, and files that mix saved states
 To back a store up, copy its whole folder while no edit can run, as `flock -s park cp -R park backup`
 does. Never delete its `log`, which may hold a saved change.
+
+A copy that's made during an edit, or a store whose log was deleted, may have pages from
+different saved states. Each command then either exits with 4 and prints no answer, or acts just as
+it would on the whole state that the first page is from. `check` always exits with 4. An edit or a
+`recover` succeeds if it reads no page from another state, but leaves those pages for `check` to
+find. So use `check` to test a backup.
+
+A whole store that's put back to an earlier state is just an older store, and nothing reports it.
+
+### Older stores
+A store in version 1 of the file format, which has `PARKMAP1` near the start of `pages`, opens with
+the same answers, even if a crash left it a log. It gains all of that protection once it's upgraded:
+- `parkmap STORE recover` upgrades a store of any size. **Run it once on each older store.**
+- The first edit also upgrades a store whose `pages` is 1 MiB or less. An edit of a larger one
+  protects only the pages that it writes, since it mustn't read them all.
+
+An upgrade is all or nothing, and needs room for a log as large as the store. It first does what
+`check` does, and exits with 4 if that finds damage. But version 1 didn't record which pages belong
+together, so a mix of two states that were both saved in version 1 can go unnoticed, by an upgrade
+too. Once a store has been edited or upgraded, a program that only knows version 1 calls it damaged.
 
 ## How it works
 - **Pages.** `STORE/pages` is an array of 4,096-byte pages, each with a checksum (src/pages.stet).
   Freed pages go on a list, and are reused before the file grows.
+- **One saved state.** Each page's checksum is also kept on an earlier page, its keeper, and so on
+  up to the header (src/ledger.stet). A page is compared with its keeper before it's used or
+  changed, and a commit rewrites the keepers of its pages. With a million assets, that's up to two
+  more pages for each one that's needed.
 - **The R-tree** has an entry for each tree, bench and trail segment (src/rtree.stet). A full page
   splits much as in an R*-tree. One that falls below about 40% is dissolved, and its entries are
   reinserted. A B+tree in the same file finds assets by id (src/catalog.stet).
@@ -65,7 +93,8 @@ does. Never delete its `log`, which may hold a saved change.
   the checksums of the pages that it replaces, so it isn't replayed over any others.
 
 On the machine it was written on, loading a million assets in one batch took 9 s, some 350 MB of
-memory and 85 MB of disk. A small search or a single edit then took 2 to 20 ms.
+memory and 85 MB of disk. A small search or a single edit then took 2 to 20 ms. Upgrading a store of
+that size took 1 s and 250 MB.
 
 ## What's proved, and what's only tested
 Proved:
@@ -86,14 +115,18 @@ Proved:
   holds.
 - **Commits.** A batch is committed only after each of its edits has succeeded, in order, and one
   that changes a page succeeds only once its log is saved. The log has the next commit number, the
-  header, and each changed page. A page that's in the log is read from there. Applying a log cuts
-  the file back to its length before that commit, writes each image to its own page and no others,
-  and syncs them before it removes the log.
+  header, each changed page, and the keeper of each of its pages. Any of them that wasn't changed
+  holds what it did. A page that's in the log is read from there. Applying a log cuts the file back
+  to its length before that commit, writes each image to its own page and no others, and syncs them
+  before it removes the log.
+- **Upgrades.** An upgrade rewrites the pages only after they've passed `check`, and leaves a sound
+  R-tree sound, with the same entries.
 
 Where those proofs stop:
 - The claims about the R-tree are each about one command, and suppose that every page it reads comes
   from one unchanging set of pages. They cover the cache. That the next command reads the pages
-  which this one created or committed rests on the files and the lock, and is only tested.
+  which this one created or committed rests on the files, the lock and the keepers' checksums, and
+  is only tested.
 - They cover edits and searches that succeed. That a sound store never reports damage is only
   tested.
 - The catalog's contents are only tested. It gives a removal the entries to remove, and a search the
@@ -110,15 +143,16 @@ Only tested:
 - Crash safety as a whole. A simulation tries a kill, a power cut and a failing disk at each file
   operation of a split, a reinsertion and a recovery. test/kill.py kills the real program.
 - That commands which run at once take turns, and that searches can't keep an edit out.
-- That text reads back as it was written.
+- That text reads back as it was written, and that a batch is refused if it's cut within a line or
+  has text after a carriage return.
+- That a file which mixes saved states is reported or acts as one of them, through later edits and
+  recoveries too.
+- That a store of version 1 gives the same answers, and that its upgrade survives a crash.
 - That damage is reported: a changed byte, a file of the wrong length, a log from another store or
   another point in this one's history, a link that leads in a circle or into the other tree, and
   what `check` looks for.
 
-Checked as it runs: the checksum of each page and log that's read, the length of the file, that a
-log belongs to the pages, that each link leads one level down, and that a page fits the layout
-before it's saved.
-
-Not checked: that an intact page is up to date. If a store was copied during an edit, or lost its
-log after a crash, it may hold part of a change, and searches may be wrong with no warning. `check`
-often finds that, but not always.
+Checked as it runs: the checksum of each page and log that's read, that each page has the checksum
+that its keeper holds, the length of the file, that a log belongs to the pages, that each link leads
+one level down, and that a page fits the layout before it's saved. A checksum has 32 bits, so about
+one wrong page in four billion would pass.
