@@ -50,7 +50,7 @@ can't be seen, and the lines before it are saved. Windows line ends work, but a 
 anything but white space after it on its line is bad syntax, even in a comment. If several lines are
 badly written, the first is named.
 
-Edits may be slow where 100,000 or more assets share one place. Moving them all away takes about
+Edits may be slow where 100,000 or more assets share one place. Moving them all away can take
 11 s for 100,000, and two minutes for 300,000.
 
 ## Backups, and files that mix saved states
