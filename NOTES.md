@@ -15,6 +15,9 @@ None.
    intact.
 8. A kill at any moment never leaves a sound store, old or new, that's then called damaged.
 9. A batch that's refused changes nothing.
+10. Details come back exactly as given, on their own asset. A listing loaded into a new store, with
+    `add ` before each line, gives the same listing.
+11. A filtered search gives exactly what checking every asset would, in the same order.
 
 ## Other rules that a user would notice
 - An id runs from 0 to 2^63 - 1, and can be used again once its asset is removed.
@@ -25,8 +28,12 @@ None.
 - A search that finds nothing prints nothing, and exits with 0.
 - A batch skips lines that are blank or start with `#`. Each edit sees the ones before it, and an
   error names the line. The whole batch is held in memory.
-- An `add` with the wrong number of points is refused with 1, ahead of any bad syntax further on.
-  But a batch with a missing newline or a stray carriage return always exits with 2.
+- An `add` with the wrong number of points or over 50 details is refused with 1, ahead of any bad
+  syntax on later lines. But a batch with a missing newline or a stray carriage return always exits
+  with 2.
+- The control characters, which no value may have, are U+0000 to U+001F and U+007F to U+009F.
+- In a batch, a value with any of Unicode's white space needs quotes, even for a no-break space.
+- `--where` and `--without` for the same key find nothing, since an asset has to pass both.
 - Commands wait for each other with no time limit. Searches can run together, but those that come
   while an edit is waiting go after it.
 - If the disk fills once a change is in the log, the edit warns and exits with 0. Searches see the
