@@ -28,7 +28,7 @@ type Command =
   | check  // read the whole store, and report any damage
   | recover  // finish an interrupted change now, and upgrade an older store
 
-type Count = Size where it >= 1
+type Count = Int where 1 <= it <= 1 << 56  // As a Size, the help would also say "at least 0".
 type Points = List<Text> where it.size > 0
 
 data Init {

@@ -58,6 +58,12 @@ test "a nearest search prints distances, and takes a count and a kind" with scen
   })
 }
 
+test "the help gives the least count that a nearest search takes" with scenarios {
+  with_machine(() => {
+    expect park("nearest --help").contains("how many to print (at least 1) (1 by default)\n")
+  })
+}
+
 test "an asset that's moved or removed is no longer found where it was" with scenarios {
   with_small_park(() => {
     expect park("move 1 500,500") + park("move 3 400,0 600,0") + park("remove 2") == ""
