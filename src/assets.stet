@@ -1,4 +1,5 @@
 // What the store holds, and the edits that can be asked of it.
+import ./details { Details, max_details }
 import ./geometry { Point, Segment }
 
 pub type Id = Int where it >= 0
@@ -11,12 +12,13 @@ pub fn Kind.allows(self, point_count: Int) -> Bool {
   }
 }
 
-pub data Asset { id: Id, kind: Kind, points: List<Point> } where kind.allows(points.size)
+pub data Asset { id: Id, kind: Kind, points: List<Point>, details: Details = Map() }
+  where kind.allows(points.size) and details.size <= max_details
 
 pub type Edit = add(Asset) | move(id: Id, points: List<Point>) | remove(Id)
 
 // Why a well-formed request can't be met.
-pub type Refusal = id_in_use(Id) | unknown_id(Id) | wrong_point_count(Kind)
+pub type Refusal = id_in_use(Id) | unknown_id(Id) | wrong_point_count(Kind) | too_many_details(Id)
 
 pub fn Refusal.message(self) -> Text {
   match self {
@@ -24,12 +26,14 @@ pub fn Refusal.message(self) -> Text {
     :unknown_id(id) => "there is no asset {id}"
     :wrong_point_count(:trail) => "a trail needs at least two points"
     :wrong_point_count(kind) => "a {kind.name} needs exactly one point"
+    :too_many_details(id) => "asset {id} would have more than {max_details} details"
   }
 }
 
-pub fn Asset.checked(id: Id, kind: Kind, take points: List<Point>) -> Asset {
+pub fn Asset.checked(id: Id, kind: Kind, take points: List<Point>, take details: Details) -> Asset {
   if not kind.allows(points.size) { fail Refusal.wrong_point_count(kind) }
-  Asset { id, kind, points }
+  if details.size > max_details { fail Refusal.too_many_details(id) }
+  Asset { id, kind, points, details }
 }
 
 // The R-tree indexes each segment of a trail by itself, so a long trail doesn't make a large

@@ -50,18 +50,18 @@ fn Audit.visit(edit self, number: PageNumber) {
   @seen.add(number)
 }
 
-fn Audit.visit_node<T>(edit self, pager: Pager, number: PageNumber, node: Node<T>) {
+fn Audit.visit_node(edit self, pager: Pager, number: PageNumber, level: u8, used_slots: Size) {
   @visit(number)
   is_root = number == spatial_root or number == catalog_root
-  least = if not is_root { pager.min_fill() } else if node.level > 0 { 2 } else { 0 }
-  if node.items.size < least { fail damage(number, "is too empty") }
-  if node.items.size > pager.header.fanout { fail damage(number, "is too full") }
+  least = if not is_root { pager.min_fill() } else if level > 0 { 2 } else { 0 }
+  if used_slots < least { fail damage(number, "is too empty") }
+  if used_slots > pager.header.fanout { fail damage(number, "is too full") }
 }
 
 fn Audit.walk_rtree(edit self, edit pager: Pager, number: PageNumber, node: Node<Entry>) {
   claim if succeeds { spares_rtree(old pager, pager) }
 
-  @visit_node(pager, number, node)
+  @visit_node(pager, number, node.level, node.items.size)
   for entry in node.items {
     match entry {
       :piece(piece) => @surplus.get_or_insert(piece, 0) += 1
@@ -79,7 +79,7 @@ fn Audit.walk_rtree(edit self, edit pager: Pager, number: PageNumber, node: Node
 fn Audit.walk_catalog(edit self, edit pager: Pager, number: PageNumber, node: Node<Row>) {
   claim if succeeds { spares_rtree(old pager, pager) }
 
-  @visit_node(pager, number, node)
+  @visit_node(pager, number, node.level, catalog.used_slots(pager, node))
   for at, row in node.items {
     if row.value is :child(below) {
       child = catalog.load_child(edit pager, node, at)

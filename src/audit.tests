@@ -116,3 +116,10 @@ test "a free list that goes in a circle is found" {
 
   expect problem == "page 7 is used twice"
 }
+
+test "details that are garbled, or belong to no asset, are found" {
+  (id, position) = each((4, 1), (5, 0))
+  stray = Row { key: (id, u32(position)), value: :chunk([1]) }
+  expect problem_after(store => edit_rows(edit store, 3, items => items.push(stray)))
+    == "the details of asset {id} don't fit together"
+}

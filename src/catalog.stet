@@ -1,9 +1,14 @@
 // The catalog finds an asset by its id. It's a B+tree with a row for each point of each asset, so a
-// trail can be any length.
+// trail can be any length. An asset's details are encoded together, and cut into chunks that take
+// the rows after its last point.
+import bytes { Bytes }
 import ./assets { Asset, Id }
+import ./details { Details, max_details }
 import ./geometry { Point }
 import ./pager { Pager }
-import ./pages { Damage, Key, Node, Page, PageNumber, Row, RowValue, catalog_root, damage }
+import ./pages {
+  Damage, Fanout, Key, Node, Page, PageNumber, Row, RowValue, catalog_root, damage, max_chunk_size,
+}
 import ./soundness { has_same_rtree, node_at }
 
 // The two trees share a file and a free list, but nothing here changes a page of the R-tree.
@@ -33,6 +38,8 @@ pub fn add(edit pager: Pager, asset: Asset) {
   for position, point in asset.points {
     change(edit pager, (asset.id, u32(position)), :point(asset.kind, point))
   }
+
+  add_details(edit pager, asset)
 }
 
 // The asset has to be as `find` returned it.
@@ -40,6 +47,51 @@ pub fn remove(edit pager: Pager, asset: Asset) {
   claim if succeeds { spares_rtree(old pager, pager) }
 
   for position in 0..asset.points.size { change(edit pager, (asset.id, u32(position)), none) }
+  remove_details(edit pager, asset)
+}
+
+fn add_details(edit pager: Pager, asset: Asset) {
+  claim if succeeds { spares_rtree(old pager, pager) }
+
+  for at, chunk in encode_details(asset.details).chunks(max_chunk_size) {
+    change(edit pager, (asset.id, u32(asset.points.size + at)), :chunk(copy chunk))
+  }
+}
+
+fn remove_details(edit pager: Pager, asset: Asset) {
+  claim if succeeds { spares_rtree(old pager, pager) }
+
+  for at in 0..encode_details(asset.details).size.ceil_div(max_chunk_size) {
+    change(edit pager, (asset.id, u32(asset.points.size + at)), none)
+  }
+}
+
+data SavedDetails { details: Details }
+
+SavedDetails is Bytes { is_saved = true }
+
+// An asset without details has no chunks.
+fn encode_details(details: Details) -> List<u8> {
+  if details.is_empty() { [] } else { bytes.encode(SavedDetails { details }) }
+}
+
+fn decode_details(saved: [u8]) -> Details? {
+  if saved.is_empty() { Map() } else { bytes.try_decode<SavedDetails>(saved)?.details }
+}
+
+// Details read back as they were written.
+pub proof fn details_read_back(details: Details) {
+  claim decode_details(encode_details(details)) == details
+}
+
+// A page has `fanout` slots of equal size, and only a chunk's row can need more than one.
+fn slots_for(row: Row, fanout: Fanout) -> Size {
+  if row.value is :chunk(_) { (row.size() * fanout).ceil_div(pages.room_for_rows) } else { 1 }
+}
+
+pub fn used_slots(pager: Pager, node: Node<Row>) -> Size {
+  if node.level > 0 { return node.items.size }
+  node.items.sum(row => slots_for(row, pager.header.fanout))
 }
 
 pub fn load_root(edit pager: Pager) -> Node<Row> { load(edit pager, catalog_root) }
@@ -106,19 +158,36 @@ fn collect(edit pager: Pager, node: Node<Row>, first: Key, last: Key, edit rows:
 // Takes all the rows that have one id.
 fn asset_of(rows: [Row]) -> Asset {
   id = rows[0].key.0
-  :point(kind, _) = rows[0].value else panic("a leaf holds only points")
+  count = rows.find_where(row => row.value is :chunk(_)) else rows.size
+  :point(kind, _) = rows[0].value else fail misfit("details", id)
   var points = List<Point>()
-  for position, row in rows {
+  for position, row in rows[..count] {
     if row.key.1 == position and row.value is :point(same, point) and same == kind {
       points.push(point)
     }
   }
 
-  if points.size != rows.size or not kind.allows(points.size) {
-    fail Damage { problem: "the points of asset {id} don't fit together" }
+  if points.size != count or not kind.allows(points.size) { fail misfit("points", id) }
+
+  details = details_in(rows[count..], count) else fail misfit("details", id)
+  Asset { id, kind, points, details }
+}
+
+// Takes the rows that follow an asset's points. Each chunk but the last has to be full.
+fn details_in(rows: [Row], first_position: Size) -> Details? {
+  var saved = List<u8>()
+  for at, row in rows {
+    :chunk(chunk) = row.value else return none
+    if row.key.1 != first_position + at or saved.size != at * max_chunk_size { return none }
+    saved.extend(chunk)
   }
 
-  Asset { id, kind, points }
+  details = try decode_details(saved)
+  if details.size > max_details { none } else { details }
+}
+
+fn misfit(parts: Str, id: Id) -> Damage {
+  Damage { problem: "the {parts} of asset {id} don't fit together" }
 }
 
 // Adds a row, or removes it if there's no value.
@@ -127,7 +196,7 @@ fn change(edit pager: Pager, key: Key, value: RowValue?) {
 
   var root = load_root(edit pager)
   change_below(edit pager, edit root, key, value)
-  if root.items.size > pager.header.fanout {
+  if used_slots(pager, root) > pager.header.fanout {
     (level, upper) = (root.level + 1, split_off(edit pager, edit root))
     root = Node { level, items: [save_new(edit pager, root), upper] }
   } else if root.level > 0 and root.items.size == 1 {
@@ -139,7 +208,7 @@ fn change(edit pager: Pager, key: Key, value: RowValue?) {
   save(edit pager, catalog_root, root)
 }
 
-// Leaves `node` for the caller to save. It may then have one item too many or too few.
+// Leaves `node` for the caller to save. It may then be too full or too empty.
 fn change_below(edit pager: Pager, edit node: Node<Row>, key: Key, value: RowValue?) {
   claim if succeeds { spares_rtree(old pager, pager) }
 
@@ -150,7 +219,7 @@ fn change_below(edit pager: Pager, edit node: Node<Row>, key: Key, value: RowVal
   change_below(edit pager, edit child, key, value)
 
   // A page that's too empty joins a neighbor. If that's too much for one page, it's split again.
-  if child.items.size < pager.min_fill() {
+  if used_slots(pager, child) < pager.min_fill() {
     if at + 1 < node.items.size {
       child.items.append(load_child(edit pager, node, at + 1).items)
     } else {
@@ -161,7 +230,7 @@ fn change_below(edit pager: Pager, edit node: Node<Row>, key: Key, value: RowVal
     free(edit pager, child_page(node.items.remove(at + 1)))
   }
 
-  if child.items.size > pager.header.fanout {
+  if used_slots(pager, child) > pager.header.fanout {
     node.items.insert(at + 1, split_off(edit pager, edit child))
   }
 
@@ -180,7 +249,21 @@ fn change_leaf(edit rows: List<Row>, key: Key, value: RowValue?) {
 
 // Moves the upper half to a new page, and returns the row for its parent.
 fn split_off(edit pager: Pager, edit node: Node<Row>) -> Row {
-  save_new(edit pager, Node { level: node.level, items: node.items.split_off(node.items.size / 2) })
+  upper = node.items.split_off(middle(pager, node))
+  save_new(edit pager, Node { level: node.level, items: upper })
+}
+
+// The position that divides the node's slots most evenly.
+fn middle(pager: Pager, node: Node<Row>) -> Size {
+  total = used_slots(pager, node)
+  var below = 0
+  for at, row in node.items {
+    slots = slots_for(row, pager.header.fanout)
+    if 2 * below + slots >= total { return at }
+    below += slots
+  }
+
+  panic("the last row reaches past the middle")
 }
 
 fn save_new(edit pager: Pager, take node: Node<Row>) -> Row {

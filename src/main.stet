@@ -5,20 +5,21 @@ import io
 import system
 import ./assets { Asset, Edit, Kind, Refusal }
 import ./audit { Summary }
-import ./geometry { Point, Rect }
+import ./geometry { Rect }
 import ./page_file { StoreError }
 import ./pager { Saved }
 import ./pages { Damage, Fanout }
 import ./store { Neighbor, Refused }
-import ./syntax { BadLine, Mistake, asset_text, parse_id, parse_point, parse_points }
+import ./syntax { BadLine, Mistake, asset_text, parse_asset, parse_id, parse_point, parse_points }
 
 // Keeps a park's trees, benches and trails in the folder STORE. A point is X,Y in meters.
 data Options { store: cli.File, command: Command }
 
 type Command =
   | init(Init)  // create an empty store
-  | add(id: Text, kind: Kind, points: Points)  // add a tree, a bench or a trail
-  | move(id: Text, points: Points)  // give an asset a new place, or a trail a new path
+  // add a tree, a bench or a trail, and any KEY=VALUE...
+  | add(id: Text, kind: Kind, points: Words)
+  | move(id: Text, points: Words)  // give an asset a new place, or a trail a new path
   | remove(id: Text)  // remove an asset
   | apply  // make all of the edits on standard input, or none
   | show(id: Text)  // print one asset
@@ -29,7 +30,7 @@ type Command =
   | recover  // finish an interrupted change now, and upgrade an older store
 
 type Count = Int where 1 <= it <= 1 << 56  // As a Size, the help would also say "at least 0".
-type Points = List<Text> where it.size > 0
+type Words = List<Text> where it.size > 0
 
 data Init {
   fanout: Fanout = pages.max_fanout,  // the most entries in a page
@@ -51,9 +52,9 @@ Nearest is cli.Cli { count as "-n --count", kind as "--kind" }
 fn run(folder: Path, command: Command) {
   match command {
     :init(init) => store.create(folder, init.fanout)
-    :add(id, kind, points) =>
-      edit_one(folder, :add(Asset.checked(parse_id(id), kind, path(points))))
-    :move(id, points) => edit_one(folder, :move(parse_id(id), path(points)))
+    :add(id, kind, words) =>
+      edit_one(folder, :add(parse_asset(parse_id(id), kind, borrowed(words))))
+    :move(id, points) => edit_one(folder, :move(parse_id(id), parse_points(borrowed(points))))
     :remove(id) => edit_one(folder, :remove(parse_id(id)))
     :apply => edit_batch(folder)
     :show(word) => {
@@ -73,7 +74,7 @@ fn run(folder: Path, command: Command) {
   }
 }
 
-fn path(points: Points) -> List<Point> { parse_points(points.map(point => point[..])) }
+fn borrowed(words: [Text]) -> List<Str> { words.map(word => word[..]) }
 
 fn edit_one(folder: Path, asked: Edit) {
   confirm(store.change(folder, [asked]) catch Refused(refused) { fail refused.refusal })

@@ -124,6 +124,47 @@ test "a batch with a bad line changes nothing, and names the line" with scenario
   })
 }
 
+test "details are printed in byte order of key, and stay with an asset until it's removed"
+    with scenarios {
+  with_small_park(() => {
+    details = `a="x/y" a1=-1.5_B a_=" " name="The \"Old\" Oak" ref="a=b\\c"`
+    expect park(`add 7 tree 10,20 'name=The "Old" Oak' 'ref=a=b\c' 'a_= ' a1=-1.5_B a=x/y`) == ""
+    expect park("show 7") == "7 tree 10,20 {details}\n" and park("move 7 50,50") == ""
+
+    moved = "7 tree 50,50 {details}\n"
+    expect park("list") == oak + bench + bend + moved
+    expect park("area 50,50 50,50") == moved and park("nearest 50,51") == "1.00 {moved}"
+    expect park("remove 7") + park("add 7 bench 1,1") + park("show 7") == "7 bench 1,1\n"
+  })
+}
+
+test "quotes on the command line are part of the value" with scenarios {
+  with_small_park(() => {
+    expect park(`add 7 tree 0,0 'a="b"'`) + park("show 7") == `7 tree 0,0 a="\"b\""` + "\n"
+  })
+}
+
+fn numbered_details(count: Size) -> Text { List.filled_by(count, n => "k{n}=v").join(" ") }
+
+test "an asset can be added with 50 details, and no more" with scenarios {
+  with_small_park(() => {
+    too_many = "asset 7 would have more than 50 details"
+    expect_error("add 7 tree 0,0 {numbered_details(51)}", 1, too_many)
+    expect_error("apply", 1, "line 1: {too_many}", input: "add 7 tree 0,0 {numbered_details(51)}\n")
+    expect_error("add 7 tree 0,0 {numbered_details(51)} k0=v", 2, "'k0' is given twice")
+    expect park("add 7 tree 0,0 {numbered_details(50)}") == "" and park("show 7").count("=") == 50
+  })
+}
+
+test "bytes that aren't UTF-8 are refused in a value, but not in a comment" with scenarios {
+  with_small_park(() => {
+    latin_1 = concat(["caf", [0xe9], "\n"])
+    outcome =
+      run_command("park apply", input: concat(["# ", latin_1, "add 7 tree 0,0 a=", latin_1]))
+    expect outcome.exit_code == 2 and outcome.stderr.contains("line 2: the value of 'a' has to be")
+  })
+}
+
 const no_newline = "it has no newline, and may be cut short"
 
 test "a batch that's cut short changes nothing, and names its last line" with scenarios {

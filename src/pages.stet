@@ -6,7 +6,7 @@
 //     spatial      level:1 count:2, then for each entry id:8 kind:1 segment:16 at level 0,
 //                  or else bounds:16 page:4
 //     catalog      level:1 count:2, then for each row id:8 position:4, followed by kind:1 point:8
-//                  at level 0, or else page:4
+//                  or 'D':1 size:2 chunk:size at level 0, or else page:4
 //
 // Every page ends with the checksums that it keeps for other pages (see ledger), and then version:1
 // stamp:8. Each commit draws a stamp at random, so that two commits never write the same image,
@@ -44,11 +44,25 @@ pub data Node<T> { level: u8, items: List<T> }
 // An item of the R-tree.
 pub type Entry = piece(Piece) | child(bounds: Rect, page: PageNumber)
 
-// An item of the catalog, which has a row for each point of each asset. A child's key is the first
-// key below it.
+// An item of the catalog, which has a row for each point of each asset, and then one for each chunk
+// of its details. A child's key is the first key below it.
 pub data Row { key: Key, value: RowValue }
 pub type Key = (Id, u32)
-pub type RowValue = point(Kind, Point) | child(PageNumber)
+pub type RowValue = point(Kind, Point) | chunk(Chunk) | child(PageNumber)
+
+// The bytes that a page has for rows. A chunk's row takes under a fifth of them, so a page that's
+// too full can always be split into two that are neither too full nor too empty.
+pub const room_for_rows = 4000
+pub const max_chunk_size = 768
+pub type Chunk = List<u8> where 1 <= it.size <= max_chunk_size
+
+pub fn Row.size(self) -> Size {
+  match @value {
+    :point(_, _) => 21
+    :chunk(chunk) => 15 + chunk.size
+    :child(_) => 16
+  }
+}
 
 pub type Page = header(Header) | free(next: PageNumber?) | spatial(Node<Entry>) | catalog(Node<Row>)
 
@@ -62,6 +76,9 @@ pub fn damage(number: PageNumber, problem: Str) -> Damage {
 // The last character is the version of the layout. Version 1 is still read, but never written.
 const signature = "PARKMAP2"
 const version_1_signature = "PARKMAP1"
+
+// This stands where a point's row has its kind.
+const chunk_tag: u8 = 'D'
 
 const version = 2
 const version_offset = page_size - 9
@@ -101,13 +118,16 @@ pub fn fits_layout(page: Page) -> Bool {
     :free(next) => next != header_page
     :spatial(node) => is_shape(node.level, node.items.size) and suit_level(node.items, node.level)
     :catalog(node) => is_shape(node.level, node.items.size)
-      and node.items.all(row => (row.value is :point(_, _)) == (node.level == 0))
+      and node.items.all(row => (row.value is :child(_)) == (node.level > 0))
+      and have_room(node.items)
   }
 }
 
 fn is_shape(level: u8, count: Int) -> Bool {
   0 <= count <= max_fanout and (level == 0 or count > 0)
 }
+
+fn have_room(rows: [Row]) -> Bool { rows.sum(row => row.size()) <= room_for_rows }
 
 fn suit_level(entries: [Entry], level: u8) -> Bool {
   entries.all(entry => (entry is :piece(_)) == (level == 0))
@@ -194,7 +214,7 @@ fn put_entries(edit image: List<u8>, entries: [Entry]) {
 
 fn put_rows(edit image: List<u8>, rows: [Row]) {
   claim image == old image + rows.flat_map(row_bytes)
-  claim image.size <= old image.size + 21 * rows.size
+  claim image.size == old image.size + rows.sum(row => row.size())
 
   for row in rows { put_row(edit image, row) }
 }
@@ -226,6 +246,11 @@ fn put_row(edit image: List<u8>, row: Row) {
     :point(kind, point) => {
       image.push(u8(Int(kind)))
       put_point(edit image, point)
+    }
+    :chunk(chunk) => {
+      image.push(chunk_tag)
+      image.put_le16(u16(chunk.size))
+      image.extend(chunk)
     }
     :child(page) => image.put_le32(page)
   }
@@ -354,6 +379,7 @@ fn read_catalog(edit input: Cursor) -> Node<Row> {
     items.push(read_row(edit input, level == 0))
   }
 
+  if not have_room(items) { fail Malformed {} }
   Node { level, items }
 }
 
@@ -377,14 +403,26 @@ fn read_entry(edit input: Cursor, is_leaf: Bool) -> Entry {
 
 fn read_row(edit input: Cursor, is_leaf: Bool) -> Row {
   claim every row: Row {
-    if (row.value is :point(_, _)) == is_leaf and (old input.rest).starts_with(row_bytes(row)) {
+    if (row.value is not :child(_)) == is_leaf and (old input.rest).starts_with(row_bytes(row)) {
       succeeds and result == row and old input.rest == row_bytes(row) + input.rest
     }
   }
 
   key = (read_id(edit input), input.le32())
   if not is_leaf { return Row { key, value: :child(input.le32()) } }
+  if input.rest.first() == chunk_tag { return Row { key, value: :chunk(read_chunk(edit input)) } }
   Row { key, value: :point(read_kind(edit input), read_point(edit input)) }
+}
+
+fn read_chunk(edit input: Cursor) -> Chunk {
+  claim every chunk: Chunk {
+    if (old input.rest).starts_with(chunk_bytes(chunk)) {
+      succeeds and result == chunk and old input.rest == chunk_bytes(chunk) + input.rest
+    }
+  }
+
+  (_, size) = (input.u8(), input.le16())
+  Chunk.of(copy input.bytes(size)) else fail Malformed {}
 }
 
 fn read_id(edit input: Cursor) -> Id {

@@ -62,13 +62,33 @@ test "nor does the layout of the other kinds of page, or the checksum" {
     == "43010100" + "0500000000000000" + "02000000" + "06000000"
 }
 
+test "nor does the layout of a chunk" {
+  expect codec.hex(encode(2, catalog_page(0, :chunk([7, 8])))[4..25])
+    == "43000100" + "0500000000000000" + "02000000" + "44" + "0200" + "0708"
+}
+
+// These rows take all of a page's room.
+fn full_of_chunks() -> Page {
+  sizes = [768, 768, 768, 768, 768, 70]
+  items = sizes.map(size => Row { key: (5, 2), value: :chunk(List.filled(size, u8(9))) })
+  :catalog(Node { level: 0, items })
+}
+
+test "a chunk that's empty, too long or past the room for rows is refused" {
+  var image = encode(7, full_of_chunks())
+  (at, byte) = each((3936, 0), (21, 1), (3936, 71))
+  image[at] = u8(byte)
+  image.store_le32(0, checksum(7, image))
+  expect decode(7, image) fails Damage { problem: "page 7 isn't in this version's layout" }
+}
+
 test "a page ends with the checksums that it keeps, its version and its stamp" {
   image = encode(7, bench_leaf, 9, [1, 2])
   expect codec.hex(image[page_size - 17..]) == "01000000" + "02000000" + "02" + "0900000000000000"
 }
 
 test "the fullest pages still have room for their checksums" (piece: Piece) {
-  page = each(sample_header, Page.spatial(full(0, Entry.piece(piece))))
+  page = each(sample_header, Page.spatial(full(0, Entry.piece(piece))), full_of_chunks())
   kept = List.filled_by(room_on(page), at => u32.max_value() - u32(at))
   image = encode(7, page, 0, kept)
   expect decode(7, image) == page and kept_checksums(image, kept.size) == kept

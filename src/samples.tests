@@ -1,13 +1,36 @@
 // Random parks for the tests.
 import random { Rng }
 import ./assets { Asset, Id, Kind }
+import ./details { Details, Key, Value }
 import ./geometry { Point, Rect, max_coordinate }
 
 // In a crowded park, assets often share a place or tie for distance.
-pub table Spread | reach: Int {
+pub table Spread | reach: Int | has_details: Bool = false {
+  surveyed       | 9          | true
   crowded        | 4
   ordinary       | 50_000
   whole_map      | max_coordinate
+}
+
+pub const keys: List<Key> = ["species", "a", "a_", "a1", "note"]
+const short_values: List<Value> = ["oak", "Oak", "\"é\" \\ "]
+
+// Assets often share a value. Now and then it's a long one, so that some take several chunks.
+pub fn value(edit rng: Rng) -> Value {
+  if rng.below(4) == 0 { "x".repeat(1 + rng.below(1000)) } else { short_values[rng.below(3)] }
+}
+
+pub fn some_details(edit rng: Rng) -> Details {
+  var picked: Details = Map()
+  for _ in 0..rng.below(6) { picked[keys[rng.below(keys.size)]] = value(edit rng) }
+  picked
+}
+
+// As many as an asset can have, with the longest keys and values.
+pub fn largest_details() -> Details {
+  var all: Details = Map()
+  for n in 0..50 { all["k{n.zero_pad(31)}"] = n.zero_pad(4).repeat(250) }
+  all
 }
 
 pub fn point(edit rng: Rng, spread: Spread) -> Point {
@@ -28,7 +51,8 @@ pub fn asset_of_kind(edit rng: Rng, spread: Spread, id: Id, kind: Kind) -> Asset
 
 pub fn asset(edit rng: Rng, spread: Spread, id: Id) -> Asset {
   kind = Kind.all[rng.below(3)]
-  asset_of_kind(edit rng, spread, id, kind)
+  placed = asset_of_kind(edit rng, spread, id, kind)
+  if spread.has_details { Asset { ..placed, details: some_details(edit rng) } } else { placed }
 }
 
 // Half of the searches are for every kind.

@@ -66,7 +66,7 @@ fn make_edit(edit writer: Pager, asked: Edit) {
     }
     :move(id, points) => {
       removed = remove(edit writer, id)
-      insert(edit writer, Asset.checked(id, removed.kind, points))
+      insert(edit writer, Asset.checked(id, removed.kind, points, removed.details))
     }
     :remove(id) => _ = remove(edit writer, id)
   }

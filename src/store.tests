@@ -20,7 +20,8 @@ fn next_edit(edit rng: Rng, spread: Spread, edit plain: Map<Int, Asset>) -> Edit
     plain[id] = samples.asset(edit rng, spread, id)
     :add(plain[id])
   } else if rng.below(2) == 0 {
-    plain[id] = samples.asset_of_kind(edit rng, spread, id, plain[id].kind)
+    points = samples.asset_of_kind(edit rng, spread, id, plain[id].kind).points
+    plain[id] = Asset { ..plain[id], points }
     :move(id, plain[id].points)
   } else {
     _ = plain.swap_remove(id)
@@ -57,6 +58,20 @@ test "a store agrees with a plain map, as it fills and empties" (seed: u32, spre
   expect summary.pages - summary.free_pages == 3
 }
 
+test "pages of any fanout stay neither too full nor too empty, whatever size the details are" (
+  seed: u32,
+) {
+  set_time_limit(120s)
+  var rng = random.new(seed), plain = Map<Int, Asset>()
+  create("park", if rng.below(3) == 0 { 160 } else { 4 + rng.below(157) })
+  for _ in 0..4 {
+    edits = List.filled_by(40, _ => next_edit(edit rng, :surveyed, edit plain))
+    expect change("park", edits) == :applied and check("park").assets == plain.size
+  }
+
+  expect all("park") == plain.values().sorted_by(asset => asset.id)
+}
+
 test "a trail that goes over the same ground again is removed completely" {
   var rng = random.new(1)
   ends = [samples.point(edit rng, :ordinary), samples.point(edit rng, :ordinary)]
@@ -68,7 +83,8 @@ test "a trail that goes over the same ground again is removed completely" {
 
 test "filling and emptying a store again doesn't grow its file" {
   var rng = random.new(1)
-  additions = List.filled_by(40, id => Edit.add(samples.asset(edit rng, :ordinary, id)))
+  spread: Spread = each(:ordinary, :surveyed)
+  additions = List.filled_by(40, id => Edit.add(samples.asset(edit rng, spread, id)))
   create("park", 4)
   sizes = List.filled_by(3, _ => {
     expect change("park", additions) == :applied

@@ -1,6 +1,6 @@
 import ./assets { Refusal }
 
-fn parse(line: Str) -> Edit { parse_edit(line.words().list()) }
+fn parse(line: Str) -> Edit { parse_line(line) }
 
 test "each kind of edit is read" {
   expect parse("add 7 tree 12.5,-3")
@@ -25,6 +25,66 @@ test "other mistakes are refused" {
 
 test "an asset's text adds the same asset" (asset: Asset) {
   expect parse("add {asset_text(asset)}") == :add(asset)
+}
+
+fn tree_with(key: Key, value: Value) -> Asset {
+  Asset {
+    id: 1,
+    kind: :tree,
+    points: [Point { x: 0, y: 0 }],
+    details: Map.of_pairs([(key, value)]),
+  }
+}
+
+test "a value in a batch is bare or quoted, and is never trimmed" {
+  (written, value) = each(
+    (`oak`, `oak`),
+    (`"oak"`, `oak`),
+    (`é=#,'`, `é=#,'`),
+    (`" a  b=c "`, ` a  b=c `),
+    (`"\"\\\\"`, `"\\`),
+    ("\"\u{a0}\"", "\u{a0}"),
+  )
+  expect parse("add 1 tree 0,0\tk={written} \r\n") == :add(tree_with("k", value))
+}
+
+test "a badly written detail is refused" {
+  quoting = each(`"a`, `"a\"`, `"a\`, `"\n"`, `"a"b`, `"a""b"`, `"a"b=c`, `a"b"`, `a\\b`, "a\u{a0}")
+  expect parse("add 1 tree 0,0 k={quoting}\n") fails Mistake.bad_quoting("k", _)
+  for value in ["", `""`, "\"a\tb\"", "a\u{1}"] {
+    expect parse("add 1 tree 0,0 k={value}") fails Mistake.bad_value("k")
+  }
+
+  for key in ["", "K", `"k"`] {
+    expect parse("add 1 tree 0,0 {key}=a") fails Mistake.bad_key(key)
+  }
+
+  expect parse("add 1 tree 0,0 k=a k=a") fails Mistake.repeated_key("k")
+  expect parse("add 1 trail 0,0 k=a 1,1") fails Mistake.bad_detail("1,1")
+  expect parse("move 1 0,0 k=a") fails Mistake.bad_point("k=a")
+}
+
+// Pieces of a value that its quoting, or the reading of a line, could get wrong.
+const awkward: List<Text> = [
+  "a",
+  " ",
+  "\"",
+  "\\",
+  "=",
+  "#",
+  "é",
+  "\u{a0}",
+  "\u{2028}",
+  "\u{feff}",
+  "\u{fffd}",
+  "\u{10feff}",
+]
+
+test "any value comes back from its listing" (picks: List<u8>, last: u8) {
+  text = (picks.first_items(99) + [last]).map(pick => awkward[Int(pick) % awkward.size]).join("")
+  asset = tree_with("k", text)
+  var chunks = List.filled(1, copy "add {asset_text(asset)}\n".bytes)
+  expect read_batch(() => chunks.pop()).edits == [:add(asset)]
 }
 
 // What an editor shows as a line, and how that ends.

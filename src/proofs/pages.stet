@@ -40,12 +40,15 @@ spec fn entry_bytes(entry: Entry) -> List<u8> {
   }
 }
 
+spec fn chunk_bytes(chunk: Chunk) -> List<u8> { [chunk_tag] + bytes16(u16(chunk.size)) + chunk }
+
 spec fn row_bytes(row: Row) -> List<u8> {
-  claim result.size <= 21
+  claim result.size == row.size()
 
   key = bytes64(u64(row.key.0)) + bytes32(row.key.1)
   match row.value {
     :point(kind, point) => key + [u8(Int(kind))] + point_bytes(point)
+    :chunk(chunk) => key + chunk_bytes(chunk)
     :child(page) => key + bytes32(page)
   }
 }
