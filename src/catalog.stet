@@ -50,6 +50,14 @@ pub fn remove(edit pager: Pager, asset: Asset) {
   remove_details(edit pager, asset)
 }
 
+// The asset has to be as `find` returned it. Its points aren't rewritten.
+pub fn replace_details(edit pager: Pager, asset: Asset, take details: Details) {
+  claim if succeeds { spares_rtree(old pager, pager) }
+
+  remove_details(edit pager, asset)
+  add_details(edit pager, Asset { ..asset, details })
+}
+
 fn add_details(edit pager: Pager, asset: Asset) {
   claim if succeeds { spares_rtree(old pager, pager) }
 

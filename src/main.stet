@@ -10,7 +10,10 @@ import ./page_file { StoreError }
 import ./pager { Saved }
 import ./pages { Damage, Fanout }
 import ./store { Neighbor, Refused }
-import ./syntax { BadLine, Mistake, asset_text, parse_asset, parse_id, parse_point, parse_points }
+import ./syntax {
+  BadLine, Mistake, asset_text, parse_asset, parse_details, parse_id, parse_keys, parse_point,
+  parse_points,
+}
 
 // Keeps a park's trees, benches and trails in the folder STORE. A point is X,Y in meters.
 data Options { store: cli.File, command: Command }
@@ -21,6 +24,8 @@ type Command =
   | add(id: Text, kind: Kind, points: Words)
   | move(id: Text, points: Words)  // give an asset a new place, or a trail a new path
   | remove(id: Text)  // remove an asset
+  | set(id: Text, details: Words)  // add or replace an asset's details, each written KEY=VALUE
+  | unset(id: Text, keys: Words)  // remove some of an asset's details
   | apply  // make all of the edits on standard input, or none
   | show(id: Text)  // print one asset
   | list  // print every asset
@@ -56,6 +61,8 @@ fn run(folder: Path, command: Command) {
       edit_one(folder, :add(parse_asset(parse_id(id), kind, borrowed(words))))
     :move(id, points) => edit_one(folder, :move(parse_id(id), parse_points(borrowed(points))))
     :remove(id) => edit_one(folder, :remove(parse_id(id)))
+    :set(id, words) => edit_one(folder, :set(parse_id(id), parse_details(borrowed(words))))
+    :unset(id, words) => edit_one(folder, :unset(parse_id(id), parse_keys(borrowed(words))))
     :apply => edit_batch(folder)
     :show(word) => {
       id = parse_id(word)

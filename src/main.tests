@@ -156,6 +156,41 @@ test "an asset can be added with 50 details, and no more" with scenarios {
   })
 }
 
+test "set and unset change just the details that they name" with scenarios {
+  with_small_park(() => {
+    expect park("set 3 a=1 b=2 c=3") + park("set 3 b=4 d=5") + park("unset 3 a d") == ""
+    expect park("list") == oak + bench + "{bend.trim()} b=4 c=3\n"
+    expect park("unset 3 c b") == "" and park("list") == oak + bench + bend
+  })
+}
+
+test "a set or an unset that's refused saves nothing, as a command or in a batch" with scenarios {
+  with_small_park(() => {
+    expect park("set 1 {numbered_details(50)}") + park("set 1 k0=w") == ""
+    before = saved_file("pages")
+    for (refused, message) in [
+      ("set 9 a=b", "there is no asset 9"),
+      ("unset 9 a", "there is no asset 9"),
+      ("unset 1 k0 a", "asset 1 has no detail 'a'"),
+      ("set 1 k0=x a=b", "asset 1 would have more than 50 details"),
+    ] {
+      expect_error(refused, 1, message)
+      expect_error("apply", 1, "line 2: {message}", input: "set 2 a=b\n{refused}\n")
+    }
+
+    for misuse in [
+      "set 1", "set 1 a", "set 1 a=", "set 9 A=b", "set 2 a=b a=b", "unset 1", "unset 1 k0=w",
+      "unset 1 k0 k0", "move 1 0,0 a=b",
+    ] {
+      expect run_command("park {misuse}").exit_code == 2
+      outcome = run_command("park apply", input: "set 2 a=b\n{misuse}\n")
+      expect outcome.exit_code == 2 and outcome.stderr.starts_with("parkmap: line 2: ")
+    }
+
+    expect saved_file("pages") == before
+  })
+}
+
 test "bytes that aren't UTF-8 are refused in a value, but not in a comment" with scenarios {
   with_small_park(() => {
     latin_1 = concat(["caf", [0xe9], "\n"])
@@ -301,6 +336,15 @@ test "whatever fails, a batch that frees and reuses pages is all or nothing" wit
   with_row_of_trees(9, () => check_all_or_nothing("park apply", input: batch, reads: reads))
 }
 
+test "whatever fails, a change of details that splits a page is all or nothing" with scenarios {
+  set_time_limit(300s)
+  with_row_of_trees(3, () => {
+    expect park("set 1 a=old b=kept") + park("check")
+      == "ok: 3 assets, 3 pages (0 free), R-tree height 1\n"
+    check_all_or_nothing("park set 1 a={"x".repeat(1000)}", reads: reads)
+  })
+}
+
 // Adds a trail while the file of pages can't grow, which leaves the change half applied.
 fn leave_change_half_applied() {
   size = saved_file("pages").size
@@ -341,7 +385,7 @@ test "whatever fails, an edit that has to recover first is all or nothing" with 
 // Each of these opens the store.
 const commands: List<Text> = [
   "list", "show 1", "area 0,0 9,9", "nearest 0,0", "check", "recover", "apply", "add 50 tree 0,0",
-  "move 1 0,0", "remove 1",
+  "move 1 0,0", "remove 1", "set 1 a=b", "unset 1 a",
 ]
 
 fn saved_file(name: Str) -> List<u8> {
@@ -463,6 +507,14 @@ test "a store of version 1 gives the same answers, with or without a log" with s
   })
 }
 
+test "a store of version 1 takes details, with or without a log" with scenarios {
+  with_version_1_store(each(false, true), () => {
+    expected = park("list").replace("3,3\n", "3,3 a=b\n")
+    expect park("set 3 a=b") == "" and park("list") == expected
+    expect park("check").starts_with("ok: 6 assets")
+  })
+}
+
 test "whatever fails, the first edit of a store of version 1 is all or nothing" with scenarios {
   set_time_limit(300s)
   with_version_1_store(each(false, true), () => check_all_or_nothing("park remove 3", reads: reads))
@@ -492,6 +544,14 @@ test "two commands at once act as if one ran after the other" with scenarios {
   set_time_limit(300s)
   (first, second) = (each(Concurrent.all), each(Concurrent.all))
   with_row_of_trees(5, () => check_concurrent(first.arguments, second.arguments, reads: reads))
+}
+
+test "two changes to one asset's details at once lose neither" with scenarios {
+  with_row_of_trees(1, () => {
+    expect park("set 0 a=1") == ""
+    other = each("park set 0 c=3", "park unset 0 a", "park move 0 8,8")
+    check_concurrent("park set 0 b=2", other, reads: reads)
+  })
 }
 
 test "of two commands that create a store at once, only one does" with scenarios {

@@ -4,7 +4,9 @@ import io
 import ./assets { Piece }
 import ./ledger { Ledger, keeper_of }
 import ./page_file { Access, Commit, PageFile }
-import ./pages { Fanout, Header, Node, Page, PageNumber, damage, header_page }
+import ./pages {
+  Fanout, Header, Node, Page, PageNumber, catalog_root, damage, header_page, spatial_root,
+}
 import ./soundness
 
 // The unchanged pages are forgotten when there are this many, which is some 30 MB.
@@ -197,6 +199,10 @@ pub fn Pager.commit(take self) -> Saved {
       and every number, page in @changed { number == header_page or logs(commit, number, page) }
   }
 
+  claim before PageFile.log(_, commit) {
+    commit.images.has(spatial_root) and commit.images.has(catalog_root)
+  }
+
   // It has the keeper of each of its pages too, and one that wasn't changed holds what it did.
   claim before PageFile.log(_, commit) {
     every number, _ in commit.images {
@@ -218,6 +224,7 @@ pub fn Pager.commit(take self) -> Saved {
 
   @header.commit_count += 1
   @write(header_page, :header(@header))
+  @add_roots()
   @add_keepers()
   images = encode_all(take @changed, take @ledger, u64(Random.below(Int.max_value())))
   old_checksums = @file.checksums_of(images.keys().filter(number => number < @old_page_count))
@@ -242,6 +249,16 @@ spec fn only_rewrites(before: Pager, after: Pager) -> Bool {
         }
       }
     }
+}
+
+// Each commit stamps both roots, even if it only changes details. Those stamps tie a log to its
+// pages if the header is torn, and they're all that ties the roots to a header of version 1.
+fn Pager.add_roots(edit self) {
+  claim if succeeds { only_rewrites(old self, self) }
+  claim if succeeds { @changed.has(spatial_root) and @changed.has(catalog_root) }
+
+  if not @changed.has(spatial_root) { @rewrite(spatial_root) }
+  if not @changed.has(catalog_root) { @rewrite(catalog_root) }
 }
 
 spec fn Pager.changes_keeper_of(self, number: PageNumber) -> Bool {

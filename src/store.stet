@@ -69,7 +69,19 @@ fn make_edit(edit writer: Pager, asked: Edit) {
       insert(edit writer, Asset.checked(id, removed.kind, points, removed.details))
     }
     :remove(id) => _ = remove(edit writer, id)
+    :set(id, given) => {
+      asset = existing(edit writer, id)
+      catalog.replace_details(edit writer, asset, asset.details_with(given))
+    }
+    :unset(id, keys) => {
+      asset = existing(edit writer, id)
+      catalog.replace_details(edit writer, asset, asset.details_without(keys))
+    }
   }
+}
+
+fn existing(edit writer: Pager, id: Id) -> Asset {
+  catalog.find(edit writer, id) else fail Refusal.unknown_id(id)
 }
 
 spec fn reindexes_soundly(before: Pager, after: Pager) -> Bool {
@@ -85,7 +97,7 @@ fn remove(edit writer: Pager, id: Id) -> Asset {
     result.id == id and reindexes(old writer, writer, [], result.pieces())
   }
 
-  asset = catalog.find(edit writer, id) else fail Refusal.unknown_id(id)
+  asset = existing(edit writer, id)
   catalog.remove(edit writer, asset)
   pieces = asset.pieces()
   for at, piece in pieces {

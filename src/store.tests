@@ -2,6 +2,7 @@ import clock { FakeRandom }
 import io
 import random { Rng }
 import system { FakeDisk }
+import ./details { Details }
 import ./model
 import ./pages { PageNumber, catalog_root, page_size, spatial_root }
 import ./placement
@@ -19,6 +20,8 @@ fn next_edit(edit rng: Rng, spread: Spread, edit plain: Map<Int, Asset>) -> Edit
   if not plain.has(id) {
     plain[id] = samples.asset(edit rng, spread, id)
     :add(plain[id])
+  } else if spread.has_details and rng.below(3) > 0 {
+    next_detail_edit(edit rng, edit plain[id])
   } else if rng.below(2) == 0 {
     points = samples.asset_of_kind(edit rng, spread, id, plain[id].kind).points
     plain[id] = Asset { ..plain[id], points }
@@ -27,6 +30,19 @@ fn next_edit(edit rng: Rng, spread: Spread, edit plain: Map<Int, Asset>) -> Edit
     _ = plain.swap_remove(id)
     :remove(id)
   }
+}
+
+fn next_detail_edit(edit rng: Rng, edit asset: Asset) -> Edit {
+  dropped = asset.details.keys().filter(_ => rng.below(4) == 0)
+  if not dropped.is_empty() {
+    asset.details.retain((key, _) => not dropped.has(key))
+    return :unset(asset.id, dropped)
+  }
+
+  var given = samples.some_details(edit rng)
+  given["note"] = samples.value(edit rng)
+  for key, value in given { asset.details[key] = value }
+  :set(asset.id, given)
 }
 
 fn expect_same_answers(edit rng: Rng, spread: Spread, plain: Map<Int, Asset>) {
@@ -93,6 +109,21 @@ test "filling and emptying a store again doesn't grow its file" {
   })
 
   expect sizes[2] == sizes[0]
+}
+
+test "the space that details give up is used again" {
+  largest = samples.largest_details()
+  create("park", each(4, 160))
+  expect change("park", List.filled_by(4, id => Edit.add(grid_tree(id)))) == :applied
+  sizes = List.filled_by(4, id => {
+    expect change("park", [:set(id, largest), :set(id, largest)]) == :applied
+    expect find("park", id)?.details == largest
+    expect change("park", [:unset(id, largest.keys())]) == :applied
+    check("park").pages
+  })
+
+  // Where a page splits depends on the asset's neighbors.
+  expect sizes[3] <= sizes[0] + 3
 }
 
 // ## Pages that are wrong, but have good checksums
@@ -284,8 +315,9 @@ test "an older page isn't taken for the log's own because it holds the same rows
 
 test "a log is replayed wherever the power failed, even if that garbled the pages" (seed: u32) {
   var rng = random.new(seed)
-  var plain = new_park(edit rng, :ordinary).plain
-  edits = List.filled_by(9, _ => next_edit(edit rng, :ordinary, edit plain))
+  spread: Spread = each(:ordinary, :surveyed)
+  var plain = new_park(edit rng, spread).plain
+  edits = List.filled_by(9, _ => next_edit(edit rng, spread, edit plain))
   Disk.resize.answer_next(:failed(:full))
   expect change("park", edits) is :only_logged(_)
 
@@ -297,7 +329,7 @@ test "a log is replayed wherever the power failed, even if that garbled the page
   }
 
   recover("park")
-  expect_same_answers(edit rng, :ordinary, plain)
+  expect_same_answers(edit rng, spread, plain)
 }
 
 test "a file of any length but its header's is reported, and left as it is" (
@@ -423,6 +455,33 @@ test "so is a mix of a store's last state in version 1 and its later ones" (
 
   states.push(edited(edit rng, spread, states[2], 4))
   expect_mixes_are_harmless(edit rng, spread, states)
+}
+
+fn one_detail() -> Details { Map.of_pairs([("species", "oak")]) }
+
+test "setting a detail doesn't hide a root of the R-tree from another state in version 1" {
+  plant_grid(1)
+  earlier = version_1.downgrade(Fs.files["park/pages"])
+  expect change("park", [:move(0, grid_tree(1).points)]) == :applied
+  later = version_1.downgrade(Fs.files["park/pages"])
+  Fs.files["park/pages"] =
+    later[..page_size] + earlier[page_size..2 * page_size] + later[2 * page_size..]
+  expect change("park", [:set(5, one_detail())]) fails Damage {
+    problem: "page 1 is from another saved state",
+  }
+}
+
+test "a large store in version 1 takes details, before and after its upgrade" {
+  plant_grid(1)
+  Fs.files["park/pages"] = version_1.downgrade(Fs.files["park/pages"])
+  for id in [5, 900] {
+    expect change("park", [:set(id, one_detail())]) == :applied
+    expect check("park").assets == grid_side * grid_side
+    recover("park")
+  }
+
+  expect all("park").filter(tree => not tree.details.is_empty())
+    == [5, 900].map(id => Asset { ..grid_tree(id), details: one_detail() })
 }
 
 test "an upgrade protects a store from all of its states in version 1" (seed: u32, spread: Spread) {

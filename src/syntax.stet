@@ -35,7 +35,8 @@ pub fn Mistake.message(self) -> Text {
       "the value of '{key}' has to be 1 to 1,000 bytes of UTF-8, with no control characters"
     :bad_quoting(key, problem) => "the value of '{key}' {problem}"
     :repeated_key(key) => "'{key}' is given twice"
-    :bad_edit => "expected 'add ID KIND POINT... [KEY=VALUE...]', 'move ID POINT...' or 'remove ID'"
+    :bad_edit => "expected 'add ID KIND POINT... [KEY=VALUE...]', 'move ID POINT...', "
+      + "'remove ID', 'set ID KEY=VALUE...' or 'unset ID KEY...'"
     :bad_ending(problem) => problem
   }
 }
@@ -66,7 +67,18 @@ fn parse_detail(word: Str) -> (Key, Value) {
   (key, value)
 }
 
-fn parse_details(words: [Str]) -> Details {
+pub fn parse_keys(words: [Str]) -> List<Key> {
+  var keys = Set<Key>()
+  for word in words {
+    key = parse_key(word)
+    if keys.has(key) { fail Mistake.repeated_key(key) }
+    keys.add(key)
+  }
+
+  keys.keys()
+}
+
+pub fn parse_details(words: [Str]) -> Details {
   var given: Details = Map()
   for word in words {
     (key, value) = parse_detail(word)
@@ -91,6 +103,8 @@ pub fn parse_edit(words: [Str]) -> Edit {
     }
     ["move", id, _, ..] => :move(parse_id(id), parse_points(words[2..]))
     ["remove", id] => :remove(parse_id(id))
+    ["set", id, _, ..] => :set(parse_id(id), parse_details(words[2..]))
+    ["unset", id, _, ..] => :unset(parse_id(id), parse_keys(words[2..]))
     else => fail Mistake.bad_edit
   }
 }
