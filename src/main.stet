@@ -11,8 +11,8 @@ import ./pager { Saved }
 import ./pages { Damage, Fanout }
 import ./store { Neighbor, Refused }
 import ./syntax {
-  BadLine, Mistake, asset_text, parse_asset, parse_details, parse_id, parse_keys, parse_point,
-  parse_points,
+  BadLine, Mistake, asset_text, parse_asset, parse_details, parse_filter, parse_id, parse_keys,
+  parse_point, parse_points,
 }
 
 // Keeps a park's trees, benches and trails in the folder STORE. A point is X,Y in meters.
@@ -28,8 +28,8 @@ type Command =
   | unset(id: Text, keys: Words)  // remove some of an asset's details
   | apply  // make all of the edits on standard input, or none
   | show(id: Text)  // print one asset
-  | list  // print every asset
-  | area(corner: Text, opposite: Text, Area)  // print the assets with any part in a rectangle
+  | list(Wanted)  // print every asset, or those that pass the filters
+  | area(corner: Text, opposite: Text, Wanted)  // print the assets with any part in a rectangle
   | nearest(point: Text, Nearest)  // print the nearest assets, each after its distance
   | check  // read the whole store, and report any damage
   | recover  // finish an interrupted change now, and upgrade an older store
@@ -41,18 +41,31 @@ data Init {
   fanout: Fanout = pages.max_fanout,  // the most entries in a page
 }
 
-data Area {
-  kind: Kind?,  // find only this kind
+data Wanted {
+  kind: Kind?,          // find only this kind
+  details: List<Text>,  // find only assets with this value, or another that's given for the key
+  without: List<Text>,  // find only assets that lack this key
 }
 
 data Nearest {
-  count: Count = 1,  // how many to print
-  kind: Kind?,       // find only this kind
+  count: Count = 1,     // how many to print
+  kind: Kind?,          // find only this kind
+  details: List<Text>,  // find only assets with this value, or another that's given for the key
+  without: List<Text>,  // find only assets that lack this key
 }
 
 Options is cli.Cli { store as "STORE", command as "COMMAND" }
-Area is cli.Cli { kind as "--kind" }
-Nearest is cli.Cli { count as "-n --count", kind as "--kind" }
+
+Wanted is cli.Cli {
+  kind as "--kind", details as "--where KEY=VALUE", without as "--without KEY"
+}
+
+Nearest is cli.Cli {
+  count as "-n --count",
+  kind as "--kind",
+  details as "--where KEY=VALUE",
+  without as "--without KEY"
+}
 
 fn run(folder: Path, command: Command) {
   match command {
@@ -68,13 +81,19 @@ fn run(folder: Path, command: Command) {
       id = parse_id(word)
       print_assets([store.find(folder, id) else fail Refusal.unknown_id(id)])
     }
-    :list => print_assets(store.all(folder))
+    :list(options) => {
+      print_assets(store.all(folder, options.kind, parse_filter(options.details, options.without)))
+    }
     :area(corner, opposite, options) => {
       area = Rect.spanning(parse_point(corner), parse_point(opposite))
-      print_assets(store.in_area(folder, area, options.kind))
+      filter = parse_filter(options.details, options.without)
+      print_assets(store.in_area(folder, area, options.kind, filter))
     }
     :nearest(point, options) => {
-      print_neighbors(store.nearest(folder, parse_point(point), options.count, options.kind))
+      filter = parse_filter(options.details, options.without)
+      print_neighbors(
+        store.nearest(folder, parse_point(point), options.count, options.kind, filter)
+      )
     }
     :recover => store.recover(folder)
     :check => print_summary(store.check(folder))

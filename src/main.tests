@@ -191,6 +191,81 @@ test "a set or an unset that's refused saves nothing, as a command or in a batch
   })
 }
 
+const survey = """
+  add 1 tree 1,0 species=ash condition=poor
+  add 2 tree 3,4 species=oak condition=good
+  add 3 tree 6,8 species="oak" condition=poor inspected=2026-11-02 tag=17
+  add 4 tree 0,2 species=oak condition=poor
+  add 5 trail -20,12 20,12 name="Lake Loop" condition=closed
+  add 6 tree 0,3 species=érable condition=Poor
+  set 2 condition=poor height=21.5
+  unset 3 tag
+  move 3 0,-5
+  remove 4
+  add 4 bench 0,2
+  """
+
+// What each of those assets prints, in order of id.
+const surveyed: List<Text> = [
+  `1 tree 1,0 condition=poor species=ash`,
+  `2 tree 3,4 condition=poor height=21.5 name="The \"Old\" Oak" ref="a=b\\c" species=oak`,
+  `3 tree 0,-5 condition=poor inspected=2026-11-02 species=oak`,
+  `4 bench 0,2`,
+  `5 trail -20,12 20,12 condition=closed name="Lake Loop"`,
+  `6 tree 0,3 condition=Poor species="érable"`,
+]
+
+fn lines_of(ids: [Int]) -> Text { ids.map(id => "{surveyed[id - 1]}\n").join("") }
+
+fn with_survey(scene: fn()) {
+  with_machine(() => {
+    expect park("init") + park("apply", input: "{survey}\n") == ""
+    expect park(`set 2 'name=The "Old" Oak' 'ref=a=b\c'`) == ""
+    scene()
+  })
+}
+
+test "a survey's listing is kept through bad batches, and loads into a new store" with scenarios {
+  with_survey(() => {
+    lacking = "set 1 condition=good\nunset 4 species\n"
+    expect_error("apply", 1, "line 2: asset 4 has no detail 'species'", input: lacking)
+    unclosed = "set 1 condition=good\nset 5 name=\"Lake Loop East\n"
+    expect_error("apply", 2, "line 2: the value of 'name' has no closing quote", input: unclosed)
+    listing = park("list")
+    expect listing == lines_of([1, 2, 3, 4, 5, 6])
+
+    additions = listing.lines().map(line => "add {line}\n").join("")
+    expect run_command("other init").exit_code == 0
+    expect run_command("other apply", input: additions).exit_code == 0
+    expect run_command("other list").stdout == listing
+  })
+}
+
+test "a search finds the assets that pass every filter" with scenarios {
+  with_survey(() => {
+    expect park("nearest 0,0 -n 2 --where species=oak --where condition=poor")
+      == "5.00 {lines_of([2])}5.00 {lines_of([3])}"
+    either = "--where condition=poor --where condition=closed"
+    expect park("area -2,-10 2,12 {either} --without inspected") == lines_of([1, 5])
+    expect park("list {either} --kind trail") + park("list --kind bench") == lines_of([5, 4])
+    expect park("list --where condition=Poor") + park(`list --where 'ref=a=b\c'`)
+      == lines_of([6, 2])
+    expect park("list --without name --without species") == lines_of([4])
+    expect park("nearest 0,0 -n 9 --where species=érable") == "3.00 {lines_of([6])}"
+    expect park("nearest 0,0 --where species=oak --without species") == ""
+  })
+}
+
+test "a bad key or value in a filter is bad syntax" with scenarios {
+  with_survey(() => {
+    for search in ["list", "area 0,0 1,1", "nearest 0,0"] {
+      for bad in ["--where a", "--where a=", "--where A=b", "--without a=b", "--without ''"] {
+        expect run_command("park {search} {bad}").exit_code == 2
+      }
+    }
+  })
+}
+
 test "bytes that aren't UTF-8 are refused in a value, but not in a comment" with scenarios {
   with_small_park(() => {
     latin_1 = concat(["caf", [0xe9], "\n"])

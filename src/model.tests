@@ -94,3 +94,12 @@ pub fn nearest(all: [Asset], point: Point, count: Size, kind: Kind?) -> List<(In
   measured.sort_with((a, b) => a.1.compare(b.1) < 0)
   measured.first_items(count).map(((id, gap)) => (id, gap.root()))
 }
+
+// `wanted` has the key and value of each `--where`, and `without` the key of each `--without`.
+pub fn passing(all: [Asset], wanted: [(Text, Text)], without: [Text]) -> List<Asset> {
+  all.filter(asset => {
+    held = asset.details.map((key, value) => ("{key}", "{value}"))
+    wanted.all(((key, _)) => wanted.any(other => other.0 == key and held.has(other)))
+      and held.all(((key, _)) => not without.has(key))
+  })
+}

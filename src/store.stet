@@ -4,6 +4,7 @@ import ./assets { Asset, Edit, Id, Kind, Refusal }
 import ./audit { Summary }
 import ./catalog
 import ./distance { Distance }
+import ./filter { Filter, passes }
 import ./geometry { Point, Rect }
 import ./pager { Pager, Saved }
 import ./pages { Damage, Fanout, Page }
@@ -147,23 +148,29 @@ pub fn find(folder: Path, id: Id) -> Asset? {
 }
 
 // In order of id.
-pub fn all(folder: Path) -> List<Asset> {
+pub fn all(folder: Path, kind: Kind? = none, filter: Filter = Filter {}) -> List<Asset> {
   var reader = Pager.open(folder, :reading)
-  catalog.all(edit reader)
+  var found = catalog.all(edit reader)
+  found.retain(asset => (kind is none or kind == asset.kind) and filter.accepts(asset.details))
+  found
 }
 
 // In order of id.
-pub fn in_area(folder: Path, area: Rect, kind: Kind?) -> List<Asset> {
+pub fn in_area(folder: Path, area: Rect, kind: Kind?, filter: Filter = Filter {}) -> List<Asset> {
   claim every stored: List<Page> {
-    if succeeds and is_sound_store(stored) {
+    if succeeds and is_sound_store(stored) and filter.is_empty() {
       search.is_area_answer(result.map(asset => asset.id), stored, area, kind)
     }
   }
 
   var reader = Pager.open(folder, :reading)
   ids = search.in_area(edit reader, area, kind)
-  found = ids.map(id => indexed_asset(edit reader, id))
-  prove found.map(asset => asset.id) == ids
+  var found = List<Asset>()
+  for id in ids {
+    asset = indexed_asset(edit reader, id)
+    if filter.accepts(asset.details) { found.push(asset) }
+  }
+
   found
 }
 
@@ -174,19 +181,61 @@ spec fn ranks(found: [Neighbor]) -> [MapEntry<Id, Distance>] {
 }
 
 // Returns up to `count` assets, nearest first, and in order of id where they tie.
-pub fn nearest(folder: Path, point: Point, count: Size, kind: Kind?) -> List<Neighbor> {
+pub fn nearest(
+  folder: Path,
+  point: Point,
+  count: Size,
+  kind: Kind?,
+  filter: Filter = Filter {},
+) -> List<Neighbor> {
   claim every stored: List<Page> {
-    if succeeds and is_sound_store(stored) {
+    if succeeds and is_sound_store(stored) and filter.is_empty() {
       search.is_nearest_answer(ranks(result), stored, point, count, kind)
     }
   }
 
   var reader = Pager.open(folder, :reading)
-  found = search.nearest(edit reader, point, count, kind)
-  neighbors =
-    found.map((id, distance) => Neighbor { asset: indexed_asset(edit reader, id), distance })
-  prove ranks(neighbors) == found.entry_list()
+  found = if filter.is_empty() {
+    search.nearest(edit reader, point, count, kind).entry_list()
+  } else {
+    nearest_passing(edit reader, point, count, kind, filter)
+  }
+
+  neighbors = found.map(near => Neighbor {
+    asset: indexed_asset(edit reader, near.key),
+    distance: near.value,
+  })
+
+  prove ranks(neighbors) == found
   neighbors
+}
+
+// The R-tree knows nothing of details, so this ranks more and more assets until enough of them
+// pass.
+fn nearest_passing(
+  edit reader: Pager,
+  point: Point,
+  count: Size,
+  kind: Kind?,
+  filter: Filter,
+) -> List<MapEntry<Id, Distance>> {
+  var reach = count, verdicts = Map<Id, Bool>()
+  loop {
+    ranked = search.nearest(edit reader, point, reach, kind).entry_list()
+    judge(edit reader, ranked.map(near => near.key), filter, edit verdicts)
+    passing = ranked.filter(near => verdicts[near.key])
+    if passing.size >= count or ranked.size < reach { return copy passing.first_items(count) }
+    reach *= 4
+  }
+}
+
+// Goes in order of id, so that it reads no page of the catalog twice.
+fn judge(edit reader: Pager, ids: [Id], filter: Filter, edit verdicts: Map<Id, Bool>) {
+  for id in ids.sorted() {
+    if not verdicts.has(id) {
+      verdicts[id] = filter.accepts(indexed_asset(edit reader, id).details)
+    }
+  }
 }
 
 fn indexed_asset(edit reader: Pager, id: Id) -> Asset {

@@ -7,6 +7,7 @@ import ./model
 import ./pages { PageNumber, catalog_root, page_size, spatial_root }
 import ./placement
 import ./samples { Spread }
+import ./syntax
 import ./version_1
 
 with Fs, Disk, FileInfo, FileControl = FakeDisk.new()
@@ -86,6 +87,30 @@ test "pages of any fanout stay neither too full nor too empty, whatever size the
   }
 
   expect all("park") == plain.values().sorted_by(asset => asset.id)
+}
+
+test "filtered searches agree with checking every asset" (seed: u32) {
+  set_time_limit(120s)
+  var rng = random.new(seed), plain = Map<Int, Asset>()
+  create("park", 4 + rng.below(9))
+  edits = List.filled_by(rng.below(150), _ => next_edit(edit rng, :surveyed, edit plain))
+  expect change("park", edits) == :applied
+  for count in [1, 1, 2, 3, 5, 99] {
+    wanted = List.filled_by(rng.below(4), _ => {
+      ("{samples.keys[rng.below(2)]}", "{samples.value(edit rng)}")
+    })
+
+    without = List.filled_by(rng.below(3), _ => "{samples.keys[rng.below(5)]}")
+    filter = syntax.parse_filter(wanted.map(((key, value)) => "{key}={value}"), without)
+    kept = model.passing(plain.values().sorted_by(asset => asset.id), wanted, without)
+    (area, kind) = (samples.area(edit rng, :surveyed), samples.wanted_kind(edit rng))
+    expect all("park", kind, filter) == kept.filter(asset => (kind else asset.kind) == asset.kind)
+    expect in_area("park", area, kind, filter)
+      == model.in_area(kept, area, kind).map(id => plain[id])
+    expect nearest("park", area.low, count, kind, filter)
+        .map(near => (near.asset, near.distance.centimeters()))
+      == model.nearest(kept, area.low, count, kind).map(((id, gap)) => (plain[id], gap))
+  }
 }
 
 test "a trail that goes over the same ground again is removed completely" {
@@ -602,6 +627,20 @@ test "a small area search reads only a few pages" {
 test "a nearest search reads only a few pages" {
   plant_grid(each(1, 2, 3))
   expect most_pages_read(tree => expect nearest("park", tree.points[0], 5, none).size == 5) <= 30
+}
+
+test "so does one with a filter that many assets pass, and another goes as far as it has to" {
+  plant_grid(1)
+  oaks = List.filled_by(grid_side * grid_side / 2, n => Edit.set(2 * n, one_detail()))
+  expect change("park", oaks + [:set(1599, Map.of_pairs([("rare", "yes")]))]) == :applied
+
+  common = syntax.parse_filter(["species=oak"], [])
+  expect most_pages_read(tree => {
+    expect nearest("park", tree.points[0], 5, none, common).size == 5
+  }) <= 60
+
+  rare = syntax.parse_filter(["rare=yes"], [])
+  expect nearest("park", grid_tree(0).points[0], 2, none, rare).map(near => near.asset.id) == [1599]
 }
 
 test "finding an asset reads only the header and one page at each level" {

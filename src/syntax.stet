@@ -6,6 +6,7 @@ import streams { LineReader, LineTooLong }
 import system
 import ./assets { Asset, Edit, Id, Kind, Refusal }
 import ./details { Details, Key, Value }
+import ./filter { Filter }
 import ./geometry { Coordinate, Point }
 
 type Meters = Decimal(2)
@@ -87,6 +88,17 @@ pub fn parse_details(words: [Str]) -> Details {
   }
 
   given
+}
+
+// Takes the values of `--where`, and of `--without`.
+pub fn parse_filter(details: [Text], absent: [Text]) -> Filter {
+  var filter = Filter { absent: absent.map(word => parse_key(word)) }
+  for word in details {
+    (key, value) = parse_detail(word)
+    filter.allowed.get_or_insert(key, Set()).add(value)
+  }
+
+  filter
 }
 
 // The words are the asset's points, and then its details.
