@@ -34,7 +34,7 @@ fn edit_entries(edit store: Pager, number: PageNumber, change: fn(edit List<Entr
 
 fn edit_rows(edit store: Pager, number: PageNumber, change: fn(edit List<Row>)) {
   var page = store.read(number)
-  if edit page is :catalog(node) { change(edit node.items) }
+  if edit page is :catalog(frozen) { frozen.edit_value(node => change(edit node.items)) }
   store.write(number, page)
 }
 
@@ -119,7 +119,7 @@ test "a free list that goes in a circle is found" {
 
 test "details that are garbled, or belong to no asset, are found" {
   (id, position) = each((4, 1), (5, 0))
-  stray = Row { key: (id, u32(position)), value: :chunk([1]) }
+  stray = Row { key: (id, u32(position)), value: :chunk(pages.chunk_of([1])) }
   expect problem_after(store => edit_rows(edit store, 3, items => items.push(stray)))
     == "the details of asset {id} don't fit together"
 }

@@ -62,7 +62,7 @@ fn add_details(edit pager: Pager, asset: Asset) {
   claim if succeeds { spares_rtree(old pager, pager) }
 
   for at, chunk in encode_details(asset.details).chunks(max_chunk_size) {
-    change(edit pager, (asset.id, u32(asset.points.size + at)), :chunk(copy chunk))
+    change(edit pager, (asset.id, u32(asset.points.size + at)), :chunk(pages.chunk_of(chunk)))
   }
 }
 
@@ -102,10 +102,10 @@ pub fn used_slots(pager: Pager, node: Node<Row>) -> Size {
   node.items.sum(row => slots_for(row, pager.header.fanout))
 }
 
-pub fn load_root(edit pager: Pager) -> Node<Row> { load(edit pager, catalog_root) }
+pub fn load_root(edit pager: Pager) -> Frozen<Node<Row>> { load(edit pager, catalog_root) }
 
 // Levels have to go down by one, so no damage can make a walk go in a circle.
-pub fn load_child(edit pager: Pager, parent: Node<Row>, at: Int) -> Node<Row> {
+pub fn load_child(edit pager: Pager, parent: Node<Row>, at: Int) -> Frozen<Node<Row>> {
   claim if succeeds { result.level == parent.level - 1 }
 
   number = child_page(parent.items[at])
@@ -114,7 +114,7 @@ pub fn load_child(edit pager: Pager, parent: Node<Row>, at: Int) -> Node<Row> {
   child
 }
 
-fn load(edit pager: Pager, number: PageNumber) -> Node<Row> {
+fn load(edit pager: Pager, number: PageNumber) -> Frozen<Node<Row>> {
   claim if succeeds { spares_rtree(old pager, pager) }
   claim every stored: List<Page> {
     if succeeds and (old pager).is_over(stored) { node_at(pager.view(stored), number) is none }
@@ -202,18 +202,42 @@ fn misfit(parts: Str, id: Id) -> Damage {
 fn change(edit pager: Pager, key: Key, value: RowValue?) {
   claim if succeeds { spares_rtree(old pager, pager) }
 
-  var root = load_root(edit pager)
+  if change_only_leaf(edit pager, key, value) { return }
+
+  var root = load_root(edit pager).into_owned()
   change_below(edit pager, edit root, key, value)
   if used_slots(pager, root) > pager.header.fanout {
     (level, upper) = (root.level + 1, split_off(edit pager, edit root))
     root = Node { level, items: [save_new(edit pager, root), upper] }
   } else if root.level > 0 and root.items.size == 1 {
     only = child_page(root.items[0])
-    root = load_child(edit pager, root, 0)
+    root = load_child(edit pager, root, 0).into_owned()
     free(edit pager, only)
   }
 
   save(edit pager, catalog_root, root)
+}
+
+// Most changes leave the pages above their leaf as they are, and this spares copying those. For any
+// other, it changes nothing and returns false.
+fn change_only_leaf(edit pager: Pager, key: Key, value: RowValue?) -> Bool {
+  claim if succeeds { spares_rtree(old pager, pager) }
+
+  var number = catalog_root, node = load_root(edit pager)
+  while node.level > 0 {
+    at = child_for(node, key)
+    number = child_page(node.items[at])
+    node = load_child(edit pager, node, at)
+  }
+
+  if node.items.is_empty() or key <= node.items[0].key { return false }
+
+  var leaf = node.into_owned()
+  change_leaf(edit leaf.items, key, value)
+  if not pager.min_fill() <= used_slots(pager, leaf) <= pager.header.fanout { return false }
+
+  save(edit pager, number, leaf)
+  true
 }
 
 // Leaves `node` for the caller to save. It may then be too full or too empty.
@@ -223,7 +247,7 @@ fn change_below(edit pager: Pager, edit node: Node<Row>, key: Key, value: RowVal
   if node.level == 0 { return change_leaf(edit node.items, key, value) }
 
   var at = child_for(node, key)
-  var child = load_child(edit pager, node, at)
+  var child = load_child(edit pager, node, at).into_owned()
   change_below(edit pager, edit child, key, value)
 
   // A page that's too empty joins a neighbor. If that's too much for one page, it's split again.
@@ -278,7 +302,7 @@ fn save_new(edit pager: Pager, take node: Node<Row>) -> Row {
   claim if succeeds { spares_rtree(old pager, pager) }
 
   key = node.items[0].key
-  Row { key, value: :child(pager.allocate(:catalog(node))) }
+  Row { key, value: :child(pager.allocate(:catalog(Frozen.of(node)))) }
 }
 
 spec fn spares_rtree_unless_at(before: Pager, after: Pager, number: PageNumber) -> Bool {
@@ -292,7 +316,7 @@ spec fn spares_rtree_unless_at(before: Pager, after: Pager, number: PageNumber) 
 fn save(edit pager: Pager, number: PageNumber, take node: Node<Row>) {
   claim spares_rtree_unless_at(old pager, pager, number)
 
-  pager.write(number, :catalog(node))
+  pager.write(number, :catalog(Frozen.of(node)))
 }
 
 fn free(edit pager: Pager, number: PageNumber) {

@@ -38,7 +38,7 @@ test "the catalog agrees with a map, and ends as one empty page" (seed: u32) {
 
   expect all(edit store) == model.values().sorted_by(asset => asset.id)
   for _, asset in model { remove(edit store, asset) }
-  expect load_root(edit store) == Node { level: 0, items: [] }
+  expect load_root(edit store).value == Node { level: 0, items: [] }
 }
 
 test "a trail whose rows don't fit together is reported, and not given another path" {
@@ -73,7 +73,7 @@ test "the largest details are found whole, and go with their asset" {
   expect find(edit store, 5) == kept[1] and all(edit store) == kept
 
   for asset in kept { remove(edit store, asset) }
-  expect load_root(edit store) == Node { level: 0, items: [] }
+  expect load_root(edit store).value == Node { level: 0, items: [] }
 }
 
 fn noted(size: Size) -> Asset {
@@ -107,7 +107,7 @@ test "details whose rows don't fit together are reported" {
     0 => change(edit store, (1, 2), none)
     1 => change(edit store, (1, 3), none)
     2 => for position in [0, 1] { change(edit store, (1, u32(position)), none) }
-    3 => change(edit store, (1, 4), :chunk([0]))
+    3 => change(edit store, (1, 4), :chunk(pages.chunk_of([0])))
     else => change(edit store, (1, 4), :point(:trail, Point { x: 0, y: 0 }))
   }
 
@@ -118,6 +118,6 @@ test "so is a saved key or value that no edit could have given" {
   var store = new_pager(), saved = encode_details(noted(2).details)
   add(edit store, trail(1, 2))
   saved[each(5, 10)] = each('\n', 0xff)
-  change(edit store, (1, 2), :chunk(saved))
+  change(edit store, (1, 2), :chunk(pages.chunk_of(saved)))
   expect find(edit store, 1) fails Damage { problem: "the details of asset 1 don't fit together" }
 }

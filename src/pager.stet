@@ -65,7 +65,7 @@ fn first_pages(fanout: Fanout) -> List<Page> {
   [
     :header(Header { fanout, page_count: 3, first_free: none, commit_count: 0 }),
     :spatial(Node { level: 0, items: [] }),
-    :catalog(Node { level: 0, items: [] }),
+    :catalog(Frozen.of(Node { level: 0, items: [] })),
   ]
 }
 

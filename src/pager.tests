@@ -4,7 +4,7 @@ import ./pages { Damage, Row }
 with Fs, Disk, FileInfo, FileControl = FakeDisk.new()
 
 fn marked(mark: u32) -> Page {
-  :catalog(Node { level: 1, items: [Row { key: (0, mark), value: :child(1) }] })
+  :catalog(Frozen.of(Node { level: 1, items: [Row { key: (0, mark), value: :child(1) }] }))
 }
 
 fn new_pager() -> Pager {

@@ -54,7 +54,14 @@ pub type RowValue = point(Kind, Point) | chunk(Chunk) | child(PageNumber)
 // too full can always be split into two that are neither too full nor too empty.
 pub const room_for_rows = 4000
 pub const max_chunk_size = 768
-pub type Chunk = List<u8> where 1 <= it.size <= max_chunk_size
+pub type Chunk = Frozen<ChunkBytes>  // which keeps a row small
+type ChunkBytes = List<u8> where 1 <= it.size <= max_chunk_size
+
+pub fn chunk_of(bytes: [u8]) -> Chunk {
+  require 1 <= bytes.size <= max_chunk_size
+
+  Frozen.of(ChunkBytes(copy bytes))
+}
 
 pub fn Row.size(self) -> Size {
   match @value {
@@ -64,7 +71,13 @@ pub fn Row.size(self) -> Size {
   }
 }
 
-pub type Page = header(Header) | free(next: PageNumber?) | spatial(Node<Entry>) | catalog(Node<Row>)
+// A page of the catalog is shared with its readers, since rows that may hold chunks are slow to
+// copy.
+pub type Page =
+  | header(Header)
+  | free(next: PageNumber?)
+  | spatial(Node<Entry>)
+  | catalog(Frozen<Node<Row>>)
 
 // The files hold something that this program never writes.
 pub data Damage { problem: Text }
@@ -117,10 +130,14 @@ pub fn fits_layout(page: Page) -> Bool {
     :header(header) => header.first_free != header_page
     :free(next) => next != header_page
     :spatial(node) => is_shape(node.level, node.items.size) and suit_level(node.items, node.level)
-    :catalog(node) => is_shape(node.level, node.items.size)
-      and node.items.all(row => (row.value is :child(_)) == (node.level > 0))
-      and have_room(node.items)
+    :catalog(node) => fits_catalog(node)
   }
+}
+
+fn fits_catalog(node: Node<Row>) -> Bool {
+  is_shape(node.level, node.items.size)
+    and node.items.all(row => (row.value is :child(_)) == (node.level > 0))
+    and have_room(node.items)
 }
 
 fn is_shape(level: u8, count: Int) -> Bool {
@@ -289,7 +306,7 @@ fn read_page(edit input: Cursor) -> Page {
     'H' => :header(read_header(edit input))
     'F' => :free(read_link(edit input))
     'S' => :spatial(read_spatial(edit input))
-    'C' => :catalog(read_catalog(edit input))
+    'C' => :catalog(Frozen.of(read_catalog(edit input)))
     else => fail Malformed {}
   }
 }
@@ -359,7 +376,7 @@ fn read_spatial(edit input: Cursor) -> Node<Entry> {
 
 fn read_catalog(edit input: Cursor) -> Node<Row> {
   claim every node: Node<Row> {
-    if fits_layout(:catalog(node)) and (old input.rest).starts_with(catalog_bytes(node)) {
+    if fits_catalog(node) and (old input.rest).starts_with(catalog_bytes(node)) {
       succeeds and result == node
     }
   }
@@ -368,7 +385,7 @@ fn read_catalog(edit input: Cursor) -> Node<Row> {
   var items = List<Row>()
   for at in 0..Int(count) {
     invariant every node: Node<Row> {
-      if fits_layout(:catalog(node)) and (old input.rest).starts_with(catalog_bytes(node)) {
+      if fits_catalog(node) and (old input.rest).starts_with(catalog_bytes(node)) {
         level == node.level
           and count == node.items.size
           and items == node.items[..at]
@@ -422,7 +439,8 @@ fn read_chunk(edit input: Cursor) -> Chunk {
   }
 
   (_, size) = (input.u8(), input.le16())
-  Chunk.of(copy input.bytes(size)) else fail Malformed {}
+  if not 1 <= size <= max_chunk_size { fail Malformed {} }
+  chunk_of(input.bytes(size))
 }
 
 fn read_id(edit input: Cursor) -> Id {

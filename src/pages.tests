@@ -11,8 +11,12 @@ test "a header and a free page read back" (fanout: Fanout, page_count: u32, comm
 test "full pages of each tree read back" (piece: Piece, bounds: Rect, key: Key, child: u32) {
   expect reads_back(:spatial(full(0, Entry.piece(piece))))
   expect reads_back(:spatial(full(1, Entry.child(bounds, child))))
-  expect reads_back(:catalog(full(0, Row { key, value: :point(piece.kind, bounds.low) })))
-  expect reads_back(:catalog(full(9, Row { key, value: :child(child) })))
+  expect reads_back(:catalog(Frozen.of(full(0, Row {
+    key,
+    value: :point(piece.kind, bounds.low),
+  }))))
+
+  expect reads_back(:catalog(Frozen.of(full(9, Row { key, value: :child(child) }))))
 }
 
 fn full<T: Copy>(level: u8, item: T) -> Node<T> {
@@ -40,7 +44,7 @@ const branch = Page.spatial(Node {
 })
 
 fn catalog_page(level: u8, value: RowValue) -> Page {
-  :catalog(Node { level, items: [Row { key: (5, 2), value }] })
+  :catalog(Frozen.of(Node { level, items: [Row { key: (5, 2), value }] }))
 }
 
 // A change to both the writer and the reader would still read back, but not an existing store.
@@ -63,15 +67,15 @@ test "nor does the layout of the other kinds of page, or the checksum" {
 }
 
 test "nor does the layout of a chunk" {
-  expect codec.hex(encode(2, catalog_page(0, :chunk([7, 8])))[4..25])
+  expect codec.hex(encode(2, catalog_page(0, :chunk(chunk_of([7, 8]))))[4..25])
     == "43000100" + "0500000000000000" + "02000000" + "44" + "0200" + "0708"
 }
 
 // These rows take all of a page's room.
 fn full_of_chunks() -> Page {
   sizes = [768, 768, 768, 768, 768, 70]
-  items = sizes.map(size => Row { key: (5, 2), value: :chunk(List.filled(size, u8(9))) })
-  :catalog(Node { level: 0, items })
+  items = sizes.map(size => Row { key: (5, 2), value: :chunk(chunk_of(List.filled(size, u8(9)))) })
+  :catalog(Frozen.of(Node { level: 0, items }))
 }
 
 test "a chunk that's empty, too long or past the room for rows is refused" {

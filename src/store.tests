@@ -159,8 +159,8 @@ fn relink(root: PageNumber, target: PageNumber) {
   var page = writer.read(root)
   if edit page is :spatial(node) {
     for edit entry in node.items { entry = :child(placement.bounds(entry), target) }
-  } else if edit page is :catalog(node) {
-    for edit row in node.items { row.value = :child(target) }
+  } else if edit page is :catalog(frozen) {
+    frozen.edit_value(node => for edit row in node.items { row.value = :child(target) })
   }
 
   writer.write(root, page)
