@@ -5,7 +5,7 @@ import bytes { Bytes }
 import ./assets { Asset, Id }
 import ./details { Details, max_details }
 import ./geometry { Point }
-import ./pager { Pager }
+import ./pager { Pager, only_reads }
 import ./pages {
   Damage, Fanout, Key, Node, Page, PageNumber, Row, RowValue, catalog_root, damage, max_chunk_size,
 }
@@ -22,6 +22,7 @@ pub spec fn spares_rtree(before: Pager, after: Pager) -> Bool {
 
 pub fn find(edit pager: Pager, id: Id) -> Asset? {
   claim if succeeds and result is some(asset) { asset.id == id }
+  claim if succeeds { only_reads(old pager, pager) }
   claim if succeeds { spares_rtree(old pager, pager) }
 
   var found = between(edit pager, id, id)
@@ -115,6 +116,7 @@ pub fn load_child(edit pager: Pager, parent: Node<Row>, at: Int) -> Frozen<Node<
 }
 
 fn load(edit pager: Pager, number: PageNumber) -> Frozen<Node<Row>> {
+  claim if succeeds { only_reads(old pager, pager) }
   claim if succeeds { spares_rtree(old pager, pager) }
   claim every stored: List<Page> {
     if succeeds and (old pager).is_over(stored) { node_at(pager.view(stored), number) is none }
@@ -149,6 +151,7 @@ fn between(edit pager: Pager, first: Id, last: Id) -> List<Asset> {
 fn collect(edit pager: Pager, node: Node<Row>, first: Key, last: Key, edit rows: List<Row>) {
   proved require every row in rows { first <= row.key <= last }
   claim every row in rows { first <= row.key <= last }
+  claim if succeeds { only_reads(old pager, pager) }
   claim if succeeds { spares_rtree(old pager, pager) }
 
   for at in child_for(node, first)..node.items.size {
@@ -225,6 +228,11 @@ fn change_only_leaf(edit pager: Pager, key: Key, value: RowValue?) -> Bool {
 
   var number = catalog_root, node = load_root(edit pager)
   while node.level > 0 {
+    invariant spares_rtree(old pager, pager)
+    invariant every stored: List<Page> {
+      if (old pager).is_over(stored) { node_at(pager.view(stored), number) is none }
+    }
+
     at = child_for(node, key)
     number = child_page(node.items[at])
     node = load_child(edit pager, node, at)

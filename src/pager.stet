@@ -51,6 +51,13 @@ pub spec fn Pager.sees(self, pages: [Page], stored: [Page]) -> Bool {
   @is_over(stored) and @view(stored) == pages
 }
 
+pub spec fn only_reads(before: Pager, after: Pager) -> Bool {
+  every stored: List<Page> {
+    (was, now) = (before.view(stored), after.view(stored))
+    if before.is_over(stored) { after.is_over(stored) and now == was }
+  }
+}
+
 pub fn create(folder: Path, fanout: Fanout) {
   var numbered = Map<PageNumber, Page>()
   for number, page in first_pages(fanout) { numbered[u32(number)] = page }
@@ -224,8 +231,7 @@ pub fn Pager.commit(take self) -> Saved {
 
   @header.commit_count += 1
   @write(header_page, :header(@header))
-  @add_roots()
-  @add_keepers()
+  @add_unchanged()
   images = encode_all(take @changed, take @ledger, u64(Random.below(Int.max_value())))
   old_checksums = @file.checksums_of(images.keys().filter(number => number < @old_page_count))
   @file.log(Commit {
@@ -249,6 +255,18 @@ spec fn only_rewrites(before: Pager, after: Pager) -> Bool {
         }
       }
     }
+}
+
+// Adds the pages that a commit writes though it hasn't changed them.
+fn Pager.add_unchanged(edit self) {
+  claim if succeeds { only_rewrites(old self, self) }
+  claim if succeeds { @changed.has(spatial_root) and @changed.has(catalog_root) }
+  claim if succeeds {
+    every number, _ in @changed { @changes_keeper_of(number) }
+  }
+
+  @add_roots()
+  @add_keepers()
 }
 
 // Each commit stamps both roots, even if it only changes details. Those stamps tie a log to its

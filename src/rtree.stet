@@ -1,7 +1,7 @@
 // The R-tree. Its leaves hold the pieces of the assets, and each page above them holds the smallest
 // rectangle around each of its children.
 import ./assets { Piece }
-import ./pager { Pager }
+import ./pager { Pager, only_reads }
 import ./pages { Damage, Entry, Node, Page, PageNumber, damage, spatial_root }
 import ./placement { bounds, bounds_of_all }
 import ./soundness {

@@ -141,6 +141,11 @@ pub fn nearest(edit pager: Pager, point: Point, count: Size, kind: Kind?) -> Map
     }
   }
 
+  claim every stored: List<Page> {
+    pages = (old pager).view(stored)
+    if succeeds and (old pager).is_over(stored) and is_sound(pages) { pager.sees(pages, stored) }
+  }
+
   var queue = Heap<Candidate>(), found = Map<Id, Distance>()
   root = rtree.load_root(edit pager)
   proof root_hides_nothing(old pager, root)

@@ -6,7 +6,7 @@ import ./catalog
 import ./distance { Distance }
 import ./filter { Filter, passes }
 import ./geometry { Point, Rect }
-import ./pager { Pager, Saved }
+import ./pager { Pager, Saved, only_reads }
 import ./pages { Damage, Fanout, Page }
 import ./rtree { reindexes }
 import ./search
@@ -15,6 +15,15 @@ import ./soundness { is_sound }
 // The pages that were read came from `stored`, which has a sound R-tree.
 spec fn is_sound_store(stored: [Page]) -> Bool {
   pager.reads_match(stored) and pager.is_whole(stored) and is_sound(stored)
+}
+
+// Each asset that was looked up in the catalog was as in `known`.
+spec fn lookups_match(known: Map<Id, Asset>) -> Bool {
+  every indexed_asset(_, id) returned asset { known.get(id) == asset }
+}
+
+spec fn is_passed(id: Id, known: Map<Id, Asset>, filter: Filter) -> Bool {
+  known.get(id) is some(asset) and passes(asset.details, filter)
 }
 
 pub fn create(folder: Path, fanout: Fanout) { pager.create(folder, fanout) }
@@ -149,6 +158,14 @@ pub fn find(folder: Path, id: Id) -> Asset? {
 
 // In order of id.
 pub fn all(folder: Path, kind: Kind? = none, filter: Filter = Filter {}) -> List<Asset> {
+  claim if succeeds {
+    any catalog.all(_) returned listed {
+      result == listed.filter(
+        asset => (kind else asset.kind) == asset.kind and passes(asset.details, filter)
+      )
+    }
+  }
+
   var reader = Pager.open(folder, :reading)
   var found = catalog.all(edit reader)
   found.retain(asset => (kind is none or kind == asset.kind) and filter.accepts(asset.details))
@@ -163,10 +180,40 @@ pub fn in_area(folder: Path, area: Rect, kind: Kind?, filter: Filter = Filter {}
     }
   }
 
+  // A filter keeps just those of that answer's assets which pass it.
+  claim every stored: List<Page> {
+    every known: Map<Id, Asset> {
+      if succeeds and is_sound_store(stored) and lookups_match(known) {
+        any search.in_area(_, _, _) returned ids {
+          search.is_area_answer(ids, stored, area, kind)
+            and result.map(asset => asset.id) == ids.filter(id => is_passed(id, known, filter))
+        }
+      }
+    }
+  }
+
   var reader = Pager.open(folder, :reading)
   ids = search.in_area(edit reader, area, kind)
+  passing_assets(edit reader, ids, filter)
+}
+
+fn passing_assets(edit reader: Pager, ids: [Id], filter: Filter) -> List<Asset> {
+  claim if succeeds and filter.is_empty() { result.map(asset => asset.id) == ids }
+  claim every known: Map<Id, Asset> {
+    if succeeds and lookups_match(known) {
+      result.map(asset => asset.id) == ids.filter(id => is_passed(id, known, filter))
+    }
+  }
+
   var found = List<Asset>()
-  for id in ids {
+  for at, id in ids {
+    invariant if filter.is_empty() { found.map(asset => asset.id) == ids[..at] }
+    invariant every known: Map<Id, Asset> {
+      if lookups_match(known) {
+        found.map(asset => asset.id) == ids[..at].filter(other => is_passed(other, known, filter))
+      }
+    }
+
     asset = indexed_asset(edit reader, id)
     if filter.accepts(asset.details) { found.push(asset) }
   }
@@ -180,6 +227,25 @@ spec fn ranks(found: [Neighbor]) -> [MapEntry<Id, Distance>] {
   found.map(near => MapEntry { key: near.asset.id, value: near.distance })
 }
 
+// These are the first `count` that pass, of a true ranking. They're only fewer if it has every
+// asset.
+spec fn is_filtered_answer(
+  found: [MapEntry<Id, Distance>],
+  stored: [Page],
+  known: Map<Id, Asset>,
+  point: Point,
+  count: Size,
+  kind: Kind?,
+  filter: Filter,
+) -> Bool {
+  any search.nearest(_, _, reach, _) returned ranked {
+    search.is_nearest_answer(ranked.entry_list(), stored, point, reach, kind)
+      and found
+        == ranked.entry_list().filter(near => is_passed(near.key, known, filter)).first_items(count)
+      and (found.size == count or ranked.size < reach)
+  }
+}
+
 // Returns up to `count` assets, nearest first, and in order of id where they tie.
 pub fn nearest(
   folder: Path,
@@ -191,6 +257,14 @@ pub fn nearest(
   claim every stored: List<Page> {
     if succeeds and is_sound_store(stored) and filter.is_empty() {
       search.is_nearest_answer(ranks(result), stored, point, count, kind)
+    }
+  }
+
+  claim every stored: List<Page> {
+    every known: Map<Id, Asset> {
+      if succeeds and is_sound_store(stored) and lookups_match(known) and not filter.is_empty() {
+        is_filtered_answer(ranks(result), stored, known, point, count, kind, filter)
+      }
     }
   }
 
@@ -219,8 +293,27 @@ fn nearest_passing(
   kind: Kind?,
   filter: Filter,
 ) -> List<MapEntry<Id, Distance>> {
+  claim every stored: List<Page> {
+    every known: Map<Id, Asset> {
+      if succeeds
+          and (old reader).sees(stored, stored)
+          and is_sound(stored)
+          and lookups_match(known) {
+        is_filtered_answer(result, stored, known, point, count, kind, filter)
+      }
+    }
+  }
+
   var reach = count, verdicts = Map<Id, Bool>()
   loop {
+    invariant every known: Map<Id, Asset> {
+      if lookups_match(known) { are_true(verdicts, known, filter) }
+    }
+
+    invariant every stored: List<Page> {
+      if (old reader).sees(stored, stored) and is_sound(stored) { reader.sees(stored, stored) }
+    }
+
     ranked = search.nearest(edit reader, point, reach, kind).entry_list()
     judge(edit reader, ranked.map(near => near.key), filter, edit verdicts)
     passing = ranked.filter(near => verdicts[near.key])
@@ -229,8 +322,23 @@ fn nearest_passing(
   }
 }
 
+spec fn are_true(verdicts: Map<Id, Bool>, known: Map<Id, Asset>, filter: Filter) -> Bool {
+  every id, verdict in verdicts { verdict == is_passed(id, known, filter) }
+}
+
 // Goes in order of id, so that it reads no page of the catalog twice.
 fn judge(edit reader: Pager, ids: [Id], filter: Filter, edit verdicts: Map<Id, Bool>) {
+  claim if succeeds { only_reads(old reader, reader) }
+  claim every known: Map<Id, Asset> {
+    if succeeds and lookups_match(known) and are_true(old verdicts, known, filter) {
+      are_true(verdicts, known, filter)
+    }
+  }
+
+  claim if succeeds {
+    every id in ids { verdicts.has(id) }
+  }
+
   for id in ids.sorted() {
     if not verdicts.has(id) {
       verdicts[id] = filter.accepts(indexed_asset(edit reader, id).details)
@@ -239,7 +347,7 @@ fn judge(edit reader: Pager, ids: [Id], filter: Filter, edit verdicts: Map<Id, B
 }
 
 fn indexed_asset(edit reader: Pager, id: Id) -> Asset {
-  claim if succeeds { result.id == id }
+  claim if succeeds { result.id == id and only_reads(old reader, reader) }
 
   catalog.find(edit reader, id)
     else fail Damage { problem: "asset {id} is in the R-tree, but not in the catalog" }

@@ -96,13 +96,6 @@ spec fn rearranges(before: Pager, after: Pager) -> Bool {
   }
 }
 
-spec fn only_reads(before: Pager, after: Pager) -> Bool {
-  every stored: List<Page> {
-    (was, now) = (before.view(stored), after.view(stored))
-    if before.is_over(stored) { after.is_over(stored) and now == was }
-  }
-}
-
 spec fn removes_below(
   before: Pager,
   after: Pager,
