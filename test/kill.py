@@ -14,12 +14,16 @@ def run(*arguments):
 
 
 def listing(assets):
-    return "".join(f"{id} {kind} {path}\n" for id, (kind, path) in sorted(assets.items()))
+    return "".join(f"{id} {kind} {path}{note}\n" for id, (kind, path, note) in sorted(assets.items()))
 
 
 def random_path(kind):
     count = rng.randint(2, 5) if kind == "trail" else 1
     return " ".join(f"{rng.randint(-999, 999)},{rng.randint(-999, 999)}" for _ in range(count))
+
+
+def random_note():
+    return f" note={'x' * rng.choice([1, 9, 1000])}"
 
 
 def random_batch(assets):
@@ -28,11 +32,15 @@ def random_batch(assets):
     for id in rng.sample(range(1500), 300):
         if id not in after:
             kind = rng.choice(["tree", "bench", "trail"])
-            after[id] = (kind, random_path(kind))
-            lines.append(f"add {id} {kind} {after[id][1]}\n")
+            after[id] = (kind, random_path(kind), rng.choice(["", random_note()]))
+            lines.append(f"add {id} {kind} {after[id][1]}{after[id][2]}\n")
+        elif rng.random() < 0.3:
+            kind, path, note = after[id]
+            after[id] = (kind, path, "" if note and rng.random() < 0.5 else random_note())
+            lines.append(f"set {id}{after[id][2]}\n" if after[id][2] else f"unset {id} note\n")
         elif rng.random() < 0.5:
-            kind = after[id][0]
-            after[id] = (kind, random_path(kind))
+            kind, _, note = after[id]
+            after[id] = (kind, random_path(kind), note)
             lines.append(f"move {id} {after[id][1]}\n")
         else:
             del after[id]

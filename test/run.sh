@@ -23,6 +23,15 @@ expect '2 bench 50,-1
 expect '5.00 2 bench 50,-1' nearest 47,-5 --kind bench
 expect 'ok: 2 assets, 3 pages (0 free), R-tree height 1' check
 
+# A value's bytes are kept exactly, and have to be UTF-8. This one is U+10FEFF, which is also how
+# the runtime escapes the byte 0xFF in an argument.
+odd=$(printf '\364\217\273\277')
+expect '' set 2 "odd=$odd" 'name= "A" \'
+expect '2 bench 50,-1 name=" \"A\" \\" odd="'"$odd"'"' list --where "odd=$odd"
+status=0
+"$PROGRAM" park set 2 "odd=$(printf '\377')" 2>/dev/null || status=$?
+[ "$status" = 2 ] || { echo "a value that isn't UTF-8 exited with $status"; exit 1; }
+
 # A listing can be loaded into another store, and can feed a batch on its own store.
 "$PROGRAM" copy init
 "$PROGRAM" park list | sed 's/^/add /' | "$PROGRAM" copy apply
