@@ -1,7 +1,7 @@
 # parkmap
 
 A crash-safe store for a park's trees, benches and trails, kept in an R-tree on disk. It finds what
-is in a rectangle, and what is nearest to a point.
+is in a rectangle, and what is nearest to a point, and can filter those by their details.
 
 Build it with `stet release -o out/parkmap`, and put `out` on your PATH.
 
@@ -19,6 +19,9 @@ $ printf 'move 2 50,50\nremove 1\n' | parkmap park apply
 $ parkmap park list
 2 bench 50,50
 3 trail 0,0 100,0 100,100
+$ parkmap park set 2 condition=poor 'name=Lake View'
+$ parkmap park nearest 0,0 --where condition=poor
+70.71 2 bench 50,50 condition=poor name="Lake View"
 $ parkmap park check
 ok: 2 assets, 3 pages (0 free), R-tree height 1
 ```
@@ -30,18 +33,20 @@ point is `X,Y` in meters, with up to two decimal places, from -10000000 to 10000
 | Command | What it does |
 |-|-|
 | `init [--fanout N]` | Creates a store. A page holds up to N entries, from 4 to the default of 160 |
-| `add ID KIND POINT...` | Adds a `tree` or a `bench` at one point, or a `trail` through two or more |
-| `move ID POINT...` | Gives an asset a new place, or a trail a whole new path |
-| `remove ID` | Removes an asset |
-| `apply` | Reads `add`, `move` and `remove` lines from standard input, and makes all of them or none |
-| `show ID`, `list` | Prints one asset, or all of them in order of id |
-| `area CORNER OPPOSITE [--kind KIND]` | Prints the assets with any part in the rectangle or on its edge, in order of id |
-| `nearest POINT [-n COUNT] [--kind KIND]` | Prints the nearest asset, or COUNT of them, each after its distance in meters. Ties go in order of id |
-| `check` | Reads every page, checks that all are from one saved state, and checks the two trees and the free list against each other |
+| `add ID KIND POINT... [KEY=VALUE...]` | Adds a `tree` or a `bench` at one point, or a `trail` through two or more |
+| `move ID POINT...` | Gives an asset a new place, or a trail a whole new path. It keeps its details |
+| `remove ID` | Removes an asset, and its details |
+| `set ID KEY=VALUE...` | Adds or replaces those details, and keeps the others |
+| `unset ID KEY...` | Removes those details |
+| `apply` | Reads `add`, `move`, `remove`, `set` and `unset` lines from standard input, and makes all of them or none |
+| `show ID`, `list [FILTER...]` | Prints one asset, or all of them in order of id |
+| `area CORNER OPPOSITE [FILTER...]` | Prints the assets with any part in the rectangle or on its edge, in order of id |
+| `nearest POINT [-n COUNT] [FILTER...]` | Prints the nearest asset, or COUNT of them, each after its distance in meters. Ties go in order of id |
+| `check` | Reads every page, checks that all are from one saved state, checks the two trees and the free list against each other, and checks each asset's details |
 | `recover` | Finishes an interrupted change now. Any edit does that first, and searches don't need it. It also upgrades an older store |
 
-An edit that exits with 0 is saved. The other exit codes are 1 for a refusal, 2 for bad syntax, 3 for
-an input or output error, and 4 for a damaged store. After a 3 or a kill, the edit has happened
+An edit that exits with 0 is saved. The other exit codes are 1 for a refusal, 2 for bad syntax, 3
+for an input or output error, and 4 for a damaged store. After a 3 or a kill, the edit has happened
 either completely or not at all, and `show` tells you which.
 
 A batch that isn't empty has to end with a newline, even after a blank line or a comment. Otherwise
@@ -52,6 +57,32 @@ badly written, the first is named.
 
 Edits may be slow where 100,000 or more assets share one place. Moving them all away can take
 11 s for 100,000, and two minutes for 300,000.
+
+## Details
+An asset may have up to 50 details. A key has 1 to 32 lowercase ASCII letters, digits or underscores,
+and starts with a letter. A value is 1 to 1,000 bytes of UTF-8 with no control characters, and is
+never trimmed or altered.
+
+A bad key or value, a key that's given twice in one edit, or a `set` or `unset` with no key exits
+with 2. An unknown id, unsetting a key that the asset lacks, or going over 50 details exits with 1.
+
+Details are printed after an asset's points, in byte order of key. A value is bare if it has only
+ASCII letters, digits, `-`, `_` and `.`. Any other goes in double quotes, with `\"` for a quote and
+`\\` for a backslash.
+
+On the command line, a value is everything after the first `=`, taken as it is. A batch takes any
+value quoted as it's printed, or bare if it has no white space, quote or backslash. There, an
+unclosed quote, any other escape, or text joined to a closing quote is bad syntax.
+
+| Filter | Keeps the assets that |
+|-|-|
+| `--kind KIND` | Are of that kind |
+| `--where KEY=VALUE` | Have exactly that value, so case counts. Several for one key mean any of those values |
+| `--without KEY` | Lack that key |
+
+`--where` and `--without` can be repeated, and an asset has to pass for each key that they name.
+`nearest -n 5` prints the five nearest that pass, however many closer ones don't. Details aren't
+indexed, so a filter that few assets pass may read the whole store.
 
 ## Backups, and files that mix saved states
 To back a store up, copy its whole folder while no edit can run, as `flock -s park cp -R park backup`
@@ -66,6 +97,8 @@ find. So use `check` to test a backup.
 A whole store that's put back to an earlier state is just an older store, and nothing reports it.
 
 ### Older stores
+Any store takes details as it is. A program from before details calls a page that has them damaged.
+
 A store in version 1 of the file format, which has `PARKMAP1` near the start of `pages`, opens with
 the same answers, even if a crash left it a log. It gains all of that protection once it's upgraded:
 - `parkmap STORE recover` upgrades a store of any size. **Run it once on each older store.**
@@ -87,6 +120,8 @@ too. Once a store has been edited or upgraded, a program that only knows version
 - **The R-tree** has an entry for each tree, bench and trail segment (src/rtree.stet). A full page
   splits much as in an R*-tree. One that falls below about 40% is dissolved, and its entries are
   reinserted. A B+tree in the same file finds assets by id (src/catalog.stet).
+- **Details** are in that B+tree, after their asset's points, in chunks of up to 768 bytes. With a
+  filter, a nearest search ranks four times as many assets each time, until enough of them pass.
 - **The log.** A change is worked out in memory, with all its splits and reinsertions. Its new pages
   are saved whole as `STORE/log`, which commits it. They're then written in place and synced, and
   the log is removed. Recovery just repeats those last steps (src/page_file.stet). The log also has
@@ -95,6 +130,9 @@ too. Once a store has been edited or upgraded, a program that only knows version
 On the machine it was written on, loading a million assets in one batch took 9 s, some 350 MB of
 memory and 85 MB of disk. A small search or a single edit then took 2 to 20 ms. Upgrading a store of
 that size took 1 s and 250 MB.
+
+Loading 300,000 assets with five details each took 5 s, 400 MB of memory and 70 MB of disk. A small
+search or a single edit then took about 5 ms, and a filter that few assets pass took under 1 s.
 
 ## What's proved, and what's only tested
 Proved:
@@ -111,14 +149,20 @@ Proved:
 - **Searches of a sound tree are exact.** An area search gives the ids that checking every entry
   would, once each and in order. A nearest search gives the ids and distances that measuring to
   every entry would, in the same order. These claims are on the functions that main calls.
-- **Pages and logs read back as they were written.** Decoding a page can't panic, whatever bytes it
-  holds.
+- **Filters.** With a filter, an area search gives just those ids of the exact answer that pass, in
+  the same order. A nearest search gives the first that pass in the exact ranking, and is only short
+  of its count if no more pass. A listing gives just the catalog's assets that pass. Each asset is
+  judged by the details that the catalog gives for it.
+- **Details.** The details that a successful `set` or `unset` works out differ from the asset's in
+  just the keys that were named, as was asked.
+- **Pages, logs and encoded details read back as they were written.** Decoding a page can't panic,
+  whatever bytes it holds.
 - **Commits.** A batch is committed only after each of its edits has succeeded, in order, and one
   that changes a page succeeds only once its log is saved. The log has the next commit number, the
-  header, each changed page, and the keeper of each of its pages. Any of them that wasn't changed
-  holds what it did. A page that's in the log is read from there. Applying a log cuts the file back
-  to its length before that commit, writes each image to its own page and no others, and syncs them
-  before it removes the log.
+  header, both roots, each changed page, and the keeper of each of its pages. Any of them that
+  wasn't changed holds what it did. A page that's in the log is read from there. Applying a log cuts
+  the file back to its length before that commit, writes each image to its own page and no others,
+  and syncs them before it removes the log.
 - **Upgrades.** An upgrade rewrites the pages only after they've passed `check`, and leaves a sound
   R-tree sound, with the same entries.
 
@@ -130,8 +174,8 @@ Where those proofs stop:
 - They cover edits and searches that succeed. That a sound store never reports damage is only
   tested.
 - The catalog's contents are only tested. It gives a removal the entries to remove, and a search the
-  kind and points to print for each id. So it's only tested that the two trees hold the same assets,
-  and that each edit does to them what was asked.
+  kind, points and details of each id. So it's only tested that the two trees hold the same assets,
+  that details come back on their own asset, and that each edit does to them what was asked.
 - That a log is applied only to the pages that it was made for is only tested.
 - They begin and end at src/store.stet. Reading the command line, printing the answer and choosing
   the exit code are only tested.
@@ -143,8 +187,9 @@ Only tested:
 - Crash safety as a whole. A simulation tries a kill, a power cut and a failing disk at each file
   operation of a split, a reinsertion and a recovery. test/kill.py kills the real program.
 - That commands which run at once take turns, and that searches can't keep an edit out.
-- That text reads back as it was written, and that a batch is refused if it's cut within a line or
-  has text after a carriage return.
+- That the space which details give up is used again.
+- That text reads back as it was written, quoted values included, and that a batch is refused if
+  it's cut within a line or has text after a carriage return.
 - That a file which mixes saved states is reported or acts as one of them, through later edits and
   recoveries too.
 - That a store of version 1 gives the same answers, and that its upgrade survives a crash.
@@ -154,5 +199,5 @@ Only tested:
 
 Checked as it runs: the checksum of each page and log that's read, that each page has the checksum
 that its keeper holds, the length of the file, that a log belongs to the pages, that each link leads
-one level down, and that a page fits the layout before it's saved. A checksum has 32 bits, so about
-one wrong page in four billion would pass.
+one level down, that saved keys and values are valid, and that a page fits the layout before it's
+saved. A checksum has 32 bits, so about one wrong page in four billion would pass.
