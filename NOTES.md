@@ -18,6 +18,8 @@ None.
 10. Details come back exactly as given, on their own asset. A listing loaded into a new store, with
     `add ` before each line, gives the same listing.
 11. A filtered search gives exactly what checking every asset would, in the same order.
+12. `show`, `list`, `area` and `nearest` give the same answers after `compact` as before it.
+13. Compacting leaves no free page, and never leaves a store larger than it was.
 
 ## Other rules that a user would notice
 - An id runs from 0 to 2^63 - 1, and can be used again once its asset is removed.
@@ -38,8 +40,14 @@ None.
   while an edit is waiting go after it.
 - If the disk fills once a change is in the log, the edit warns and exits with 0. Searches see the
   change, and further edits fail until there's room to apply it.
-- The file of pages never shrinks. To compact a store, load its listing into a new one, with `add `
-  before each line.
+- The file of pages only shrinks by `compact`. That drops the free pages, and doesn't merge those
+  that are partly full.
+- `compact` exits with 4 on a store that `check` calls damaged, and doesn't compact it.
+- `compact` upgrades an older store if it has free pages. It doesn't rewrite a store that has none.
+- `compact` removes the unfinished files that killed commands left in the folder. It leaves any
+  file that someone else put there.
+- If a compaction is in the log but can't be applied, `compact` exits with 3, since the room hasn't
+  been given back. The next edit, `recover` or `compact` finishes it.
 - A log that's damaged, or doesn't belong to the pages, stops every command and changes nothing. It
   belongs if each page that it would overwrite or cut off is as its commit found it, as its commit
   wrote it, or torn. So the wrong log gets by only if the header and both roots are damaged, or if
