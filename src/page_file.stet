@@ -11,11 +11,14 @@ import ./pages { Damage, PageNumber, header_page, page_size }
 const log_name = "log"
 
 pub data Commit {
-  number: Size,         // the header's `commit_count` after this commit
-  old_page_count: u32,  // every page from here on is among the images
+  number: Size,  // the header's `commit_count` after this commit
+
+  // How many of the file's pages stay, which is all of them unless this commit shrinks it. The file
+  // is cut off there, and any page that the store then has past that is among the images.
+  old_page_count: u32,
   images: Map<PageNumber, List<u8>>,
 
-  // Of the pages that the images replace. Logs from before this field was added have none.
+  // Of the pages that are replaced or cut off. Logs from before this field was added have none.
   old_checksums: Map<PageNumber, u32>? = none,
 }
 
@@ -235,8 +238,7 @@ pub fn PageFile.apply_log(edit self) {
       and any number, image in commit.images { at == number * page_size and data == image }
   }
 
-  // The file is only cut back to the pages that it had before the commit, and before any is
-  // written.
+  // The file is only cut back to the old pages that the commit keeps, and before any is written.
   claim before io.File.resize(_, size) {
     io.File.write_at never called
       and old @logged is some(commit)
@@ -251,8 +253,8 @@ pub fn PageFile.apply_log(edit self) {
   commit = @logged else return
   @checksums.clear()
 
-  // If an earlier try's sync failed, the blocks that it added can stay lost even when they're
-  // written again. Cutting them off first gets new ones.
+  // This is what shrinks a store. One that grows needs it too: if an earlier try's sync failed, the
+  // blocks that it added can stay lost even when they're written again, so this gets new ones.
   @file.resize(offset(commit.old_page_count))
   for number, image in commit.images { @file.write_at(offset(number), image) }
   @file.sync()

@@ -181,6 +181,16 @@ pub fn Pager.rewrite_all(edit self) {
   @header.is_upgraded = true
 }
 
+// Has the commit save just these pages, and cut off the rest of the file. None of them may be free.
+pub fn Pager.replace_all(edit self, take all: List<Page>) {
+  claim every stored: List<Page> { @view(stored) == all }
+  claim @header.first_free is none and @header.fanout == old @header.fanout
+
+  @header = Header { ..@header, page_count: u32(all.size), first_free: none, is_upgraded: true }
+  @changed.clear()
+  for number, page in take all { @changed[u32(number)] = page }
+}
+
 fn Pager.rewrite(edit self, number: PageNumber) {
   page = @read(number)
   @write(number, page)
@@ -197,7 +207,8 @@ pub fn Pager.commit(take self) -> Saved {
   // A change is only reported as saved once it's in the log, as the store's next commit.
   claim if succeeds { @changed.is_empty() or PageFile.log returned _ }
   claim before PageFile.log(_, commit) {
-    commit.number == @header.commit_count + 1 and commit.old_page_count == @old_page_count
+    commit.number == @header.commit_count + 1
+      and commit.old_page_count == min(@old_page_count, @header.page_count)
   }
 
   // The log has the new header and each page that was changed.
@@ -233,10 +244,12 @@ pub fn Pager.commit(take self) -> Saved {
   @write(header_page, :header(@header))
   @add_unchanged()
   images = encode_all(take @changed, take @ledger, u64(Random.below(Int.max_value())))
-  old_checksums = @file.checksums_of(images.keys().filter(number => number < @old_page_count))
+  var replaced = images.keys().filter(number => number < @old_page_count)
+  for cut_off in @header.page_count..@old_page_count { replaced.push(u32(cut_off)) }
+  old_checksums = @file.checksums_of(replaced)
   @file.log(Commit {
     number: @header.commit_count,
-    old_page_count: @old_page_count,
+    old_page_count: min(@old_page_count, @header.page_count),
     images,
     old_checksums,
   })

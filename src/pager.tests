@@ -115,3 +115,75 @@ test "an old page is reported and isn't overwritten, even if its keeper is old t
   writer.write(1040, marked(1))
   expect writer.commit() fails Damage { problem }
 }
+
+// Commits pages 3 to 8, and returns a writer that has yet to commit just one page in their place.
+fn shrinking_pager() -> Pager {
+  var first = new_pager()
+  for number in 3..=8 { _ = first.allocate(marked(u32(number))) }
+  first.free(4)
+  expect first.commit() == :applied
+
+  var second = Pager.open("park", :writing)
+  second.replace_all(first_pages(4) + [marked(8)])
+  second
+}
+
+fn expect_shrunk() {
+  var reader = Pager.open("park", :reading)
+  expect reader.read(3) == marked(8) and reader.header.first_free is none
+  expect reader.read(4) fails Damage { problem: "page 4 is past the end of the store" }
+}
+
+test "a commit can shrink the file, and a later one can grow it again" {
+  expect shrinking_pager().commit() == :applied
+  expect Fs.files["park/pages"].size == 4 * pages.page_size
+  expect_shrunk()
+
+  var writer = Pager.open("park", :writing)
+  expect writer.allocate(marked(0)) == 4 and writer.commit() == :applied
+  var reader = Pager.open("park", :reading)
+  expect reader.read(4) == marked(0)
+}
+
+fn log_shrinking() {
+  writer = shrinking_pager()
+  Disk.resize.answer_next(:failed(:full))
+  expect writer.commit() is :only_logged(_)
+}
+
+test "a log that shrinks the file is read and replayed, however much was cut off already" {
+  log_shrinking()
+  left = each(4..=9)
+  Fs.files["park/pages"].truncate(left * pages.page_size)
+  expect_shrunk()
+  _ = Pager.open("park", :writing)
+  expect Fs.files.keys() == ["park/pages"] and Fs.files["park/pages"].size == 4 * pages.page_size
+  expect_shrunk()
+}
+
+test "such a log doesn't cut off a page that isn't as its commit found it" {
+  log_shrinking()
+  number = each(4..=9)
+  Fs.files["park/pages"].truncate(number * pages.page_size)
+  Fs.files["park/pages"].append(pages.encode(u32(number), marked(0)))
+  before = copy Fs.files
+  expect Pager.open("park", :writing) fails Damage {
+    problem: "the log doesn't belong to the pages",
+  }
+
+  expect Fs.files == before
+}
+
+test "a file stays shrunk through a power cut, if a failed try was repeated" {
+  log_shrinking()
+  Fs.truncate_always_writes = each(true, false)
+  Fs.failing_changes = [each(0..9)]
+  _ = Pager.open("park", :writing) catch _ {
+    Fs.failing_changes = []
+    Pager.open("park", :writing)
+  }
+
+  Fs.failing_changes = []
+  Disk.restart(each(0..3))
+  expect_shrunk()
+}
