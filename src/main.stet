@@ -33,6 +33,7 @@ type Command =
   | nearest(point: Text, Nearest)  // print the nearest assets, each after its distance
   | check  // read the whole store, and report any damage
   | recover  // finish an interrupted change now, and upgrade an older store
+  | compact  // shrink the store, by giving back the room that its free pages take
 
 type Count = Int where 1 <= it <= 1 << 56  // As a Size, the help would also say "at least 0".
 type Words = List<Text> where it.size > 0
@@ -96,6 +97,7 @@ fn run(folder: Path, command: Command) {
       )
     }
     :recover => store.recover(folder)
+    :compact => store.compact(folder)
     :check => print_summary(store.check(folder))
   }
 }

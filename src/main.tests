@@ -460,7 +460,7 @@ test "whatever fails, an edit that has to recover first is all or nothing" with 
 // Each of these opens the store.
 const commands: List<Text> = [
   "list", "show 1", "area 0,0 9,9", "nearest 0,0", "check", "recover", "apply", "add 50 tree 0,0",
-  "move 1 0,0", "remove 1", "set 1 a=b", "unset 1 a",
+  "move 1 0,0", "remove 1", "set 1 a=b", "unset 1 a", "compact",
 ]
 
 fn saved_file(name: Str) -> List<u8> {
@@ -605,6 +605,42 @@ test "a batch that's refused or empty doesn't upgrade a store" with scenarios {
     expect_error("apply", 1, "line 2: there is no asset 1", input: "remove 1\nremove 1\n")
     expect park("apply", input: "# nothing\n") == ""
       and saved_file("pages") == version_1.saved_pages
+  })
+}
+
+fn park_files() -> List<Text> {
+  var names = List<Text>()
+  main_host().edit_disk(disk => names = disk.files.keys().filter(name => name.contains("park/")))
+  names.map(name => copy name.cut_last('/').1 else name)
+}
+
+test "compact shrinks a store, which gives the same answers and grows again" with scenarios {
+  with_machine(() => {
+    additions = List.filled_by(20, n => "add {n + 1} tree {n + 1},{n + 1} species=oak\n")
+    removals = List.filled_by(20, n => if n + 1 == 7 { "" } else { "remove {n + 1}\n" })
+    expect park("init --fanout 4") + park("apply", input: (additions + removals).join("")) == ""
+    expect park("compact") == ""
+    expect park("check") == "ok: 1 asset, 3 pages (0 free), R-tree height 1\n"
+    expect saved_file("pages").size == 3 * 4096 and park_files() == ["pages"]
+    expect park("nearest 10,11 -n 3 --where species=oak") == "5.00 7 tree 7,7 species=oak\n"
+
+    outcome = run_command("park apply", input: "remove 7\ncompact\n")
+    expect outcome.exit_code == 2 and outcome.stderr.starts_with("parkmap: line 2: ")
+    benches = List.filled_by(5, n => "add {n + 1} bench {n + 1},0\n").join("")
+    expect park("apply", input: benches) == ""
+    expect park("check") == "ok: 6 assets, 8 pages (0 free), R-tree height 2\n"
+  })
+}
+
+test "compact is in the help, takes no arguments and needs a store" with scenarios {
+  with_machine(() => {
+    expect run_command("--help").stdout.contains("compact")
+    expect_error("compact", 1, "there is no store at park: create one with init")
+    main_host().edit_disk(disk => expect not disk.is_folder("park"))
+    expect park("init") == ""
+    for misuse in ["compact now", "compact ''", "compact --fanout 4"] {
+      expect run_command("park {misuse}").exit_code == 2
+    }
   })
 }
 

@@ -121,6 +121,12 @@ pub fn Pager.read(edit self, number: PageNumber) -> Page {
   page
 }
 
+pub fn Pager.read_all(edit self) -> List<Page> {
+  var all = List<Page>()
+  for number in 0..@header.page_count { all.push(@read(u32(number))) }
+  all
+}
+
 pub fn Pager.write(edit self, number: PageNumber, take page: Page) {
   claim every stored: List<Page> {
     if number < @header.page_count {

@@ -3,6 +3,7 @@
 import ./assets { Asset, Edit, Id, Kind, Refusal }
 import ./audit { Summary }
 import ./catalog
+import ./compaction
 import ./distance { Distance }
 import ./filter { Filter, passes }
 import ./geometry { Point, Rect }
@@ -148,6 +149,17 @@ fn upgrade(edit writer: Pager) {
 pub fn recover(folder: Path) {
   var writer = Pager.open(folder, :writing)
   upgrade(edit writer)
+  if writer.commit() is :only_logged(e) { fail e }
+}
+
+// Gives back the room that the free pages take.
+pub fn compact(folder: Path) {
+  var writer = Pager.open(folder, :writing)
+  if audit.run(edit writer).free_pages > 0 {
+    all = writer.read_all()
+    writer.replace_all(compaction.close_gaps(all))
+  }
+
   if writer.commit() is :only_logged(e) { fail e }
 }
 

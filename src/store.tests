@@ -579,6 +579,55 @@ test "deleting the log after a crash leaves a whole state, or one that's reporte
   }
 }
 
+// ## Compacting
+
+// Compacts the store, and checks all that's promised but the answers.
+fn expect_compacts() {
+  before = check("park")
+  compact("park")
+  used = before.pages - before.free_pages
+  expect check("park") == Summary { ..before, pages: used, free_pages: 0 }
+  expect Fs.files.keys() == ["park/pages"] and Fs.files["park/pages"].size == used * 4096
+}
+
+// Removes about half of the assets, or now and then all of them.
+fn thin_out(edit rng: Rng, edit plain: Map<Int, Asset>) {
+  odds = [1, 2, 2, 2][rng.below(4)]
+  removed = plain.keys().filter(_ => rng.below(odds) == 0)
+  plain.retain((id, _) => not removed.has(id))
+  expect change("park", removed.map(id => Edit.remove(id))) == :applied
+}
+
+test "a store agrees with a plain map, as it's compacted between edits" (
+  seed: u32,
+  spread: Spread,
+) {
+  set_time_limit(120s)
+  var rng = random.new(seed), plain = Map<Int, Asset>()
+  fanout = [4, 4, 5, 9, 160][rng.below(5)]
+  create("park", fanout)
+  for _ in 0..3 {
+    edits = List.filled_by(rng.below(60), _ => next_edit(edit rng, spread, edit plain))
+    expect change("park", edits) == :applied
+    thin_out(edit rng, edit plain)
+    expect_compacts()
+    expect_same_answers(edit rng, spread, plain)
+  }
+
+  expect Pager.open("park", :reading).header.fanout == fanout
+}
+
+test "a store with no free pages is left as it is" {
+  plant_row()
+  if each(false, true) {
+    Fs.files["park/pages"] = version_1.downgrade(Fs.files["park/pages"])
+  }
+
+  before = copy Fs.files
+  compact("park")
+  expect Fs.files == before
+}
+
 // ## The trees as indexes
 // A search that read every page would still give the right answers, so these count what is read.
 
