@@ -5,6 +5,7 @@
 // log is never torn, and replaying it is safe any number of times.
 import bytes { Bytes }
 import crc
+import file_trees { is_unfinished }
 import io
 import ./pages { Damage, PageNumber, header_page, page_size }
 
@@ -262,4 +263,14 @@ pub fn PageFile.apply_log(edit self) {
   // If a power cut brings this log back, it's still the latest commit, and is just replayed.
   @folder.remove(log_name, durable: false)
   @logged = none
+}
+
+// A command that's killed while it saves a file leaves a hidden draft of it. Only a writer may call
+// this, since then nobody else is saving one.
+pub fn PageFile.remove_drafts(self) {
+  claim before io.Folder.remove(_, name, _) { is_unfinished(name) }
+
+  for entry in @folder.list() {
+    if entry.stat.kind is :file and is_unfinished(entry.name) { @folder.remove(entry.name) }
+  }
 }

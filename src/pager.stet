@@ -202,6 +202,8 @@ fn Pager.rewrite(edit self, number: PageNumber) {
   @write(number, page)
 }
 
+pub fn Pager.remove_drafts(self) { @file.remove_drafts() }
+
 // Either way, the changes are saved. If they're only in the log, the next writer applies them.
 pub type Saved = applied | only_logged(io.Error)
 

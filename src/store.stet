@@ -155,7 +155,9 @@ pub fn recover(folder: Path) {
 // Gives back the room that the free pages take.
 pub fn compact(folder: Path) {
   var writer = Pager.open(folder, :writing)
-  if audit.run(edit writer).free_pages > 0 {
+  summary = audit.run(edit writer)
+  writer.remove_drafts()
+  if summary.free_pages > 0 {
     all = writer.read_all()
     writer.replace_all(compaction.close_gaps(all))
   }

@@ -628,6 +628,18 @@ test "a store with no free pages is left as it is" {
   expect Fs.files == before
 }
 
+test "compact removes what a killed command left, and nobody else's files" {
+  plant_row()
+  if each(false, true) { expect change("park", [:remove(0), :remove(1)]) == :applied }
+  for name in [".log.125073191daf5431.saving~", ".pages.0123456789abcdef.saving~"] {
+    Fs.files["park/{name}"] = [1]
+  }
+
+  for name in [".notes", "pages.bak"] { Fs.files["park/{name}"] = [1] }
+  compact("park")
+  expect Fs.files.keys().sorted() == ["park/.notes", "park/pages", "park/pages.bak"]
+}
+
 // ## The trees as indexes
 // A search that read every page would still give the right answers, so these count what is read.
 
