@@ -96,7 +96,7 @@ test "a damaged page is reported, with no answer" with scenarios {
     var saved = read_file_bytes("park/pages") else panic("the store exists")
     saved[pages.page_size + 20] ^= 1
     write_file("park/pages", saved)
-    for command in ["check", "area 0,0 1,1", "nearest 0,0", "remove 1"] {
+    for command in ["check", "area 0,0 1,1", "nearest 0,0", "remove 1", "compact"] {
       expect_error(command, 4, "the store is damaged: page 1 fails its checksum")
     }
   })
@@ -541,7 +541,9 @@ test "a file that mixes two saved states gives no answer that shows the mix" wit
     // These needn't read page 2, unless there's an upgrade to do.
     expect park("area 0,0.5 10,1") == ""
     expect run_command("park recover").exit_code == if is_version_1 { 4 } else { 0 }
-    for command in ["list", "show 1", "area 0,0 9,9", "move 1 3,3", "add 3 tree 0,0", "check"] {
+    for command in [
+      "list", "show 1", "area 0,0 9,9", "move 1 3,3", "add 3 tree 0,0", "check", "compact",
+    ] {
       expect_error(command, 4, "the store is damaged: page 2 is from another saved state")
     }
 
@@ -642,6 +644,63 @@ test "compact is in the help, takes no arguments and needs a store" with scenari
       expect run_command("park {misuse}").exit_code == 2
     }
   })
+}
+
+// Compacting this store moves pages of both trees.
+fn with_free_pages(scene: fn()) {
+  with_row_of_trees(9, () => {
+    expect park("apply", input: "remove 0\nremove 1\nremove 2\nset 8 a=b\n") == ""
+    expect park("check") == "ok: 6 assets, 11 pages (4 free), R-tree height 2\n"
+    scene()
+  })
+}
+
+test "whatever fails, compacting is all or nothing" with scenarios {
+  set_time_limit(300s)
+  with_free_pages(() => check_all_or_nothing("park compact", reads: reads))
+}
+
+test "whatever fails, compacting a store of version 1 is all or nothing" with scenarios {
+  set_time_limit(300s)
+  var file = List<u8>()
+  with_free_pages(() => file = version_1.downgrade(saved_file("pages")))
+  with_machine(() => {
+    expect park("init") == ""
+    write_file("park/pages", file)
+    power_loss()
+    check_all_or_nothing("park compact", reads: reads)
+  })
+}
+
+test "compact first finishes a change that's in the log, even in version 1" with scenarios {
+  is_version_1 = each(false, true)
+  if is_version_1 {
+    with_version_1_store(true, expect_log_is_finished)
+  } else {
+    with_half_applied_change(expect_log_is_finished)
+  }
+}
+
+fn expect_log_is_finished() {
+  before = park("list")
+  expect park("compact") == "" and park("list") == before and park("area -9,-9 99,99") == before
+  expect park("check").contains("(0 free)") and park_files() == ["pages"]
+}
+
+test "compact changes nothing if there's no room for its log" with scenarios {
+  with_free_pages(() => {
+    before = saved_file("pages")
+    main_host().edit_disk(disk => disk.free_bytes = 2 * pages.page_size)
+    expect run_command("park compact").exit_code == 3
+    expect saved_file("pages") == before and park_files() == ["pages"]
+  })
+}
+
+test "a command that runs during a compaction acts as if they took turns" with scenarios {
+  set_time_limit(300s)
+  other = each("park add 9 trail 1,2 3,4 5,6", "park remove 5", "park list", "park compact")
+  (first, second) = each(("park compact", other), (other, "park compact"))
+  with_free_pages(() => check_concurrent(first, second, reads: reads))
 }
 
 table Concurrent | arguments: Str {
