@@ -687,6 +687,14 @@ fn expect_log_is_finished() {
   expect park("check").contains("(0 free)") and park_files() == ["pages"]
 }
 
+test "the room that compact gave back stays given back after a power cut" with scenarios {
+  with_free_pages(() => {
+    expect park("compact") == ""
+    power_loss()
+    expect park_files() == ["pages"] and saved_file("pages").size == 7 * 4096
+  })
+}
+
 test "compact changes nothing if there's no room for its log" with scenarios {
   with_free_pages(() => {
     before = saved_file("pages")

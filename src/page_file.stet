@@ -25,6 +25,10 @@ pub data Commit {
 
 Commit is Bytes { is_saved = true }
 
+fn Commit.shrinks_file(self) -> Bool {
+  @old_checksums is some(checksums) and checksums.any((number, _) => number >= @old_page_count)
+}
+
 // Readers share a store, and a writer has it to itself.
 pub type Access = reading | writing
 
@@ -260,8 +264,9 @@ pub fn PageFile.apply_log(edit self) {
   for number, image in commit.images { @file.write_at(offset(number), image) }
   @file.sync()
 
-  // If a power cut brings this log back, it's still the latest commit, and is just replayed.
-  @folder.remove(log_name, durable: false)
+  // If a power cut brings this log back, it's still the latest commit, and is just replayed. But
+  // a compaction's log is as large as the store, and could take more room than it gave back.
+  @folder.remove(log_name, durable: commit.shrinks_file())
   @logged = none
 }
 
