@@ -1,7 +1,7 @@
 // Reads every page, and fails with `Damage` unless the store is just as the other modules keep it.
 import ./assets { Piece }
 import ./catalog { spares_rtree }
-import ./pager { Pager }
+import ./pager { Pager, only_reads }
 import ./pages { Damage, Entry, Key, Node, PageNumber, Row, catalog_root, damage, spatial_root }
 import ./placement
 import ./rtree
@@ -18,6 +18,7 @@ type Audit {
 
 pub fn run(edit pager: Pager) -> Summary {
   claim if succeeds { spares_rtree(old pager, pager) }
+  claim if succeeds { only_reads(old pager, pager) }
 
   var audit = Audit {}
   audit.visit(pages.header_page)
@@ -60,6 +61,7 @@ fn Audit.visit_node(edit self, pager: Pager, number: PageNumber, level: u8, used
 
 fn Audit.walk_rtree(edit self, edit pager: Pager, number: PageNumber, node: Node<Entry>) {
   claim if succeeds { spares_rtree(old pager, pager) }
+  claim if succeeds { only_reads(old pager, pager) }
 
   @visit_node(pager, number, node.level, node.items.size)
   for entry in node.items {
@@ -78,6 +80,7 @@ fn Audit.walk_rtree(edit self, edit pager: Pager, number: PageNumber, node: Node
 
 fn Audit.walk_catalog(edit self, edit pager: Pager, number: PageNumber, node: Node<Row>) {
   claim if succeeds { spares_rtree(old pager, pager) }
+  claim if succeeds { only_reads(old pager, pager) }
 
   @visit_node(pager, number, node.level, catalog.used_slots(pager, node))
   for at, row in node.items {

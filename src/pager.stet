@@ -122,6 +122,12 @@ pub fn Pager.read(edit self, number: PageNumber) -> Page {
 }
 
 pub fn Pager.read_all(edit self) -> List<Page> {
+  claim every stored: List<Page> {
+    if succeeds and (old self).is_over(stored) {
+      result == (old self).view(stored) and @sees(result, stored)
+    }
+  }
+
   var all = List<Page>()
   for number in 0..@header.page_count { all.push(@read(u32(number))) }
   all

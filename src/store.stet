@@ -154,14 +154,28 @@ pub fn recover(folder: Path) {
 
 // Gives back the room that the free pages take.
 pub fn compact(folder: Path) {
-  var writer = Pager.open(folder, :writing)
-  summary = audit.run(edit writer)
-  writer.remove_drafts()
-  if summary.free_pages > 0 {
-    all = writer.read_all()
-    writer.replace_all(compaction.close_gaps(all))
+  // Once they're rewritten, a mix of states in version 1 would pass for one.
+  claim before Pager.replace_all(_, _) { audit.run returned _ }
+  claim if succeeds { Pager.commit returned :applied }
+
+  // What's saved is the pages that were in use, and no others. The R-tree holds what it did.
+  claim before Pager.commit(compacted) {
+    every stored: List<Page> {
+      saved = compacted.view(stored)
+      if is_sound_store(stored) {
+        saved.size <= stored.size
+          and (every page in saved { page is not :free(_) })
+          and (saved == stored or compaction.is_compacted(stored, saved))
+          and compaction.has_same_pieces(stored, saved)
+      }
+    }
   }
 
+  var writer = Pager.open(folder, :writing)
+  _ = audit.run(edit writer)
+  writer.remove_drafts()
+  all = writer.read_all()
+  if all.any(page => page is :free(_)) { writer.replace_all(compaction.close_gaps(all)) }
   if writer.commit() is :only_logged(e) { fail e }
 }
 
