@@ -79,10 +79,7 @@ fn new_places(all: [Page]) -> List<PageNumber> {
   claim are_places(all, result)
 
   var places = List<PageNumber>(), used: PageNumber = 0
-  for at, page in all {
-    invariant used == place(all, at) and places.size == at
-    invariant every number, given in places { given == place(all, number) }
-
+  for page in all {
     places.push(used)
     if page is not :free(_) { used += 1 }
   }

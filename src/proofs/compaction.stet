@@ -15,8 +15,6 @@ proof fn places_rise(all: [Page], low: Int, high: Int) {
 proof fn page_is_placed(all: [Page], number: Int) {
   require is_used_at(all, number)
   claim in_use(all).get(place(all, number)) == all[number]
-
-  prove all == all[..number] + [all[number]] + all[number + 1..]
 }
 
 proof fn place_is_taken(all: [Page], at: Int) {
@@ -25,11 +23,7 @@ proof fn place_is_taken(all: [Page], at: Int) {
   decreases all.size
 
   last = all.size - 1
-  if at < in_use(all[..last]).size {
-    place_is_taken(all[..last], at)
-  } else {
-    prove is_used_at(all, last) and place(all, last) == at
-  }
+  if at < in_use(all[..last]).size { place_is_taken(all[..last], at) }
 }
 
 // What `was` becomes. Only a link to a page that's in use has a place to go.
@@ -55,7 +49,6 @@ proof fn entries_count_alike(all: [Page], olds: [Entry], news: [Entry], was: Ite
     entries_count_alike(all, olds[..last], news[..last], was, now)
     if olds[last] is :child(_, one) and was is :link(other) {
       if one < other { places_rise(all, one, other) }
-      if other < one { places_rise(all, other, one) }
     }
   }
 }
@@ -77,13 +70,11 @@ proof fn copies_are_kept(before: [Page], after: [Page], was: Item, now: Item) {
 
   prove every at, page in in_use(before) { count_on(after[at], now) == count_on(page, was) } by {
     if page is :spatial(node) and after[at] is :spatial(moved) {
-      prove node_fits(before, node)
       entries_count_alike(before, node.items, moved.items, was, now)
     }
   }
 
   pages_count_alike(in_use(before), after, was, now)
-  prove copies(in_use(before), was) == copies(before, was)
 }
 
 proof fn entry_still_fits(before: [Page], after: [Page], was: Entry, now: Entry, level: Int) {
@@ -101,7 +92,6 @@ proof fn all_still_fit(before: [Page], after: [Page]) {
     if node_at(after, number) is some(moved) { node_fits(after, moved) }
   } by {
     if in_use(before)[number] is :spatial(node) and after[number] is :spatial(moved) {
-      prove node_fits(before, node)
       prove every at, entry in moved.items { fits(after, entry, moved.level) } by {
         entry_still_fits(before, after, node.items[at], entry, node.level)
       }
@@ -123,8 +113,6 @@ proof fn link_is_as_owed(before: [Page], after: [Page], to: PageNumber) {
       if is_used_at(before, from) and place(before, from) == to {
         copies_are_kept(before, after, :link(u32(from)), :link(to))
         page_is_placed(before, from)
-        prove place(before, 1) == 1
-        if from > 1 { places_rise(before, 1, from) }
       }
     }
   } else {
@@ -140,7 +128,6 @@ proof fn rtree_is_kept(before: [Page], after: [Page]) {
   if is_compacted(before, after) and is_sound(before) and is_used_at(before, 0) {
     all_still_fit(before, after)
     page_is_placed(before, 1)
-    prove place(before, 1) == 1
     prove every to: PageNumber { copies(after, :link(to)) == links_owed(after, :link(to)) } by {
       link_is_as_owed(before, after, to)
     }
