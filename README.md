@@ -44,6 +44,7 @@ point is `X,Y` in meters, with up to two decimal places, from -10000000 to 10000
 | `nearest POINT [-n COUNT] [FILTER...]` | Prints the nearest asset, or COUNT of them, each after its distance in meters. Ties go in order of id |
 | `check` | Reads every page, checks that all are from one saved state, checks the two trees and the free list against each other, and checks each asset's details |
 | `recover` | Finishes an interrupted change now. Any edit does that first, and searches don't need it. It also upgrades an older store |
+| `compact` | Shrinks the store where it is, by giving back the room that its free pages take |
 
 An edit that exits with 0 is saved. The other exit codes are 1 for a refusal, 2 for bad syntax, 3
 for an input or output error, and 4 for a damaged store. After a 3 or a kill, the edit has happened
@@ -84,6 +85,19 @@ unclosed quote, any other escape, or text joined to a closing quote is bad synta
 `nearest -n 5` prints the five nearest that pass, however many closer ones don't. Details aren't
 indexed, so a filter that few assets pass may read the whole store.
 
+## Giving back room
+Removing assets frees pages for later edits to reuse, but only `parkmap STORE compact` makes the
+file smaller. Afterward `check` says `(0 free)`, the store is just the file `pages`, with 4,096
+bytes for each page, and every search gives the answer that it did before.
+
+**It needs as much spare disk as the compacted store will take,** which is 4,096 bytes for each page
+that isn't free, plus under 1% of the old size. That's for its log. With less, it exits with 3 and
+the pages stay as they were. It needs about four times the compacted size in memory, and other
+commands wait while it runs.
+
+It first does what `check` does, and exits with 4 if that finds damage. Like an edit, it's all or
+nothing. After a 3 or a kill, its log may still be taking up room, so run it again.
+
 ## Backups, and files that mix saved states
 To back a store up, copy its whole folder while no edit can run, as `flock -s park cp -R park backup`
 does. Never delete its `log`, which may hold a saved change.
@@ -104,6 +118,7 @@ the same answers, even if a crash left it a log. It gains all of that protection
 - `parkmap STORE recover` upgrades a store of any size. **Run it once on each older store.**
 - The first edit also upgrades a store whose `pages` is 1 MiB or less. An edit of a larger one
   protects only the pages that it writes, since it mustn't read them all.
+- `compact` upgrades a store that has any free pages.
 
 An upgrade is all or nothing, and needs room for a log as large as the store. It first does what
 `check` does, and exits with 4 if that finds damage. But version 1 didn't record which pages belong
@@ -113,6 +128,9 @@ too. Once a store has been edited or upgraded, a program that only knows version
 ## How it works
 - **Pages.** `STORE/pages` is an array of 4,096-byte pages, each with a checksum (src/pages.stet).
   Freed pages go on a list, and are reused before the file grows.
+- **Compacting** drops the free pages, moves the others down and mends their links
+  (src/compaction.stet). The trees aren't rebuilt, so they can't grow. It's one commit, whose log
+  has every page that stays, and replaying that log cuts off the rest of the file.
 - **One saved state.** Each page's checksum is also kept on an earlier page, its keeper, and so on
   up to the header (src/ledger.stet). A page is compared with its keeper before it's used or
   changed, and a commit rewrites the keepers of its pages. With a million assets, that's up to two
@@ -125,7 +143,7 @@ too. Once a store has been edited or upgraded, a program that only knows version
 - **The log.** A change is worked out in memory, with all its splits and reinsertions. Its new pages
   are saved whole as `STORE/log`, which commits it. They're then written in place and synced, and
   the log is removed. Recovery just repeats those last steps (src/page_file.stet). The log also has
-  the checksums of the pages that it replaces, so it isn't replayed over any others.
+  the checksums of the pages that it replaces or cuts off, so it isn't replayed over any others.
 
 On the machine it was written on, loading a million assets in one batch took 9 s, some 350 MB of
 memory and 85 MB of disk. A small search or a single edit then took 2 to 20 ms. Upgrading a store of
@@ -133,6 +151,9 @@ that size took 1 s and 250 MB.
 
 Loading 300,000 assets with five details each took 5 s, 400 MB of memory and 70 MB of disk. A small
 search or a single edit then took about 5 ms, and a filter that few assets pass took under 1 s.
+
+Compacting 300,000 such assets after half were removed took 1 s and 175 MB of memory, and shrank the
+file from 89 MB to 46 MB. Compacting a million without details took 2 s and 310 MB.
 
 ## What's proved, and what's only tested
 Proved:
@@ -161,10 +182,14 @@ Proved:
   that changes a page succeeds only once its log is saved. The log has the next commit number, the
   header, both roots, each changed page, and the keeper of each of its pages. Any of them that
   wasn't changed holds what it did. A page that's in the log is read from there. Applying a log cuts
-  the file back to its length before that commit, writes each image to its own page and no others,
-  and syncs them before it removes the log.
+  the file back to the shorter of its lengths before and after that commit, writes each image to its
+  own page and no others, and syncs them before it removes the log.
 - **Upgrades.** An upgrade rewrites the pages only after they've passed `check`, and leaves a sound
   R-tree sound, with the same entries.
+- **Compacting.** The pages that it commits for a sound store have none that's free, and are no more
+  than before. Each page that was in use is there once and holds what it did, with its links leading
+  to the same pages in their new places. The R-tree is still sound, with the same entries. Pages are
+  only moved after they've passed `check`, and `compact` only succeeds once its commit is applied.
 
 Where those proofs stop:
 - The claims about the R-tree are each about one command, and suppose that every page it reads comes
@@ -188,6 +213,9 @@ Only tested:
   operation of a split, a reinsertion and a recovery. test/kill.py kills the real program.
 - That commands which run at once take turns, and that searches can't keep an edit out.
 - That the space which details give up is used again.
+- That whole commands give the same answers after `compact`, the size of the file that it leaves,
+  and that it clears away what killed commands left. Its crash safety is simulated as an edit's is,
+  and test/compact.py kills the real program.
 - That text reads back as it was written, quoted values included, and that a batch is refused if
   it's cut within a line or has text after a carriage return.
 - That a file which mixes saved states is reported or acts as one of them, through later edits and
