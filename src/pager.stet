@@ -225,6 +225,9 @@ pub fn Pager.commit(take self) -> Saved {
       and commit.old_page_count == min(@old_page_count, @header.page_count)
   }
 
+  // It's only reported as applied once that log has been.
+  claim if succeeds and result is :applied { @changed.is_empty() or PageFile.apply_log returned _ }
+
   // The log has the new header and each page that was changed.
   claim before PageFile.log(_, commit) {
     logs(commit, header_page, :header(Header { ..@header, commit_count: commit.number }))
