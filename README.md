@@ -156,6 +156,9 @@ Compacting 300,000 such assets after half were removed took 1 s and 175 MB of me
 file from 89 MB to 46 MB. Compacting a million without details took 2 s and 310 MB.
 
 ## What's proved, and what's only tested
+An *entry* is the R-tree's record of one tree, bench or trail segment. The *catalog* is the B+tree
+that holds each asset's kind, points and details.
+
 Proved:
 - **Geometry.** A segment is said to touch a rectangle exactly when some place on it is in the
   rectangle. The distance to a segment is exactly the least to any place on it, and can't overflow.
@@ -165,45 +168,46 @@ Proved:
   link, from one level up, whose rectangle covers the page (src/soundness.stet). A new store's tree
   is sound, and a batch that starts from a sound tree commits one.
 - **No entry is lost or repeated.** Adding or removing an asset adds or removes just its own
-  entries, whatever splits and reinsertions that takes. A split leaves neither half too empty. The
-  catalog never changes a page of the R-tree, and only a free or a new page is handed out.
+  entries, whatever splits and reinsertions that takes. Splitting a page of the R-tree leaves
+  neither half too empty. The catalog never changes a page of the R-tree, and either tree only grows
+  into a free or a new page.
 - **Searches of a sound tree are exact.** An area search gives the ids that checking every entry
   would, once each and in order. A nearest search gives the ids and distances that measuring to
-  every entry would, in the same order. These claims are on the functions that main calls.
+  every entry would, in the same order.
 - **Filters.** With a filter, an area search gives just those ids of the exact answer that pass, in
   the same order. A nearest search gives the first that pass in the exact ranking, and is only short
   of its count if no more pass. A listing gives just the catalog's assets that pass. Each asset is
   judged by the details that the catalog gives for it.
-- **Details.** The details that a successful `set` or `unset` works out differ from the asset's in
-  just the keys that were named, as was asked.
+- **Details.** `set` and `unset` work out the right new details: the keys that you name change as
+  you asked, and no others do. Saving those details on the asset is only tested.
 - **Pages, logs and encoded details read back as they were written.** Decoding a page can't panic,
   whatever bytes it holds.
 - **Commits.** A batch is committed only after each of its edits has succeeded, in order, and one
   that changes a page succeeds only once its log is saved. The log has the next commit number, the
-  header, both roots, each changed page, and the keeper of each of its pages. Any of them that
-  wasn't changed holds what it did. A page that's in the log is read from there. Applying a log cuts
-  the file back to the shorter of its lengths before and after that commit, writes each image to its
-  own page and no others, and syncs them before it removes the log.
+  header, both roots, each changed page, and the keepers of all those. A page that's logged without
+  being changed holds what it did.
+- **Recovery.** A page that's in the log is read from there. Applying a log writes each of its pages
+  to the right place, writes nothing else, and syncs them before it removes the log. It never cuts
+  off an old page that the commit keeps.
 - **Upgrades.** An upgrade rewrites the pages only after they've passed `check`, and leaves a sound
   R-tree sound, with the same entries.
-- **Compacting.** The pages that it commits for a sound store have none that's free, and are no more
-  than before. Each page that was in use is there once and holds what it did, with its links leading
-  to the same pages in their new places. The R-tree is still sound, with the same entries. Pages are
+- **Compacting.** If the R-tree is sound, `compact` commits no free page, and no more pages than
+  before. Each page that was in use is there once and holds what it did, with its links leading to
+  the same pages in their new places. The R-tree is still sound, with the same entries. Pages are
   only moved after they've passed `check`, and `compact` only succeeds once its commit is applied.
+  That the file then gets smaller is only tested.
 
 Where those proofs stop:
-- The claims about the R-tree are each about one command, and suppose that every page it reads comes
-  from one unchanging set of pages. They cover the cache. That the next command reads the pages
-  which this one created or committed rests on the files, the lock and the keepers' checksums, and
-  is only tested.
-- They cover edits and searches that succeed. That a sound store never reports damage is only
-  tested.
+- Each is about one command, and supposes that all the pages it reads from disk are from one saved
+  state. That the next command reads what this one saved is only tested.
+- They cover commands that succeed. It's only tested that a valid command does succeed, and isn't
+  refused, doesn't crash and doesn't call a sound store damaged.
 - The catalog's contents are only tested. It gives a removal the entries to remove, and a search the
   kind, points and details of each id. So it's only tested that the two trees hold the same assets,
   that details come back on their own asset, and that each edit does to them what was asked.
 - That a log is applied only to the pages that it was made for is only tested.
-- They begin and end at src/store.stet. Reading the command line, printing the answer and choosing
-  the exit code are only tested.
+- Reading the command line or a batch, printing the answer and choosing the exit code are only
+  tested.
 
 Only tested:
 - Whole edits and searches, which are compared with a plain model, with `check` after each batch.
