@@ -98,10 +98,16 @@ commands wait while it runs.
 It first does what `check` does, and exits with 4 if that finds damage. Like an edit, it's all or
 nothing. After a 3 or a kill, its log may still be taking up room, so run it again.
 
-## Backups, and files that mix saved states
-To back a store up, copy its whole folder while no edit can run, as `flock -s park cp -R park backup`
-does. Never delete its `log`, which may hold a saved change.
+## Backing up
+To back a store up, copy its whole folder while no edit can run:
 
+```sh
+flock -s park cp -R park backup
+```
+
+Never delete a store's `log`, which may hold a saved change.
+
+## Files that mix saved states
 A copy that's made during an edit, or a store whose log was deleted, may have pages from
 different saved states. Each command then either exits with 4 and prints no answer, or acts just as
 it would on the whole state that the first page is from. `check` always exits with 4. An edit or a
