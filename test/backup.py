@@ -1,11 +1,14 @@
 #!/usr/bin/env python3
 """Runs the shell commands in README.md, exactly as they're printed."""
+import itertools
 import os
 import re
+import resource
 import shutil
 import stat
 import subprocess
 import tempfile
+from concurrent.futures import ThreadPoolExecutor
 from pathlib import Path
 
 README = (Path(__file__).resolve().parent.parent / "README.md").read_text()
@@ -28,8 +31,9 @@ def succeeds(commands):
     return subprocess.run(["sh", "-c", commands], stdout=subprocess.DEVNULL, timeout=120).returncode == 0
 
 
-def parkmap(arguments, lines=""):
-    return subprocess.run(["parkmap", *arguments.split()], input=lines, check=True, text=True, stdout=subprocess.PIPE).stdout
+def parkmap(arguments, lines="", **options):
+    command = ["parkmap", *arguments.split()]
+    return subprocess.run(command, input=lines, check=True, text=True, stdout=subprocess.PIPE, **options).stdout
 
 
 def expect_holds(store, listing):
@@ -44,6 +48,40 @@ def snapshot(path):
     if stat.S_ISDIR(mode):
         return mode, {entry.name: snapshot(entry) for entry in path.iterdir()}
     return mode, os.readlink(path) if stat.S_ISLNK(mode) else path.read_bytes()
+
+
+def trees(ids):
+    return "".join(f"{id} tree {id},{id}\n" for id in ids)
+
+
+def plant(store, ids, state="applied"):
+    """Adds trees, and leaves that change as a kill might: applied, half applied or only logged."""
+    pages, additions = Path(store, "pages"), "".join(f"add {line}" for line in trees(ids).splitlines(True))
+    if state == "applied":
+        parkmap(f"{store} apply", additions)
+        return
+
+    # The log fits under this limit, but the new pages don't, so the edit stops part of the way.
+    before = pages.read_bytes()
+    limit = lambda: resource.setrlimit(resource.RLIMIT_FSIZE, (len(before), len(before)))
+    parkmap(f"{store} apply", additions, preexec_fn=limit, stderr=subprocess.DEVNULL)
+    assert Path(store, "log").exists() and pages.read_bytes() != before
+    if state == "only logged":
+        pages.write_bytes(before)
+
+
+STATES = ["applied", "half applied", "only logged"]
+
+
+def make_park(state="applied", link_to=None):
+    """Returns the store's own folder. It has trees 0 to 39, and the last five are in that state."""
+    folder = link_to or "park"
+    parkmap(f"{folder} init --fanout 4")
+    plant(folder, range(35))
+    plant(folder, range(35, 40), state)
+    if link_to:
+        os.symlink(link_to, "park")
+    return folder
 
 
 def start_afresh():
@@ -78,3 +116,65 @@ def a_backup_of_a_link_is_a_copy():
     expect_holds("backup", "1 tree 1,1\n")
     shutil.rmtree("real")
     expect_holds("backup", "1 tree 1,1\n")
+
+
+@case
+def a_backup_is_a_separate_copy_of_every_saved_change():
+    for state, link in itertools.product(STATES, [None, "relative", "absolute"]):
+        start_afresh()
+        folder = make_park(state, {"relative": "disk/real", "absolute": os.path.abspath("real")}.get(link))
+        Path("park/notes").write_text("north lawn")
+        os.chmod(folder, 0o700)
+        before, names = snapshot(folder), os.listdir()
+        assert succeeds(BACK_UP)
+        assert snapshot("backup") == before and snapshot(folder) == before, (state, link)
+        assert sorted(os.listdir()) == sorted(names + ["backup"])
+        parkmap("park remove 1")
+        shutil.rmtree(folder)
+        expect_holds("backup", trees(range(40)))
+
+
+@case
+def whatever_has_the_name_is_left_untouched():
+    for take_name in [
+        "parkmap backup init", "mkdir backup", "touch backup", "ln -s park backup", "ln -s nowhere backup",
+        "mkdir empty && ln -s empty backup",
+    ]:
+        start_afresh()
+        make_park()
+        assert succeeds(take_name)
+        before = snapshot(".")
+        assert not succeeds(BACK_UP) and snapshot(".") == before, take_name
+
+
+@case
+def what_could_not_be_restored_is_not_called_a_backup():
+    for spoil in ["rm -r park", "rm park/*", "rm park/log", "echo >> park/log", "truncate -s 8192 park/pages"]:
+        start_afresh()
+        make_park("half applied")
+        assert succeeds(spoil)
+        before = snapshot(".")
+        assert not succeeds(BACK_UP) and snapshot(".") == before, spoil
+
+
+@case
+def a_backup_among_edits_has_each_one_that_came_before_it():
+    make_park()
+    saved = [40]
+
+    def keep_planting():
+        while not os.path.exists("stop"):
+            plant("park", [saved[0]])
+            saved[0] += 1
+
+    with ThreadPoolExecutor() as pool:
+        planter = pool.submit(keep_planting)
+        try:
+            for _ in range(10):
+                count = saved[0]
+                assert succeeds(BACK_UP)
+                expect_holds("backup", trees(range(max(count, parkmap("backup list").count("\n")))))
+                shutil.rmtree("backup")
+        finally:
+            Path("stop").touch()
+        planter.result()
