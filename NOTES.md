@@ -20,6 +20,8 @@ None.
 11. A filtered search gives exactly what checking every asset would, in the same order.
 12. `show`, `list`, `area` and `nearest` give the same answers after `compact` as before it.
 13. Compacting leaves no free page, and never leaves a store larger than it was.
+14. A backup that exits with 0 is a separate copy with every change that was saved before it began,
+    even one that's still in the log. A backup never changes anything that already has its name.
 
 ## Other rules that a user would notice
 - An id runs from 0 to 2^63 - 1, and can be used again once its asset is removed.

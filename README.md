@@ -99,20 +99,38 @@ It first does what `check` does, and exits with 4 if that finds damage. Like an 
 nothing. After a 3 or a kill, its log may still be taking up room, so run it again.
 
 ## Backing up
-To back a store up, copy its whole folder while no edit can run:
+This copies the store `park`, which may be a link, to a new folder `backup`. It needs `parkmap` on
+your PATH, `flock` and GNU coreutils. Other commands can keep running, and edits wait for the copy.
 
 ```sh
-flock -s park cp -R park backup
+store=park backup=backup sh -e <<'END'
+mkdir "$backup"  # Fails if the name is taken.
+rmdir "$backup"
+work=$(mktemp -d "${backup%/}.XXXXXX")
+trap 'rm -rf "$work"' EXIT
+flock -s "$store/." cp -R "$store/." "$work/copy"
+parkmap "$work/copy" check
+sync -f "$work"
+mv -T "$work/copy" "$backup"
+sync -f "$backup"
+END
 ```
 
-Never delete a store's `log`, which may hold a saved change.
+If it exits with 0, the backup is a separate copy that has passed `check`, with every change that
+was saved before it began. It fails if the store is damaged, or if anything has the backup's name,
+which it leaves untouched. So **give each backup its own name:** in the first line, write
+`backup="backup-$(date +%F-%H%M%S)"` in place of `backup=backup`.
+
+The copy only gets that name once it's whole. A backup that's killed may leave an empty folder
+there, or one such as `backup.k3Xq9Z` beside it, and you can delete those. Never delete the `log` of
+a store or a backup, since it may hold a saved change.
 
 ## Files that mix saved states
 A copy that's made during an edit, or a store whose log was deleted, may have pages from
 different saved states. Each command then either exits with 4 and prints no answer, or acts just as
 it would on the whole state that the first page is from. `check` always exits with 4. An edit or a
 `recover` succeeds if it reads no page from another state, but leaves those pages for `check` to
-find. So use `check` to test a backup.
+find. So use `check` to test any copy that you make in another way.
 
 A whole store that's put back to an earlier state is just an older store, and nothing reports it.
 

@@ -31,6 +31,23 @@ def succeeds(commands):
     return subprocess.run(["sh", "-c", commands], stdout=subprocess.DEVNULL, timeout=120).returncode == 0
 
 
+def is_killed(commands, step):
+    """Kills the commands just before they start their step'th program, if they get that far."""
+    traps = Path(tempfile.mkdtemp(dir=TOP))
+    for word in set(re.findall(r"\b[a-z]+\b", commands)):
+        if program := shutil.which(word):
+            (traps / word).write_text(
+                f"#!/bin/sh\necho >> '{traps}/.steps'\n"
+                f"[ $('{shutil.which('wc')}' -l < '{traps}/.steps') != {step} ] || kill -9 0\n"
+                f"exec '{program}' \"$@\"\n"
+            )
+            (traps / word).chmod(0o755)
+    environment = {**os.environ, "PATH": f"{traps}:{os.environ['PATH']}"}
+    done = subprocess.run(["/bin/sh", "-c", commands], env=environment, stdout=subprocess.DEVNULL, start_new_session=True)
+    assert done.returncode in (0, -9), f"exited with {done.returncode}"
+    return done.returncode == -9
+
+
 def parkmap(arguments, lines="", **options):
     command = ["parkmap", *arguments.split()]
     return subprocess.run(command, input=lines, check=True, text=True, stdout=subprocess.PIPE, **options).stdout
@@ -178,3 +195,24 @@ def a_backup_among_edits_has_each_one_that_came_before_it():
         finally:
             Path("stop").touch()
         planter.result()
+
+
+@case
+def a_killed_backup_leaves_no_part_of_a_store_under_its_name():
+    for step in itertools.count(1):
+        start_afresh()
+        make_park("only logged")
+        if not is_killed(BACK_UP, step):
+            break
+        if os.path.exists("backup") and os.listdir("backup"):
+            assert snapshot("backup") == snapshot("park"), step
+    assert step > 5
+
+
+@case
+def a_backup_can_be_named_by_its_date():
+    dated, plain = re.search(r"`(backup=.*)` in place of `(backup=.*?)`", README).groups()
+    make_park()
+    assert succeeds(BACK_UP) and succeeds(BACK_UP.replace(plain, dated))
+    [name] = Path().glob("backup-????-??-??-??????")
+    expect_holds(name, trees(range(40)))
