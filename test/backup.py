@@ -71,20 +71,28 @@ def trees(ids):
     return "".join(f"{id} tree {id},{id}\n" for id in ids)
 
 
-def plant(store, ids, state="applied"):
-    """Adds trees, and leaves that change as a kill might: applied, half applied or only logged."""
-    pages, additions = Path(store, "pages"), "".join(f"add {line}" for line in trees(ids).splitlines(True))
+def additions(ids):
+    return "".join(f"add {line}" for line in trees(ids).splitlines(True))
+
+
+def change(store, batch, state):
+    """Saves a batch, and leaves it as a kill might: applied, half applied or only logged."""
     if state == "applied":
-        parkmap(f"{store} apply", additions)
+        parkmap(f"{store} apply", batch)
         return
 
-    # The log fits under this limit, but the new pages don't, so the edit stops part of the way.
+    # The log fits under this limit, but any new pages don't, so the edit stops part of the way.
+    pages = Path(store, "pages")
     before = pages.read_bytes()
     limit = lambda: resource.setrlimit(resource.RLIMIT_FSIZE, (len(before), len(before)))
-    parkmap(f"{store} apply", additions, preexec_fn=limit, stderr=subprocess.DEVNULL)
+    parkmap(f"{store} apply", batch, preexec_fn=limit, stderr=subprocess.DEVNULL)
     assert Path(store, "log").exists() and pages.read_bytes() != before
     if state == "only logged":
         pages.write_bytes(before)
+
+
+def plant(store, ids, state="applied"):
+    change(store, additions(ids), state)
 
 
 STATES = ["applied", "half applied", "only logged"]
@@ -216,3 +224,18 @@ def a_backup_can_be_named_by_its_date():
     assert succeeds(BACK_UP) and succeeds(BACK_UP.replace(plain, dated))
     [name] = Path().glob("backup-????-??-??-??????")
     expect_holds(name, trees(range(40)))
+
+
+RESTORE = printed_under("Restoring")
+
+
+@case
+def a_restore_undoes_a_removal_that_is_still_in_the_log():
+    for edits_since in [[], [40]]:
+        start_afresh()
+        make_park()
+        assert succeeds(BACK_UP)
+        plant("park", edits_since)
+        change("park", "remove 1\n" + additions(range(50, 60)), "only logged")
+        assert succeeds(RESTORE)
+        expect_holds("park", trees(range(40)))
