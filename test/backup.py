@@ -2,6 +2,7 @@
 """Runs the shell commands in README.md, exactly as they're printed."""
 import itertools
 import os
+import random
 import re
 import resource
 import shutil
@@ -239,3 +240,93 @@ def a_restore_undoes_a_removal_that_is_still_in_the_log():
         change("park", "remove 1\n" + additions(range(50, 60)), "only logged")
         assert succeeds(RESTORE)
         expect_holds("park", trees(range(40)))
+
+
+# What may have become of the store, whose own folder is $folder.
+MISHAPS = [
+    "true",
+    "echo draft > park/.log.125073191daf5431.saving~",
+    "echo torn > park/log",
+    "truncate -s 5000 park/pages",
+    "rm park/pages",
+    "rm -r $folder",
+    "rm -r park",
+    "ln -sf ../backup/pages park/pages",
+]
+
+
+@case
+def a_restore_gives_just_what_the_backup_has_whatever_became_of_the_store():
+    rng = random.Random(1)
+    for mishap, state, link in itertools.product(MISHAPS, STATES, [None, "disk/real"]):
+        start_afresh()
+        folder = make_park(rng.choice(STATES), link)
+        assert succeeds(BACK_UP)
+        backup = snapshot("backup")
+        plant("park", range(40, 40 + rng.randrange(2)))
+        change("park", "remove 1\n" + additions(range(50, 60)), state)
+        Path("park/notes").write_text("north lawn")
+        assert succeeds(f"folder={folder}; {mishap}")
+        was_link, others = os.path.islink("park"), set(Path().glob("park/*")) - {Path("park/log")}
+
+        assert succeeds(RESTORE), (mishap, state, link)
+        expect_holds("park", trees(range(40)))
+        assert os.path.islink("park") == was_link and set(Path().glob("park/*")) == others | {Path("park/pages")}
+        parkmap("park remove 2")
+        assert snapshot("backup") == backup, (mishap, state, link)
+
+
+@case
+def a_backup_that_cannot_be_restored_leaves_the_store_as_it_was():
+    for spoil in ["rm -r backup", "rm backup/*", "rm backup/log", "rm -r backup && ln -s park backup"]:
+        start_afresh()
+        make_park("half applied")
+        assert succeeds(BACK_UP) and succeeds(spoil)
+        before = snapshot(".")
+        assert not succeeds(RESTORE) and snapshot(".") == before, spoil
+
+
+@case
+def a_killed_restore_gives_no_wrong_answer_and_can_be_run_again():
+    for state in STATES:
+        for step in itertools.count(1):
+            start_afresh()
+            make_park()
+            assert succeeds(BACK_UP)
+            change("park", "remove 1\n" + additions(range(50, 60)), state)
+            old = parkmap("park list")
+            if not is_killed(RESTORE, step):
+                break
+            left = subprocess.run(["parkmap", "park", "list"], text=True, capture_output=True)
+            allowed = [(0, old), (0, trees(range(40)))] + ([] if state == "applied" else [(4, "")])
+            assert (left.returncode, left.stdout) in allowed, (state, step)
+            assert succeeds(RESTORE) and os.listdir("park") == ["pages"]
+            expect_holds("park", trees(range(40)))
+        assert step > 5
+
+
+@case
+def a_restore_takes_its_turn_among_other_commands():
+    make_park()
+    assert succeeds(BACK_UP)
+
+    def keep_planting():
+        for id in itertools.takewhile(lambda _: not os.path.exists("stop"), itertools.count(100, 2)):
+            plant("park", [id, id + 1])
+
+    def keep_searching():
+        while not os.path.exists("stop"):
+            listing = parkmap("park list")
+            assert listing.startswith(trees(range(40))) and listing.count("\n") % 2 == 0
+            parkmap("park check")
+
+    with ThreadPoolExecutor() as pool:
+        others = [pool.submit(keep_planting), pool.submit(keep_searching)]
+        try:
+            for _ in range(10):
+                parkmap("park add 40 bench 0,0")
+                assert succeeds(RESTORE) and parkmap("park list --kind bench") == ""
+        finally:
+            Path("stop").touch()
+        for other in others:
+            other.result()
