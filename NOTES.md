@@ -22,6 +22,8 @@ None.
 13. Compacting leaves no free page, and never leaves a store larger than it was.
 14. A backup that exits with 0 is a separate copy with every change that was saved before it began,
     even one that's still in the log. A backup never changes anything that already has its name.
+15. Restoring a backup gives back exactly its assets, whatever became of the store, and leaves the
+    backup unchanged.
 
 ## Other rules that a user would notice
 - An id runs from 0 to 2^63 - 1, and can be used again once its asset is removed.
@@ -59,3 +61,7 @@ None.
 - If a store's folder is moved during an edit, the edit is saved in the moved store. The folder may
   be a link, but the files in it may not.
 - `init` refuses a folder that has a log, even if its pages are gone.
+- A backup has the other files in the store's folder too, but a restore brings back only the assets.
+- A restore that's killed may leave the folder `.parkmap-restore` in the store. The next restore
+  removes it, and `compact` doesn't. If the store's folder is gone, a restore makes an ordinary one,
+  even if the old one was private.

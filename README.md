@@ -125,6 +125,53 @@ The copy only gets that name once it's whole. A backup that's killed may leave a
 there, or one such as `backup.k3Xq9Z` beside it, and you can delete those. Never delete the `log` of
 a store or a backup, since it may hold a saved change.
 
+## Restoring
+This puts `backup` in place of the store `park`, which then lists just what the backup does. It
+works whatever a killed command left, and if the store is a link, is damaged or is gone. The backup
+isn't changed, and nor are other people's files in the store's folder.
+
+```sh
+store=park backup=backup sh -e <<'END'
+backup=$(realpath -e "$backup")
+store=$(realpath -m "$store")
+mkdir -p "$store"
+exec 9<"$store"
+flock 9  # Keeps other commands waiting until the end.
+
+# Make a checked copy that needs no log.
+work=$store/.parkmap-restore
+trap 'rm -rf "$work"' EXIT
+rm -rf "$work"
+cp -R "$backup" "$work"
+chmod -R u+w "$work"
+parkmap "$work" recover
+parkmap "$work" check
+
+# Wait for any search to end, and keep the store's owner and permissions.
+if [ -f "$store/pages" ]; then
+  flock "$store/pages" cp --attributes-only --preserve=mode,ownership "$store/pages" "$work"
+fi
+
+# An empty log stops every command, so the old log can't meet the new pages.
+touch "$work/log"
+if [ -e "$store/log" ]; then mv -f "$work/log" "$store"; fi
+sync -f "$store"
+mv -f "$work/pages" "$store"
+sync "$store"
+rm -f "$store/log"
+sync "$store"
+END
+```
+
+**Other commands needn't be stopped first.** They take turns with it, so an edit that goes before it
+is undone like any other since the backup, and one that goes after it is kept.
+
+It needs spare disk for a copy of the backup, and upgrades that copy as `recover` does. If the
+backup is missing or damaged, it fails and leaves the store as it was. If it's killed, run it again.
+Until then the store is as it was or is restored, though one that had a log may be called damaged.
+
+Don't just copy a backup over a store: a log that's left there would be replayed over it.
+
 ## Files that mix saved states
 A copy that's made during an edit, or a store whose log was deleted, may have pages from
 different saved states. Each command then either exits with 4 and prints no answer, or acts just as

@@ -1,5 +1,6 @@
 #!/usr/bin/env python3
 """Runs the shell commands in README.md, exactly as they're printed."""
+import fcntl
 import itertools
 import os
 import random
@@ -9,6 +10,7 @@ import shutil
 import stat
 import subprocess
 import tempfile
+import time
 from concurrent.futures import ThreadPoolExecutor
 from pathlib import Path
 
@@ -294,11 +296,12 @@ def a_killed_restore_gives_no_wrong_answer_and_can_be_run_again():
             make_park()
             assert succeeds(BACK_UP)
             change("park", "remove 1\n" + additions(range(50, 60)), state)
-            old = parkmap("park list")
+            old, old_file = parkmap("park list"), os.stat("park/pages").st_ino
             if not is_killed(RESTORE, step):
                 break
             left = subprocess.run(["parkmap", "park", "list"], text=True, capture_output=True)
-            allowed = [(0, old), (0, trees(range(40)))] + ([] if state == "applied" else [(4, "")])
+            listing = old if os.stat("park/pages").st_ino == old_file else trees(range(40))
+            allowed = [(0, listing)] + ([] if state == "applied" else [(4, "")])
             assert (left.returncode, left.stdout) in allowed, (state, step)
             assert succeeds(RESTORE) and os.listdir("park") == ["pages"]
             expect_holds("park", trees(range(40)))
@@ -316,7 +319,7 @@ def a_restore_takes_its_turn_among_other_commands():
 
     def keep_searching():
         while not os.path.exists("stop"):
-            listing = parkmap("park list")
+            listing = parkmap("park list --kind tree")
             assert listing.startswith(trees(range(40))) and listing.count("\n") % 2 == 0
             parkmap("park check")
 
@@ -330,3 +333,25 @@ def a_restore_takes_its_turn_among_other_commands():
             Path("stop").touch()
         for other in others:
             other.result()
+
+
+@case
+def a_restore_keeps_the_permissions_of_the_pages():
+    make_park("only logged")
+    assert succeeds(BACK_UP) and succeeds("chmod 660 park/pages && chmod a-w backup/*")
+    assert succeeds(RESTORE) and stat.S_IMODE(os.stat("park/pages").st_mode) == 0o660
+    assert succeeds("rm -r park") and succeeds(RESTORE) and os.stat("park/pages").st_mode & stat.S_IWUSR
+
+
+@case
+def a_backup_waits_for_an_edit_and_a_restore_waits_for_a_search():
+    make_park()
+    for commands, path, lock in [(BACK_UP, "park", fcntl.LOCK_EX), (RESTORE, "park/pages", fcntl.LOCK_SH)]:
+        held = os.open(path, os.O_RDONLY)
+        fcntl.flock(held, lock)
+        with ThreadPoolExecutor() as pool:
+            outcome = pool.submit(succeeds, commands)
+            time.sleep(1)
+            has_waited = not outcome.done()
+            os.close(held)
+            assert has_waited and outcome.result(), path
