@@ -256,6 +256,36 @@ test "a search finds the assets that pass every filter" with scenarios {
   })
 }
 
+test "several kinds mean any of them" with scenarios {
+  with_machine(() => {
+    assets = [
+      "1 tree 3,4 condition=poor\n",
+      "2 bench 0,5 condition=poor\n",
+      "3 trail -10,1 10,1 condition=poor\n",
+      "4 tree 0,2 condition=good\n",
+      "5 bench 20,0\n",
+    ]
+    expect park("init") + park("apply", input: assets.map(line => "add {line}").join("")) == ""
+    expect park("list --kind tree --kind bench") == [0, 1, 3, 4].map(at => assets[at]).join("")
+    expect park("area -1,-1 1,5 --kind trail --kind bench --kind trail") == "{assets[1]}{assets[2]}"
+    expect park("nearest 0,0 -n 2 --kind bench --kind tree --where condition=poor")
+      == "5.00 {assets[0]}5.00 {assets[1]}"
+    expect park("nearest 0,0 -n 9 --kind tree --kind trail")
+      == "1.00 {assets[2]}2.00 {assets[3]}5.00 {assets[0]}"
+  })
+}
+
+test "an unknown kind is bad syntax, wherever it stands" with scenarios {
+  with_small_park(() => {
+    for search in ["list", "area 0,0 1,1", "nearest 0,0"] {
+      for kinds in ["shrub --kind bench", "bench --kind shrub", "tree --kind '' --kind bench"] {
+        outcome = run_command("park {search} --kind {kinds}")
+        expect outcome.exit_code == 2 and outcome.stdout == "" and outcome.stderr.contains("kind")
+      }
+    }
+  })
+}
+
 test "a bad key or value in a filter is bad syntax" with scenarios {
   with_survey(() => {
     for search in ["list", "area 0,0 1,1", "nearest 0,0"] {
