@@ -4,6 +4,8 @@ import server/scenarios {
   CommandResult, check_all_or_nothing, check_concurrent, power_loss, main_host, read_file_bytes,
   run_command, write_file,
 }
+import ./geometry { Point }
+import ./model
 import ./samples
 import ./version_1
 
@@ -282,6 +284,42 @@ test "an unknown kind is bad syntax, wherever it stands" with scenarios {
         outcome = run_command("park {search} --kind {kinds}")
         expect outcome.exit_code == 2 and outcome.stdout == "" and outcome.stderr.contains("kind")
       }
+    }
+  })
+}
+
+fn point_text(point: Point) -> Text { "{syntax.meters(point.x)},{syntax.meters(point.y)}" }
+
+test "every filter on a command line counts, in any order" (seed: u32) with scenarios {
+  set_time_limit(120s)
+  var rng = random.new(seed)
+  all = List.filled_by(rng.below(30), id => samples.asset(edit rng, :surveyed, id))
+  lines = all.map(asset => "{asset_text(asset)}\n")
+  with_machine(() => {
+    additions = lines.map(line => "add {line}").join("")
+    expect park("init --fanout 4") + park("apply", input: additions) == ""
+    for count in [1, 5, 99] {
+      kinds = samples.wanted_kinds(edit rng)
+      wanted = List.filled_by(rng.below(3), _ => {
+        ("{samples.keys[rng.below(2)]}", "{["oak", "Oak"][rng.below(2)]}")
+      })
+
+      without = List.filled_by(rng.below(3), _ => "{samples.keys[rng.below(5)]}")
+      var options = kinds.map(kind => "--kind {kind.name}")
+        + wanted.map(((key, value)) => "--where {key}={value}")
+        + without.map(key => "--without {key}")
+      rng.shuffle(edit options)
+      filters = options.join(" ")
+
+      kept = model.passing(model.of_kinds(all, kinds), wanted, without)
+      area = samples.area(edit rng, :surveyed)
+      expect park("list {filters}") == kept.map(asset => lines[asset.id]).join("")
+      expect park("area {point_text(area.low)} {point_text(area.high)} {filters}")
+        == model.in_area(kept, area, none).map(id => lines[id]).join("")
+      expect park("nearest {point_text(area.low)} -n {count} {filters}")
+        == model.nearest(kept, area.low, count, none)
+          .map(((id, gap)) => "{syntax.meters(gap)} {lines[id]}")
+          .join("")
     }
   })
 }

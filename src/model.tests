@@ -71,6 +71,11 @@ fn lines(asset: Asset) -> List<(Point, Point)> {
   List.filled_by(asset.points.size, at => (asset.points[max(at - 1, 0)], asset.points[at]))
 }
 
+// `kinds` has the kind of each `--kind`.
+pub fn of_kinds(all: [Asset], kinds: [Kind]) -> List<Asset> {
+  all.filter(asset => kinds.size == 0 or kinds.any(kind => kind == asset.kind))
+}
+
 pub fn in_area(all: [Asset], area: Rect, kind: Kind?) -> List<Int> {
   var found = List<Int>()
   for asset in all {
