@@ -17,7 +17,8 @@ None.
 9. A batch that's refused changes nothing.
 10. Details come back exactly as given, on their own asset. A listing loaded into a new store, with
     `add ` before each line, gives the same listing.
-11. A filtered search gives exactly what checking every asset would, in the same order.
+11. A filtered search, for one kind or several, gives exactly what checking every asset would, in
+    the same order.
 12. `show`, `list`, `area` and `nearest` give the same answers after `compact` as before it.
 13. Compacting leaves no free page, and never leaves a store larger than it was.
 14. A backup that exits with 0 is a separate copy with every change that was saved before it began,

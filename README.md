@@ -77,13 +77,14 @@ unclosed quote, any other escape, or text joined to a closing quote is bad synta
 
 | Filter | Keeps the assets that |
 |-|-|
-| `--kind KIND` | Are of that kind |
+| `--kind KIND` | Are of that kind. Several mean any of those kinds, in any order |
 | `--where KEY=VALUE` | Have exactly that value, so case counts. Several for one key mean any of those values |
 | `--without KEY` | Lack that key |
 
-`--where` and `--without` can be repeated, and an asset has to pass for each key that they name.
-`nearest -n 5` prints the five nearest that pass, however many closer ones don't. Details aren't
-indexed, so a filter that few assets pass may read the whole store.
+`--kind`, `--where` and `--without` can each be repeated, and an asset has to pass for its kind and
+for each key that they name. An unknown kind exits with 2. `nearest -n 5` prints the five nearest
+that pass, of all the kinds together, however many closer ones don't. Details aren't indexed, so a
+filter that few assets pass may read the whole store.
 
 ## Giving back room
 Removing assets frees pages for later edits to reuse, but only `parkmap STORE compact` makes the

@@ -43,14 +43,14 @@ data Init {
 }
 
 data Wanted {
-  kind: Kind?,          // find only this kind
+  kinds: List<Kind>,    // find only this kind, or another that's given
   details: List<Text>,  // find only assets with this value, or another that's given for the key
   without: List<Text>,  // find only assets that lack this key
 }
 
 data Nearest {
   count: Count = 1,     // how many to print
-  kind: Kind?,          // find only this kind
+  kinds: List<Kind>,    // find only this kind, or another that's given
   details: List<Text>,  // find only assets with this value, or another that's given for the key
   without: List<Text>,  // find only assets that lack this key
 }
@@ -58,12 +58,12 @@ data Nearest {
 Options is cli.Cli { store as "STORE", command as "COMMAND" }
 
 Wanted is cli.Cli {
-  kind as "--kind", details as "--where KEY=VALUE", without as "--without KEY"
+  kinds as "--kind", details as "--where KEY=VALUE", without as "--without KEY"
 }
 
 Nearest is cli.Cli {
   count as "-n --count",
-  kind as "--kind",
+  kinds as "--kind",
   details as "--where KEY=VALUE",
   without as "--without KEY"
 }
@@ -83,23 +83,30 @@ fn run(folder: Path, command: Command) {
       print_assets([store.find(folder, id) else fail Refusal.unknown_id(id)])
     }
     :list(options) => {
-      print_assets(store.all(folder, options.kind, parse_filter(options.details, options.without)))
+      filter = parse_filter(options.details, options.without)
+      print_assets(store.all(folder, without_repeats(options.kinds), filter))
     }
     :area(corner, opposite, options) => {
       area = Rect.spanning(parse_point(corner), parse_point(opposite))
       filter = parse_filter(options.details, options.without)
-      print_assets(store.in_area(folder, area, options.kind, filter))
+      print_assets(store.in_area(folder, area, without_repeats(options.kinds), filter))
     }
     :nearest(point, options) => {
       filter = parse_filter(options.details, options.without)
-      print_neighbors(
-        store.nearest(folder, parse_point(point), options.count, options.kind, filter)
-      )
+      kinds = without_repeats(options.kinds)
+      print_neighbors(store.nearest(folder, parse_point(point), options.count, kinds, filter))
     }
     :recover => store.recover(folder)
     :compact => store.compact(folder)
     :check => print_summary(store.check(folder))
   }
+}
+
+// A search goes through this list for each entry, so repeats would slow it.
+fn without_repeats(kinds: [Kind]) -> List<Kind> {
+  claim every kind: Kind { result.has(kind) == kinds.has(kind) }
+
+  Kind.all.filter(kind => kinds.has(kind))
 }
 
 fn borrowed(words: [Text]) -> List<Str> { words.map(word => word[..]) }

@@ -66,6 +66,15 @@ test "the help gives the least count that a nearest search takes" with scenarios
   })
 }
 
+test "the help says that a kind can be repeated" with scenarios {
+  with_machine(() => {
+    for search in ["list", "area", "nearest"] {
+      help = park("{search} --help")
+      expect help.lines().any(line => line.contains("--kind") and line.contains("can be repeated"))
+    }
+  })
+}
+
 test "an asset that's moved or removed is no longer found where it was" with scenarios {
   with_small_park(() => {
     expect park("move 1 500,500") + park("move 3 400,0 600,0") + park("remove 2") == ""
@@ -315,9 +324,9 @@ test "every filter on a command line counts, in any order" (seed: u32) with scen
       area = samples.area(edit rng, :surveyed)
       expect park("list {filters}") == kept.map(asset => lines[asset.id]).join("")
       expect park("area {point_text(area.low)} {point_text(area.high)} {filters}")
-        == model.in_area(kept, area, none).map(id => lines[id]).join("")
+        == model.in_area(kept, area, []).map(id => lines[id]).join("")
       expect park("nearest {point_text(area.low)} -n {count} {filters}")
-        == model.nearest(kept, area.low, count, none)
+        == model.nearest(kept, area.low, count, [])
           .map(((id, gap)) => "{syntax.meters(gap)} {lines[id]}")
           .join("")
     }

@@ -76,10 +76,9 @@ pub fn of_kinds(all: [Asset], kinds: [Kind]) -> List<Asset> {
   all.filter(asset => kinds.size == 0 or kinds.any(kind => kind == asset.kind))
 }
 
-pub fn in_area(all: [Asset], area: Rect, kind: Kind?) -> List<Int> {
+pub fn in_area(all: [Asset], area: Rect, kinds: [Kind]) -> List<Int> {
   var found = List<Int>()
-  for asset in all {
-    if kind is some(wanted) and asset.kind != wanted { continue }
+  for asset in of_kinds(all, kinds) {
     if lines(asset).any(((a, b)) => line_is_in(area, a, b)) { found.push(asset.id) }
   }
 
@@ -87,10 +86,9 @@ pub fn in_area(all: [Asset], area: Rect, kind: Kind?) -> List<Int> {
 }
 
 // Returns each asset's id and rounded distance.
-pub fn nearest(all: [Asset], point: Point, count: Size, kind: Kind?) -> List<(Int, Int)> {
+pub fn nearest(all: [Asset], point: Point, count: Size, kinds: [Kind]) -> List<(Int, Int)> {
   var measured = List<(Int, Ratio)>()
-  for asset in all.sorted_by(each_asset => each_asset.id) {
-    if kind is some(wanted) and asset.kind != wanted { continue }
+  for asset in of_kinds(all, kinds).sorted_by(each_asset => each_asset.id) {
     var gaps = lines(asset).map(((a, b)) => distance_to_line(point, a, b))
     gaps.sort_with((a, b) => a.compare(b) < 0)
     measured.push((asset.id, gaps[0]))

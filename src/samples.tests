@@ -55,9 +55,6 @@ pub fn asset(edit rng: Rng, spread: Spread, id: Id) -> Asset {
   if spread.has_details { Asset { ..placed, details: some_details(edit rng) } } else { placed }
 }
 
-// Half of the searches are for every kind.
-pub fn wanted_kind(edit rng: Rng) -> Kind? { Kind.all.get(rng.below(6)) }
-
 // In any order, and often with one repeated. A search with none is for every kind.
 pub fn wanted_kinds(edit rng: Rng) -> List<Kind> {
   List.filled_by([0, 0, 1, 2, 3, 4][rng.below(6)], _ => Kind.all[rng.below(3)])

@@ -1,4 +1,4 @@
-// Searches of the R-tree. Given a kind, they find only assets of that kind.
+// Searches of the R-tree. Given any kinds, they find only assets of those kinds.
 import ./assets { Id, Kind, Piece }
 import ./distance { Distance }
 import ./geometry { Point, Rect }
@@ -9,56 +9,58 @@ import ./soundness { all_fit, has_node, has_piece, is_sound, leads_to, node_at, 
 
 part proofs/search
 
-fn is_wanted(piece: Piece, kind: Kind?) -> Bool { kind is none or kind == piece.kind }
+fn is_wanted(piece: Piece, kinds: [Kind]) -> Bool { kinds.is_empty() or kinds.has(piece.kind) }
 
-pub spec fn is_of_kind(piece: Piece, kind: Kind?) -> Bool {
-  if kind is some(wanted) { piece.kind == wanted }
+pub spec fn is_of_kind(piece: Piece, kinds: [Kind]) -> Bool {
+  if kinds.size > 0 {
+    any wanted in kinds { piece.kind == wanted }
+  }
 }
 
-pub spec fn is_hit(piece: Piece, area: Rect, kind: Kind?) -> Bool {
-  is_of_kind(piece, kind) and piece.segment.touches(area)
+pub spec fn is_hit(piece: Piece, area: Rect, kinds: [Kind]) -> Bool {
+  is_of_kind(piece, kinds) and piece.segment.touches(area)
 }
 
 // What checking every piece would find: each asset that has one in the area, once, in order of id.
-pub spec fn is_area_answer(ids: [Id], pages: [Page], area: Rect, kind: Kind?) -> Bool {
+pub spec fn is_area_answer(ids: [Id], pages: [Page], area: Rect, kinds: [Kind]) -> Bool {
   (every at in 1..ids.size { ids[at - 1] < ids[at] }) and every id: Id {
     ids.has(id) == any piece: Piece {
-      has_piece(pages, piece) and piece.id == id and is_hit(piece, area, kind)
+      has_piece(pages, piece) and piece.id == id and is_hit(piece, area, kinds)
     }
   }
 }
 
 // Returns the assets that have any part in the area, in order of id.
-pub fn in_area(edit pager: Pager, area: Rect, kind: Kind?) -> List<Id> {
+pub fn in_area(edit pager: Pager, area: Rect, kinds: [Kind]) -> List<Id> {
   claim every stored: List<Page> {
     pages = (old pager).view(stored)
     if succeeds and (old pager).is_over(stored) and is_sound(pages) {
-      is_area_answer(result, pages, area, kind)
+      is_area_answer(result, pages, area, kinds)
     }
   }
 
   var found = Set<Id>()
   root = rtree.load_root(edit pager)
-  collect(edit pager, root, area, kind, edit found)
+  collect(edit pager, root, area, kinds, edit found)
   proof root_hides_nothing(old pager, root)
   found.keys().sorted()
 }
 
-fn collect(edit pager: Pager, node: Node<Entry>, area: Rect, kind: Kind?, edit found: Set<Id>) {
+fn collect(edit pager: Pager, node: Node<Entry>, area: Rect, kinds: [Kind], edit found: Set<Id>) {
   claim if succeeds {
-    collects(old pager, pager, node, node.items.size, area, kind, old found, found)
+    collects(old pager, pager, node, node.items.size, area, kinds, old found, found)
   }
 
   for at, entry in node.items {
-    invariant collects(old pager, pager, node, at, area, kind, old found, found)
+    invariant collects(old pager, pager, node, at, area, kinds, old found, found)
 
     match entry {
-      :piece(piece) => if is_wanted(piece, kind) and piece.segment.touches(area) {
+      :piece(piece) => if is_wanted(piece, kinds) and piece.segment.touches(area) {
         found.add(piece.id)
       }
       :child(bounds, number) => if bounds.overlaps(area) {
         child = rtree.load_child(edit pager, number, node.level)
-        collect(edit pager, child, area, kind, edit found)
+        collect(edit pager, child, area, kinds, edit found)
       }
     }
   }
@@ -79,10 +81,10 @@ fn comes_before(a: Candidate, b: Candidate) -> Bool {
 }
 
 // Some piece of the asset is at this distance.
-pub spec fn is_measured(id: Id, gap: Distance, pages: [Page], point: Point, kind: Kind?) -> Bool {
+pub spec fn is_measured(id: Id, gap: Distance, pages: [Page], point: Point, kinds: [Kind]) -> Bool {
   any piece: Piece {
     has_piece(pages, piece)
-      and is_of_kind(piece, kind)
+      and is_of_kind(piece, kinds)
       and piece.id == id
       and distance.to_segment(point, piece.segment) == gap
   }
@@ -99,12 +101,12 @@ pub spec fn is_ranking(
   found: [MapEntry<Id, Distance>],
   pages: [Page],
   point: Point,
-  kind: Kind?,
+  kinds: [Kind],
 ) -> Bool {
   every at, near in found {
-    is_measured(near.key, near.value, pages, point, kind) and every piece: Piece {
+    is_measured(near.key, near.value, pages, point, kinds) and every piece: Piece {
       if has_piece(pages, piece)
-          and is_of_kind(piece, kind)
+          and is_of_kind(piece, kinds)
           and beats(piece, near.key, near.value, point) {
         any earlier in 0..at { found[earlier].key == piece.id }
       }
@@ -118,26 +120,26 @@ pub spec fn is_nearest_answer(
   pages: [Page],
   point: Point,
   count: Size,
-  kind: Kind?,
+  kinds: [Kind],
 ) -> Bool {
-  is_ranking(found, pages, point, kind)
+  is_ranking(found, pages, point, kinds)
     and (every at, near in found {
       every earlier in 0..at { found[earlier].key != near.key }
     })
     and found.size <= count
     and (found.size == count or every piece: Piece {
-      if has_piece(pages, piece) and is_of_kind(piece, kind) {
+      if has_piece(pages, piece) and is_of_kind(piece, kinds) {
         any near in found { near.key == piece.id }
       }
     })
 }
 
 // Returns up to `count` assets, nearest first, and in order of id where they tie.
-pub fn nearest(edit pager: Pager, point: Point, count: Size, kind: Kind?) -> Map<Id, Distance> {
+pub fn nearest(edit pager: Pager, point: Point, count: Size, kinds: [Kind]) -> Map<Id, Distance> {
   claim every stored: List<Page> {
     pages = (old pager).view(stored)
     if succeeds and (old pager).is_over(stored) and is_sound(pages) {
-      is_nearest_answer(result.entry_list(), pages, point, count, kind)
+      is_nearest_answer(result.entry_list(), pages, point, count, kinds)
     }
   }
 
@@ -149,10 +151,10 @@ pub fn nearest(edit pager: Pager, point: Point, count: Size, kind: Kind?) -> Map
   var queue = Heap<Candidate>(), found = Map<Id, Distance>()
   root = rtree.load_root(edit pager)
   proof root_hides_nothing(old pager, root)
-  enqueue(edit queue, root, point, kind)
+  enqueue(edit queue, root, point, kinds)
   while found.size < count {
     invariant found.size <= count and is_heap(queue.items(), comes_before)
-    invariant ranks_so_far(old pager, pager, found, queue.items(), point, kind)
+    invariant ranks_so_far(old pager, pager, found, queue.items(), point, kinds)
 
     spec waiting = queue.items()
     proof candidates_are_ordered(waiting)
@@ -162,7 +164,7 @@ pub fn nearest(edit pager: Pager, point: Point, count: Size, kind: Kind?) -> Map
       // A trail comes up once for each segment, and the first is its nearest.
       :asset(id) => if not found.has(id) { found[id] = next.distance }
       :page(number, parent_level) => {
-        enqueue(edit queue, rtree.load_child(edit pager, number, parent_level), point, kind)
+        enqueue(edit queue, rtree.load_child(edit pager, number, parent_level), point, kinds)
       }
     }
   }
@@ -170,18 +172,18 @@ pub fn nearest(edit pager: Pager, point: Point, count: Size, kind: Kind?) -> Map
   found
 }
 
-fn enqueue(edit queue: Heap<Candidate>, node: Node<Entry>, point: Point, kind: Kind?) {
+fn enqueue(edit queue: Heap<Candidate>, node: Node<Entry>, point: Point, kinds: [Kind]) {
   proved require is_heap(queue.items(), comes_before)
   claim is_heap(queue.items(), comes_before)
-  claim queues(old queue.items(), queue.items(), node, node.items.size, point, kind)
+  claim queues(old queue.items(), queue.items(), node, node.items.size, point, kinds)
 
   for at, entry in node.items {
     invariant is_heap(queue.items(), comes_before)
-    invariant queues(old queue.items(), queue.items(), node, at, point, kind)
+    invariant queues(old queue.items(), queue.items(), node, at, point, kinds)
 
     candidate = match entry {
       :piece(piece) => {
-        if not is_wanted(piece, kind) { continue }
+        if not is_wanted(piece, kinds) { continue }
         Candidate { distance: distance.to_segment(point, piece.segment), target: :asset(piece.id) }
       }
       :child(bounds, number) => {

@@ -184,27 +184,29 @@ pub fn find(folder: Path, id: Id) -> Asset? {
   catalog.find(edit reader, id)
 }
 
-// In order of id.
-pub fn all(folder: Path, kind: Kind? = none, filter: Filter = Filter {}) -> List<Asset> {
+// In order of id. This and the other searches find any of `kinds`, or every kind if it's empty.
+pub fn all(folder: Path, kinds: [Kind] = [], filter: Filter = Filter {}) -> List<Asset> {
   claim if succeeds {
     any catalog.all(_) returned listed {
       result == listed.filter(
-        asset => (kind else asset.kind) == asset.kind and passes(asset.details, filter)
+        asset => (kinds.size == 0 or kinds.has(asset.kind)) and passes(asset.details, filter)
       )
     }
   }
 
   var reader = Pager.open(folder, :reading)
   var found = catalog.all(edit reader)
-  found.retain(asset => (kind is none or kind == asset.kind) and filter.accepts(asset.details))
+  found.retain(
+    asset => (kinds.is_empty() or kinds.has(asset.kind)) and filter.accepts(asset.details)
+  )
   found
 }
 
 // In order of id.
-pub fn in_area(folder: Path, area: Rect, kind: Kind?, filter: Filter = Filter {}) -> List<Asset> {
+pub fn in_area(folder: Path, area: Rect, kinds: [Kind], filter: Filter = Filter {}) -> List<Asset> {
   claim every stored: List<Page> {
     if succeeds and is_sound_store(stored) and filter.is_empty() {
-      search.is_area_answer(result.map(asset => asset.id), stored, area, kind)
+      search.is_area_answer(result.map(asset => asset.id), stored, area, kinds)
     }
   }
 
@@ -213,7 +215,7 @@ pub fn in_area(folder: Path, area: Rect, kind: Kind?, filter: Filter = Filter {}
     every known: Map<Id, Asset> {
       if succeeds and is_sound_store(stored) and lookups_match(known) {
         any search.in_area(_, _, _) returned ids {
-          search.is_area_answer(ids, stored, area, kind)
+          search.is_area_answer(ids, stored, area, kinds)
             and result.map(asset => asset.id) == ids.filter(id => is_passed(id, known, filter))
         }
       }
@@ -221,7 +223,7 @@ pub fn in_area(folder: Path, area: Rect, kind: Kind?, filter: Filter = Filter {}
   }
 
   var reader = Pager.open(folder, :reading)
-  ids = search.in_area(edit reader, area, kind)
+  ids = search.in_area(edit reader, area, kinds)
   passing_assets(edit reader, ids, filter)
 }
 
@@ -263,11 +265,11 @@ spec fn is_filtered_answer(
   known: Map<Id, Asset>,
   point: Point,
   count: Size,
-  kind: Kind?,
+  kinds: [Kind],
   filter: Filter,
 ) -> Bool {
   any search.nearest(_, _, reach, _) returned ranked {
-    search.is_nearest_answer(ranked.entry_list(), stored, point, reach, kind)
+    search.is_nearest_answer(ranked.entry_list(), stored, point, reach, kinds)
       and found
         == ranked.entry_list().filter(near => is_passed(near.key, known, filter)).first_items(count)
       and (found.size == count or ranked.size < reach)
@@ -279,28 +281,28 @@ pub fn nearest(
   folder: Path,
   point: Point,
   count: Size,
-  kind: Kind?,
+  kinds: [Kind],
   filter: Filter = Filter {},
 ) -> List<Neighbor> {
   claim every stored: List<Page> {
     if succeeds and is_sound_store(stored) and filter.is_empty() {
-      search.is_nearest_answer(ranks(result), stored, point, count, kind)
+      search.is_nearest_answer(ranks(result), stored, point, count, kinds)
     }
   }
 
   claim every stored: List<Page> {
     every known: Map<Id, Asset> {
       if succeeds and is_sound_store(stored) and lookups_match(known) and not filter.is_empty() {
-        is_filtered_answer(ranks(result), stored, known, point, count, kind, filter)
+        is_filtered_answer(ranks(result), stored, known, point, count, kinds, filter)
       }
     }
   }
 
   var reader = Pager.open(folder, :reading)
   found = if filter.is_empty() {
-    search.nearest(edit reader, point, count, kind).entry_list()
+    search.nearest(edit reader, point, count, kinds).entry_list()
   } else {
-    nearest_passing(edit reader, point, count, kind, filter)
+    nearest_passing(edit reader, point, count, kinds, filter)
   }
 
   neighbors = found.map(near => Neighbor {
@@ -318,7 +320,7 @@ fn nearest_passing(
   edit reader: Pager,
   point: Point,
   count: Size,
-  kind: Kind?,
+  kinds: [Kind],
   filter: Filter,
 ) -> List<MapEntry<Id, Distance>> {
   claim every stored: List<Page> {
@@ -327,7 +329,7 @@ fn nearest_passing(
           and (old reader).sees(stored, stored)
           and is_sound(stored)
           and lookups_match(known) {
-        is_filtered_answer(result, stored, known, point, count, kind, filter)
+        is_filtered_answer(result, stored, known, point, count, kinds, filter)
       }
     }
   }
@@ -342,7 +344,7 @@ fn nearest_passing(
       if (old reader).sees(stored, stored) and is_sound(stored) { reader.sees(stored, stored) }
     }
 
-    ranked = search.nearest(edit reader, point, reach, kind).entry_list()
+    ranked = search.nearest(edit reader, point, reach, kinds).entry_list()
     judge(edit reader, ranked.map(near => near.key), filter, edit verdicts)
     passing = ranked.filter(near => verdicts[near.key])
     if passing.size >= count or ranked.size < reach { return copy passing.first_items(count) }
