@@ -711,6 +711,17 @@ test "compact shrinks a store, which gives the same answers and grows again" wit
   })
 }
 
+test "compact leaves other people's files, even if they look unfinished" with scenarios {
+  with_small_park(() => {
+    (site, notes) = ("north lawn\n", "call the arborist\n")
+    write_file("park/.partial-tree-of-site", site)
+    write_file("park/.notes.txt.0123456789abcdef.saving~", notes)
+    expect park("compact") == ""
+    expect read_file_bytes("park/.partial-tree-of-site") == site.bytes
+    expect read_file_bytes("park/.notes.txt.0123456789abcdef.saving~") == notes.bytes
+  })
+}
+
 test "compact is in the help, takes no arguments and needs a store" with scenarios {
   with_machine(() => {
     expect run_command("--help").stdout.contains("compact")
