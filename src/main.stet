@@ -15,6 +15,25 @@ import ./syntax {
   parse_point, parse_points,
 }
 
+// No command removes any file but a log or one of its own drafts, and none has another way to.
+claim before io.Folder.remove(_, name, _) { name == "log" or page_file.is_draft(name) }
+
+claim never uses files except [
+  files.read,
+  io.make_folders,
+  io.lock,
+  io.save_new,
+  io.Folder.open_to_edit,
+  io.Folder.open_to_write,
+  io.Folder.save,
+  io.Folder.sync,
+  io.Folder.remove,
+  io.File.lock,
+  io.File.resize,
+  io.File.write_at,
+  io.File.sync,
+]
+
 // Keeps a park's trees, benches and trails in the folder STORE. A point is X,Y in meters.
 data Options { store: cli.File, command: Command }
 

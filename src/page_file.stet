@@ -270,6 +270,16 @@ pub fn PageFile.apply_log(edit self) {
   @logged = none
 }
 
+// The names that io gives to `pages` and `log` until they're whole, which have a hash of the final
+// name. If the log's is taken, as by another user's draft, io adds -2, then -3, and so on.
+pub fn is_draft(name: Str) -> Bool {
+  stem = name.strip_suffix(".saving~") else return false
+  if stem is ".pages.ab01daa76a48769f" | ".log.125073191daf5431" { return true }
+
+  digits = stem.strip_prefix(".log.125073191daf5431-") else return false
+  digits.parse_digits(10) is some(number) and number >= 2 and not digits.starts_with("0")
+}
+
 // A command that's killed while it saves a file leaves a hidden draft of it. Only a writer may call
 // this, since then nobody else is saving one.
 pub fn PageFile.remove_drafts(self) {
