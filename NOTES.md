@@ -25,6 +25,7 @@ None.
     even one that's still in the log. A backup never changes anything that already has its name.
 15. Restoring a backup gives back exactly its assets, whatever became of the store, and leaves the
     backup unchanged.
+16. parkmap never deletes a file with a name that it never writes.
 
 ## Other rules that a user would notice
 - An id runs from 0 to 2^63 - 1, and can be used again once its asset is removed.
@@ -49,8 +50,9 @@ None.
   that are partly full.
 - `compact` exits with 4 on a store that `check` calls damaged, and doesn't compact it.
 - `compact` upgrades an older store if it has free pages. It doesn't rewrite a store that has none.
-- `compact` removes the unfinished files that killed commands left in the folder. It leaves any
-  file that someone else put there.
+- `compact` removes the unfinished files that killed commands left in the folder. It knows them by
+  their names: `.pages.ab01daa76a48769f.saving~`, and `.log.125073191daf5431.saving~`, which may have
+  `-2`, `-3` and so on before `.saving~`. It leaves any other, even one that differs only in a digit.
 - If a compaction is in the log but can't be applied, `compact` exits with 3, since the room hasn't
   been given back. The next edit, `recover` or `compact` finishes it.
 - A log that's damaged, or doesn't belong to the pages, stops every command and changes nothing. It

@@ -89,7 +89,8 @@ filter that few assets pass may read the whole store.
 ## Giving back room
 Removing assets frees pages for later edits to reuse, but only `parkmap STORE compact` makes the
 file smaller. Afterward `check` says `(0 free)`, the store is just the file `pages`, with 4,096
-bytes for each page, and every search gives the answer that it did before.
+bytes for each page, and every search gives the answer that it did before. It also removes the
+unfinished files that parkmap's own killed commands left, and no others.
 
 **It needs as much spare disk as the compacted store will take,** which is 4,096 bytes for each page
 that isn't free, plus under 1% of the old size. That's for its log. With less, it exits with 3 and
@@ -268,6 +269,9 @@ Proved:
   the same pages in their new places. The R-tree is still sound, with the same entries. Pages are
   only moved after they've passed `check`, and `compact` only succeeds once its commit is applied.
   That the file then gets smaller is only tested.
+- **Other people's files.** No command asks to remove any file but `log`, or one that it takes by
+  its name for an unfinished `log` or `pages`. That those are just the names that parkmap writes is
+  only tested.
 
 Where those proofs stop:
 - Each is about one command, and supposes that all the pages it reads from disk are from one saved

@@ -5,7 +5,6 @@
 // log is never torn, and replaying it is safe any number of times.
 import bytes { Bytes }
 import crc
-import file_trees { is_unfinished }
 import io
 import ./pages { Damage, PageNumber, header_page, page_size }
 
@@ -283,9 +282,9 @@ pub fn is_draft(name: Str) -> Bool {
 // A command that's killed while it saves a file leaves a hidden draft of it. Only a writer may call
 // this, since then nobody else is saving one.
 pub fn PageFile.remove_drafts(self) {
-  claim before io.Folder.remove(_, name, _) { is_unfinished(name) }
+  claim before io.Folder.remove(_, name, _) { is_draft(name) }
 
   for entry in @folder.list() {
-    if entry.stat.kind is :file and is_unfinished(entry.name) { @folder.remove(entry.name) }
+    if entry.stat.kind is :file and is_draft(entry.name) { @folder.remove(entry.name) }
   }
 }

@@ -629,7 +629,7 @@ test "a store with no free pages is left as it is" {
 test "compact removes what a killed command left, and nobody else's files" {
   plant_row()
   if each(false, true) { expect change("park", [:remove(0), :remove(1)]) == :applied }
-  for name in [".log.125073191daf5431.saving~", ".pages.0123456789abcdef.saving~"] {
+  for name in [".log.125073191daf5431.saving~", ".pages.ab01daa76a48769f.saving~"] {
     Fs.files["park/{name}"] = [1]
   }
 
