@@ -48,6 +48,13 @@ def check_searches():
     assert run("nearest", "50000,50000", "-n", "10") == expected
     assert run("nearest", "0,-5000") == [f"4000.00 {trail}"]
 
+    kinds = ["--kind", "trail", "--kind", "bench"]
+    no_trees = [trail] + [line(id) for id in ids if id % 10 == 0]
+    assert run("list", *kinds) == run("area", "-1e7,-1e7", "1e7,1e7", *kinds) == no_trees
+    benches = sorted((id for id in ids if id % 10 == 0), key=squared.get)[:10]
+    expected = [f"{math.sqrt(squared[id]):.2f} {line(id)}" for id in benches]
+    assert run("nearest", "50000,50000", "-n", "10", *kinds) == expected
+
 
 # The trail zigzags south of everything else.
 trail = "0 trail " + " ".join(f"{x},{-1000 + x % 2}" for x in range(COUNT // 10))
