@@ -59,6 +59,10 @@ badly written, the first is named.
 Edits may be slow where 100,000 or more assets share one place. Moving them all away can take
 11 s for 100,000, and two minutes for 300,000.
 
+There's also a limit on ext4 before Linux 5.6, where a failed sync can bring back a page from before
+a compaction. The log then doesn't belong to the pages, so commands exit with 4, though that log
+holds a saved edit. Use a later Linux, or keep backups to restore from.
+
 ## Details
 An asset may have up to 50 details. A key has 1 to 32 lowercase ASCII letters, digits or underscores,
 and starts with a letter. A value is 1 to 1,000 bytes of UTF-8 with no control characters, and is
@@ -246,11 +250,11 @@ Proved:
   into a free or a new page.
 - **Searches of a sound tree are exact.** An area search gives the ids that checking every entry
   would, once each and in order. A nearest search gives the ids and distances that measuring to
-  every entry would, in the same order.
+  every entry would, in the same order. Both hold for all kinds, one kind or several.
 - **Filters.** With a filter, an area search gives just those ids of the exact answer that pass, in
   the same order. A nearest search gives the first that pass in the exact ranking, and is only short
-  of its count if no more pass. A listing gives just the catalog's assets that pass. Each asset is
-  judged by the details that the catalog gives for it.
+  of its count if no more pass. A listing gives just the catalog's assets that pass and are of a
+  kind that's asked for. Each asset is judged by the details that the catalog gives for it.
 - **Details.** `set` and `unset` work out the right new details: the keys that you name change as
   you asked, and no others do. Saving those details on the asset is only tested.
 - **Pages, logs and encoded details read back as they were written.** Decoding a page can't panic,
@@ -293,6 +297,8 @@ Only tested:
   operation of a split, a reinsertion and a recovery. test/kill.py kills the real program.
 - That commands which run at once take turns, and that searches can't keep an edit out.
 - That the space which details give up is used again.
+- Backing up and restoring. test/backup.py runs the commands on this page as they're printed, among
+  other commands and with a kill before each step. It doesn't try a power cut.
 - That whole commands give the same answers after `compact`, the size of the file that it leaves,
   and that it clears away what killed commands left. Its crash safety is simulated as an edit's is,
   and test/compact.py kills the real program.

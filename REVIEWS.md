@@ -1,4 +1,6 @@
 # Reviews
+Since these reviews, backing up, restoring, a repeated `--kind` and `compact`'s removal of other
+people's files have been mended. The owner has decided that the rest stays as built.
 
 ## 2027-01-06, at d190fc8
 I found three bugs. None loses an asset or gives a wrong answer to a search.
