@@ -51,8 +51,8 @@ None.
 - `compact` exits with 4 on a store that `check` calls damaged, and doesn't compact it.
 - `compact` upgrades an older store if it has free pages. It doesn't rewrite a store that has none.
 - `compact` removes the unfinished files that killed commands left in the folder. It knows them by
-  their names: `.pages.ab01daa76a48769f.saving~`, and `.log.125073191daf5431.saving~`, which may have
-  `-2`, `-3` and so on before `.saving~`. It leaves any other, even one that differs only in a digit.
+  their names: `.pages.ab01daa76a48769f.saving~`, and `.log.125073191daf5431.saving~`, which may
+  have `-2`, `-3` and so on before `.saving~`. It leaves any other, even with other digits.
 - If a compaction is in the log but can't be applied, `compact` exits with 3, since the room hasn't
   been given back. The next edit, `recover` or `compact` finishes it.
 - A log that's damaged, or doesn't belong to the pages, stops every command and changes nothing. It

@@ -128,8 +128,8 @@ which it leaves untouched. So **give each backup its own name:** in the first li
 `backup="backup-$(date +%F-%H%M%S)"` in place of `backup=backup`.
 
 The copy only gets that name once it's whole. A backup that's killed may leave an empty folder
-there, or one such as `backup.k3Xq9Z` beside it, and you can delete those. Never delete the `log` of
-a store or a backup, since it may hold a saved change.
+there, or a folder such as `backup.k3Xq9Z` beside it, and you can delete those. Never delete the
+`log` of a store or a backup, since it may hold a saved change.
 
 ## Restoring
 This puts `backup` in place of the store `park`, which then lists just what the backup does. It
@@ -141,6 +141,7 @@ store=park backup=backup sh -e <<'END'
 backup=$(realpath -e "$backup")
 store=$(realpath -m "$store")
 mkdir -p "$store"
+parkmap "$store" apply </dev/null 2>/dev/null || true  # Applies the store's log, if it can.
 exec 9<"$store"
 flock 9  # Keeps other commands waiting until the end.
 
@@ -158,7 +159,7 @@ if [ -f "$store/pages" ]; then
   flock "$store/pages" cp --attributes-only --preserve=mode,ownership "$store/pages" "$work"
 fi
 
-# An empty log stops every command, so the old log can't meet the new pages.
+# Empty any log that's left, so that it can't be replayed over the new pages.
 touch "$work/log"
 if [ -e "$store/log" ]; then mv -f "$work/log" "$store"; fi
 sync -f "$store"
@@ -173,8 +174,9 @@ END
 is undone like any other since the backup, and one that goes after it is kept.
 
 It needs spare disk for a copy of the backup, and upgrades that copy as `recover` does. If the
-backup is missing or damaged, it fails and leaves the store as it was. If it's killed, run it again.
-Until then the store is as it was or is restored, though one that had a log may be called damaged.
+backup is missing or damaged, it fails and the store keeps its assets. If it's killed, run it again.
+Until then the store has its old assets or the backup's, though one whose log couldn't be applied
+may be called damaged.
 
 Don't just copy a backup over a store: a log that's left there would be replayed over it.
 

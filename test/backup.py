@@ -284,25 +284,33 @@ def a_backup_that_cannot_be_restored_leaves_the_store_as_it_was():
         start_afresh()
         make_park("half applied")
         assert succeeds(BACK_UP) and succeeds(spoil)
+        assert not succeeds(RESTORE), spoil
+        expect_holds("park", trees(range(40)))
+
+        # That try may have applied the store's log. Nothing else may change.
         before = snapshot(".")
         assert not succeeds(RESTORE) and snapshot(".") == before, spoil
 
 
+def list_park():
+    done = subprocess.run(["parkmap", "park", "list"], text=True, capture_output=True)
+    return done.returncode, done.stdout
+
+
 @case
 def a_killed_restore_gives_no_wrong_answer_and_can_be_run_again():
-    for state in STATES:
+    for state, is_damaged in [(state, False) for state in STATES] + [("only logged", True)]:
         for step in itertools.count(1):
             start_afresh()
             make_park()
             assert succeeds(BACK_UP)
             change("park", "remove 1\n" + additions(range(50, 60)), state)
-            old, old_file = parkmap("park list"), os.stat("park/pages").st_ino
+            if is_damaged:
+                os.truncate("park/pages", 5000)
+            old = list_park()
             if not is_killed(RESTORE, step):
                 break
-            left = subprocess.run(["parkmap", "park", "list"], text=True, capture_output=True)
-            listing = old if os.stat("park/pages").st_ino == old_file else trees(range(40))
-            allowed = [(0, listing)] + ([] if state == "applied" else [(4, "")])
-            assert (left.returncode, left.stdout) in allowed, (state, step)
+            assert list_park() in [old, (0, trees(range(40)))], (state, is_damaged, step)
             assert succeeds(RESTORE) and os.listdir("park") == ["pages"]
             expect_holds("park", trees(range(40)))
         assert step > 5
