@@ -5,27 +5,24 @@ None.
 
 ## Rules that must always hold
 1. Once I'm told that a change is saved, no crash loses it, and each asset appears exactly once.
-2. A change that's interrupted or refused happens completely or not at all, even if the recovery is
-   interrupted too.
-3. An area search finds exactly the assets that checking every one would find.
-4. A nearest search gives the same assets, in the same order, as measuring to every one would.
-5. A trail is judged by its path, and never by the rectangle around it.
-6. Commands that run at the same time act as if they took turns.
-7. A damaged file is reported, and never turned into a wrong answer, even if each of its pages is
+2. An edit or a batch that's refused changes nothing. One that's interrupted happens completely or
+   not at all, even if the recovery is interrupted too.
+3. A search gives exactly the assets that checking or measuring to every one would, in the same
+   order, whatever its filters are.
+4. A trail is judged by its path, and never by the rectangle around it.
+5. Commands that run at the same time act as if they took turns.
+6. A damaged file is reported, and never turned into a wrong answer, even if each of its pages is
    intact.
-8. A kill at any moment never leaves a sound store, old or new, that's then called damaged.
-9. A batch that's refused changes nothing.
-10. Details come back exactly as given, on their own asset. A listing loaded into a new store, with
-    `add ` before each line, gives the same listing.
-11. A filtered search, for one kind or several, gives exactly what checking every asset would, in
-    the same order.
-12. `show`, `list`, `area` and `nearest` give the same answers after `compact` as before it.
-13. Compacting leaves no free page, and never leaves a store larger than it was.
-14. A backup that exits with 0 is a separate copy with every change that was saved before it began,
+7. A kill at any moment never leaves a sound store, old or new, that's then called damaged.
+8. Details come back exactly as given, on their own asset. A listing loaded into a new store, with
+   `add ` before each line, gives the same listing.
+9. Compacting changes no answer of `show`, `list`, `area` or `nearest`. It leaves no free page, and
+   never leaves a store larger than it was.
+10. A backup that exits with 0 is a separate copy with every change that was saved before it began,
     even one that's still in the log. A backup never changes anything that already has its name.
-15. Restoring a backup gives back exactly its assets, whatever became of the store, and leaves the
+11. Restoring a backup gives back exactly its assets, whatever became of the store, and leaves the
     backup unchanged.
-16. parkmap never deletes a file with a name that it never writes.
+12. parkmap never deletes a file with a name that it never writes.
 
 ## Other rules that a user would notice
 - An id runs from 0 to 2^63 - 1, and can be used again once its asset is removed.
@@ -41,15 +38,12 @@ None.
   with 2.
 - The control characters, which no value may have, are U+0000 to U+001F and U+007F to U+009F.
 - In a batch, a value with any of Unicode's white space needs quotes, even for a no-break space.
-- `--where` and `--without` for the same key find nothing, since an asset has to pass both.
-- Commands wait for each other with no time limit. Searches can run together, but those that come
-  while an edit is waiting go after it.
+- Commands wait for each other with no time limit. Searches can run together. Once an edit has its
+  turn, it waits only for the searches that are running, and any new ones go after it. Until then,
+  as when it's waiting for a backup, searches may go before it.
 - If the disk fills once a change is in the log, the edit warns and exits with 0. Searches see the
   change, and further edits fail until there's room to apply it.
-- The file of pages only shrinks by `compact`. That drops the free pages, and doesn't merge those
-  that are partly full.
-- `compact` exits with 4 on a store that `check` calls damaged, and doesn't compact it.
-- `compact` upgrades an older store if it has free pages. It doesn't rewrite a store that has none.
+- `compact` doesn't merge pages that are partly full, and doesn't rewrite a store with no free page.
 - `compact` removes the unfinished files that killed commands left in the folder. It knows them by
   their names: `.pages.ab01daa76a48769f.saving~`, and `.log.125073191daf5431.saving~`, which may
   have `-2`, `-3` and so on before `.saving~`. It leaves any other, even with other digits.
@@ -61,8 +55,10 @@ None.
   the store has never been edited.
 - A file of pages that's longer or shorter than its header says stops every command too.
 - An edit that's refused, or a batch with no edits, doesn't upgrade a store.
-- If a store's folder is moved during an edit, the edit is saved in the moved store. The folder may
-  be a link, but the files in it may not.
+- If a store's folder is moved once an edit has its turn, the edit is saved in the moved store. One
+  that's still waiting or reading its input goes by the old name, so it fails, or edits whichever
+  store has that name by then.
+- A store's folder may be a link, but the files in it may not.
 - `init` refuses a folder that has a log, even if its pages are gone.
 - A backup has the other files in the store's folder too, but a restore brings back only the assets.
 - A restore that's killed may leave the folder `.parkmap-restore` in the store. The next restore
