@@ -75,6 +75,39 @@ test "the help says that a kind can be repeated" with scenarios {
   })
 }
 
+test "each search's help lists the filters, after any option of its own" with scenarios {
+  filters = """
+      --kind NAME        find only this kind, or another that's given (one of tree, bench, trail) (can be repeated)
+      --where KEY=VALUE  find only assets with this value, or another that's given for the key (can be repeated)
+      --without KEY      find only assets that lack this key (can be repeated)
+      -h, --help
+    """
+  with_machine(() => {
+    for search in ["list", "area"] { expect park("{search} --help").ends_with("\n{filters}\n") }
+    expect park("nearest --help").ends_with("(1 by default)\n{filters}\n")
+  })
+}
+
+test "searches go by the centimeter, and the largest id and coordinates are kept" with scenarios {
+  with_machine(() => {
+    corner = "9223372036854775807 tree -10000000,10000000\n"
+    batch = "\u{feff}add 3 trail 0,0 5,5 name=\"Lake Loop\"\nmove 3 0,0 100,0 100,100\n"
+      + "add 1 tree 60.01,50\nadd 2 bench 60,50\nadd {corner}"
+    expect park("init") + park("apply", input: batch) == ""
+
+    refused = "remove 1\nadd 9 trail 0,0\nremove x\n"
+    expect_error("apply", 1, "line 2: a trail needs at least two points", input: refused)
+    bad_id = "'x' isn't an id: write a whole number from 0 to 9223372036854775807"
+    expect_error("apply", 2, "line 3: {bad_id}", input: "{refused}remove 2")
+
+    expect park("area 99.99,99 60.01,0.01") == "1 tree 60.01,50\n"
+    expect park("nearest 60,40 -n 3")
+      == "10.00 2 bench 60,50\n10.00 1 tree 60.01,50\n"
+        + "40.00 3 trail 0,0 100,0 100,100 name=\"Lake Loop\"\n"
+    expect park("show 9223372036854775807") == corner
+  })
+}
+
 test "an asset that's moved or removed is no longer found where it was" with scenarios {
   with_small_park(() => {
     expect park("move 1 500,500") + park("move 3 400,0 600,0") + park("remove 2") == ""
@@ -110,6 +143,13 @@ test "a damaged page is reported, with no answer" with scenarios {
     for command in ["check", "area 0,0 1,1", "nearest 0,0", "remove 1", "compact"] {
       expect_error(command, 4, "the store is damaged: page 1 fails its checksum")
     }
+  })
+}
+
+test "a file of pages that no store could have is reported" with scenarios {
+  with_machine(() => {
+    write_file("park/pages", "not a store\n")
+    expect_error("list", 4, "the store is damaged: page 0 is missing")
   })
 }
 

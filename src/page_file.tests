@@ -1,3 +1,4 @@
+import codec
 import random
 import system { FakeDisk }
 import tasks
@@ -34,6 +35,18 @@ fn reads_as(number: Size) -> Bool {
   }
 
   true
+}
+
+// A log that a crash left may be read by an older or a newer program.
+test "the encoding of a log doesn't change" {
+  commit = Commit {
+    number: 9,
+    old_page_count: 7,
+    images: Map.of_pairs([(u32(5), copy "ab".bytes)]),
+    old_checksums: Map.of_pairs([(u32(5), u32(6))]),
+  }
+
+  expect codec.hex(encode_log(commit)) == "84766b807e7c975bcd0962050662054261620711554308"
 }
 
 test "a store has to be created, and only once" {
