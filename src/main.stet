@@ -5,6 +5,7 @@ import io
 import system
 import ./assets { Asset, Edit, Kind, Refusal }
 import ./audit { Summary }
+import ./filter { Filter }
 import ./geometry { Rect }
 import ./page_file { StoreError }
 import ./pager { Saved }
@@ -42,15 +43,17 @@ type Command =
   // add a tree, a bench or a trail, and any KEY=VALUE...
   | add(id: Text, kind: Kind, points: Words)
   | move(id: Text, points: Words)  // give an asset a new place, or a trail a new path
-  | remove(id: Text)  // remove an asset
+  | remove(id: Text)               // remove an asset
   | set(id: Text, details: Words)  // add or replace an asset's details, each written KEY=VALUE
-  | unset(id: Text, keys: Words)  // remove some of an asset's details
-  | apply  // make all of the edits on standard input, or none
-  | show(id: Text)  // print one asset
-  | list(Wanted)  // print every asset, or those that pass the filters
-  | area(corner: Text, opposite: Text, Wanted)  // print the assets with any part in a rectangle
-  | nearest(point: Text, Nearest)  // print the nearest assets, each after its distance
-  | check  // read the whole store, and report any damage
+  | unset(id: Text, keys: Words)   // remove some of an asset's details
+  | apply                          // make all of the edits on standard input, or none
+  | show(id: Text)                 // print one asset
+  | list(FilterOptions)            // print every asset, or those that pass the filters
+  // print the assets with any part in a rectangle
+  | area(corner: Text, opposite: Text, FilterOptions)
+  // print the nearest assets, each after its distance
+  | nearest(point: Text, Nearest, FilterOptions)
+  | check    // read the whole store, and report any damage
   | recover  // finish an interrupted change now, and upgrade an older store
   | compact  // shrink the store, by giving back the room that its free pages take
 
@@ -61,31 +64,24 @@ data Init {
   fanout: Fanout = pages.max_fanout,  // the most entries in a page
 }
 
-data Wanted {
-  kinds: List<Kind>,    // find only this kind, or another that's given
-  details: List<Text>,  // find only assets with this value, or another that's given for the key
-  without: List<Text>,  // find only assets that lack this key
+data Nearest {
+  count: Count = 1,  // how many to print
 }
 
-data Nearest {
-  count: Count = 1,     // how many to print
+data FilterOptions {
   kinds: List<Kind>,    // find only this kind, or another that's given
-  details: List<Text>,  // find only assets with this value, or another that's given for the key
+  where: List<Text>,    // find only assets with this value, or another that's given for the key
   without: List<Text>,  // find only assets that lack this key
 }
 
 Options is cli.Cli { store as "STORE", command as "COMMAND" }
+Nearest is cli.Cli { count as "-n --count" }
 
-Wanted is cli.Cli {
-  kinds as "--kind", details as "--where KEY=VALUE", without as "--without KEY"
+FilterOptions is cli.Cli {
+  kinds as "--kind", where as "--where KEY=VALUE", without as "--without KEY"
 }
 
-Nearest is cli.Cli {
-  count as "-n --count",
-  kinds as "--kind",
-  details as "--where KEY=VALUE",
-  without as "--without KEY"
-}
+fn FilterOptions.parse(self) -> Filter { parse_filter(@kinds, @where, @without) }
 
 fn run(folder: Path, command: Command) {
   match command {
@@ -101,31 +97,19 @@ fn run(folder: Path, command: Command) {
       id = parse_id(word)
       print_assets([store.find(folder, id) else fail Refusal.unknown_id(id)])
     }
-    :list(options) => {
-      filter = parse_filter(options.details, options.without)
-      print_assets(store.all(folder, without_repeats(options.kinds), filter))
-    }
+    :list(options) => print_assets(store.all(folder, options.parse()))
     :area(corner, opposite, options) => {
       area = Rect.spanning(parse_point(corner), parse_point(opposite))
-      filter = parse_filter(options.details, options.without)
-      print_assets(store.in_area(folder, area, without_repeats(options.kinds), filter))
+      print_assets(store.in_area(folder, area, options.parse()))
     }
-    :nearest(point, options) => {
-      filter = parse_filter(options.details, options.without)
-      kinds = without_repeats(options.kinds)
-      print_neighbors(store.nearest(folder, parse_point(point), options.count, kinds, filter))
+    :nearest(point, nearest, options) => {
+      filter = options.parse()
+      print_neighbors(store.nearest(folder, parse_point(point), nearest.count, filter))
     }
     :recover => store.recover(folder)
     :compact => store.compact(folder)
     :check => print_summary(store.check(folder))
   }
-}
-
-// A search goes through this list for each entry, so repeats would slow it.
-fn without_repeats(kinds: [Kind]) -> List<Kind> {
-  claim every kind: Kind { result.has(kind) == kinds.has(kind) }
-
-  Kind.all.filter(kind => kinds.has(kind))
 }
 
 fn borrowed(words: [Text]) -> List<Str> { words.map(word => word[..]) }

@@ -1,6 +1,7 @@
-// Searches of the R-tree. Given any kinds, they find only assets of those kinds.
-import ./assets { Id, Kind, Piece }
+// Searches of the R-tree. It has no details, so of a filter these apply only the kinds.
+import ./assets { Id, Piece }
 import ./distance { Distance }
+import ./filter { Filter, kind_passes }
 import ./geometry { Point, Rect }
 import ./pager { Pager }
 import ./pages { Entry, Node, Page, PageNumber, spatial_root }
@@ -9,58 +10,50 @@ import ./soundness { all_fit, has_node, has_piece, is_sound, leads_to, node_at, 
 
 part proofs/search
 
-fn is_wanted(piece: Piece, kinds: [Kind]) -> Bool { kinds.is_empty() or kinds.has(piece.kind) }
-
-pub spec fn is_of_kind(piece: Piece, kinds: [Kind]) -> Bool {
-  if kinds.size > 0 {
-    any wanted in kinds { piece.kind == wanted }
-  }
-}
-
-pub spec fn is_hit(piece: Piece, area: Rect, kinds: [Kind]) -> Bool {
-  is_of_kind(piece, kinds) and piece.segment.touches(area)
+pub spec fn is_hit(piece: Piece, area: Rect, filter: Filter) -> Bool {
+  kind_passes(piece.kind, filter) and piece.segment.touches(area)
 }
 
 // What checking every piece would find: each asset that has one in the area, once, in order of id.
-pub spec fn is_area_answer(ids: [Id], pages: [Page], area: Rect, kinds: [Kind]) -> Bool {
+pub spec fn is_area_answer(ids: [Id], pages: [Page], area: Rect, filter: Filter) -> Bool {
   (every at in 1..ids.size { ids[at - 1] < ids[at] }) and every id: Id {
     ids.has(id) == any piece: Piece {
-      has_piece(pages, piece) and piece.id == id and is_hit(piece, area, kinds)
+      has_piece(pages, piece) and piece.id == id and is_hit(piece, area, filter)
     }
   }
 }
 
 // Returns the assets that have any part in the area, in order of id.
-pub fn in_area(edit pager: Pager, area: Rect, kinds: [Kind]) -> List<Id> {
+pub fn in_area(edit pager: Pager, area: Rect, filter: Filter) -> List<Id> {
   claim every stored: List<Page> {
     pages = (old pager).view(stored)
     if succeeds and (old pager).is_over(stored) and is_sound(pages) {
-      is_area_answer(result, pages, area, kinds)
+      is_area_answer(result, pages, area, filter)
     }
   }
 
   var found = Set<Id>()
   root = rtree.load_root(edit pager)
-  collect(edit pager, root, area, kinds, edit found)
+  collect(edit pager, root, area, filter, edit found)
   proof root_hides_nothing(old pager, root)
   found.keys().sorted()
 }
 
-fn collect(edit pager: Pager, node: Node<Entry>, area: Rect, kinds: [Kind], edit found: Set<Id>) {
+fn collect(edit pager: Pager, node: Node<Entry>, area: Rect, filter: Filter, edit found: Set<Id>) {
   claim if succeeds {
-    collects(old pager, pager, node, node.items.size, area, kinds, old found, found)
+    collects(old pager, pager, node, node.items.size, area, filter, old found, found)
   }
 
   for at, entry in node.items {
-    invariant collects(old pager, pager, node, at, area, kinds, old found, found)
+    invariant collects(old pager, pager, node, at, area, filter, old found, found)
 
     match entry {
-      :piece(piece) => if is_wanted(piece, kinds) and piece.segment.touches(area) {
+      :piece(piece) => if filter.accepts_kind(piece.kind) and piece.segment.touches(area) {
         found.add(piece.id)
       }
       :child(bounds, number) => if bounds.overlaps(area) {
         child = rtree.load_child(edit pager, number, node.level)
-        collect(edit pager, child, area, kinds, edit found)
+        collect(edit pager, child, area, filter, edit found)
       }
     }
   }
@@ -81,10 +74,16 @@ fn comes_before(a: Candidate, b: Candidate) -> Bool {
 }
 
 // Some piece of the asset is at this distance.
-pub spec fn is_measured(id: Id, gap: Distance, pages: [Page], point: Point, kinds: [Kind]) -> Bool {
+pub spec fn is_measured(
+  id: Id,
+  gap: Distance,
+  pages: [Page],
+  point: Point,
+  filter: Filter,
+) -> Bool {
   any piece: Piece {
     has_piece(pages, piece)
-      and is_of_kind(piece, kinds)
+      and kind_passes(piece.kind, filter)
       and piece.id == id
       and distance.to_segment(point, piece.segment) == gap
   }
@@ -101,12 +100,12 @@ pub spec fn is_ranking(
   found: [MapEntry<Id, Distance>],
   pages: [Page],
   point: Point,
-  kinds: [Kind],
+  filter: Filter,
 ) -> Bool {
   every at, near in found {
-    is_measured(near.key, near.value, pages, point, kinds) and every piece: Piece {
+    is_measured(near.key, near.value, pages, point, filter) and every piece: Piece {
       if has_piece(pages, piece)
-          and is_of_kind(piece, kinds)
+          and kind_passes(piece.kind, filter)
           and beats(piece, near.key, near.value, point) {
         any earlier in 0..at { found[earlier].key == piece.id }
       }
@@ -120,26 +119,26 @@ pub spec fn is_nearest_answer(
   pages: [Page],
   point: Point,
   count: Size,
-  kinds: [Kind],
+  filter: Filter,
 ) -> Bool {
-  is_ranking(found, pages, point, kinds)
+  is_ranking(found, pages, point, filter)
     and (every at, near in found {
       every earlier in 0..at { found[earlier].key != near.key }
     })
     and found.size <= count
     and (found.size == count or every piece: Piece {
-      if has_piece(pages, piece) and is_of_kind(piece, kinds) {
+      if has_piece(pages, piece) and kind_passes(piece.kind, filter) {
         any near in found { near.key == piece.id }
       }
     })
 }
 
 // Returns up to `count` assets, nearest first, and in order of id where they tie.
-pub fn nearest(edit pager: Pager, point: Point, count: Size, kinds: [Kind]) -> Map<Id, Distance> {
+pub fn nearest(edit pager: Pager, point: Point, count: Size, filter: Filter) -> Map<Id, Distance> {
   claim every stored: List<Page> {
     pages = (old pager).view(stored)
     if succeeds and (old pager).is_over(stored) and is_sound(pages) {
-      is_nearest_answer(result.entry_list(), pages, point, count, kinds)
+      is_nearest_answer(result.entry_list(), pages, point, count, filter)
     }
   }
 
@@ -151,10 +150,10 @@ pub fn nearest(edit pager: Pager, point: Point, count: Size, kinds: [Kind]) -> M
   var queue = Heap<Candidate>(), found = Map<Id, Distance>()
   root = rtree.load_root(edit pager)
   proof root_hides_nothing(old pager, root)
-  enqueue(edit queue, root, point, kinds)
+  enqueue(edit queue, root, point, filter)
   while found.size < count {
     invariant found.size <= count and is_heap(queue.items(), comes_before)
-    invariant ranks_so_far(old pager, pager, found, queue.items(), point, kinds)
+    invariant ranks_so_far(old pager, pager, found, queue.items(), point, filter)
 
     spec waiting = queue.items()
     proof candidates_are_ordered(waiting)
@@ -164,7 +163,7 @@ pub fn nearest(edit pager: Pager, point: Point, count: Size, kinds: [Kind]) -> M
       // A trail comes up once for each segment, and the first is its nearest.
       :asset(id) => if not found.has(id) { found[id] = next.distance }
       :page(number, parent_level) => {
-        enqueue(edit queue, rtree.load_child(edit pager, number, parent_level), point, kinds)
+        enqueue(edit queue, rtree.load_child(edit pager, number, parent_level), point, filter)
       }
     }
   }
@@ -172,18 +171,18 @@ pub fn nearest(edit pager: Pager, point: Point, count: Size, kinds: [Kind]) -> M
   found
 }
 
-fn enqueue(edit queue: Heap<Candidate>, node: Node<Entry>, point: Point, kinds: [Kind]) {
+fn enqueue(edit queue: Heap<Candidate>, node: Node<Entry>, point: Point, filter: Filter) {
   proved require is_heap(queue.items(), comes_before)
   claim is_heap(queue.items(), comes_before)
-  claim queues(old queue.items(), queue.items(), node, node.items.size, point, kinds)
+  claim queues(old queue.items(), queue.items(), node, node.items.size, point, filter)
 
   for at, entry in node.items {
     invariant is_heap(queue.items(), comes_before)
-    invariant queues(old queue.items(), queue.items(), node, at, point, kinds)
+    invariant queues(old queue.items(), queue.items(), node, at, point, filter)
 
     candidate = match entry {
       :piece(piece) => {
-        if not is_wanted(piece, kinds) { continue }
+        if not filter.accepts_kind(piece.kind) { continue }
         Candidate { distance: distance.to_segment(point, piece.segment), target: :asset(piece.id) }
       }
       :child(bounds, number) => {

@@ -1,11 +1,11 @@
 // The storage engine. Each function is one transaction on the store in `folder`, which it locks
 // only until it returns.
-import ./assets { Asset, Edit, Id, Kind, Refusal }
+import ./assets { Asset, Edit, Id, Refusal }
 import ./audit { Summary }
 import ./catalog
 import ./compaction
 import ./distance { Distance }
-import ./filter { Filter, passes }
+import ./filter { Filter, details_pass, kind_passes }
 import ./geometry { Point, Rect }
 import ./pager { Pager, Saved, only_reads }
 import ./pages { Damage, Fanout, Page }
@@ -24,7 +24,7 @@ spec fn lookups_match(known: Map<Id, Asset>) -> Bool {
 }
 
 spec fn is_passed(id: Id, known: Map<Id, Asset>, filter: Filter) -> Bool {
-  known.get(id) is some(asset) and passes(asset.details, filter)
+  known.get(id) is some(asset) and details_pass(asset.details, filter)
 }
 
 pub fn create(folder: Path, fanout: Fanout) { pager.create(folder, fanout) }
@@ -184,29 +184,27 @@ pub fn find(folder: Path, id: Id) -> Asset? {
   catalog.find(edit reader, id)
 }
 
-// In order of id. This and the other searches find any of `kinds`, or every kind if it's empty.
-pub fn all(folder: Path, kinds: [Kind] = [], filter: Filter = Filter {}) -> List<Asset> {
+// In order of id.
+pub fn all(folder: Path, filter: Filter = Filter {}) -> List<Asset> {
   claim if succeeds {
     any catalog.all(_) returned listed {
       result == listed.filter(
-        asset => (kinds.size == 0 or kinds.has(asset.kind)) and passes(asset.details, filter)
+        asset => kind_passes(asset.kind, filter) and details_pass(asset.details, filter)
       )
     }
   }
 
   var reader = Pager.open(folder, :reading)
   var found = catalog.all(edit reader)
-  found.retain(
-    asset => (kinds.is_empty() or kinds.has(asset.kind)) and filter.accepts(asset.details)
-  )
+  found.retain(asset => filter.accepts_kind(asset.kind) and filter.accepts_details(asset.details))
   found
 }
 
 // In order of id.
-pub fn in_area(folder: Path, area: Rect, kinds: [Kind], filter: Filter = Filter {}) -> List<Asset> {
+pub fn in_area(folder: Path, area: Rect, filter: Filter = Filter {}) -> List<Asset> {
   claim every stored: List<Page> {
-    if succeeds and is_sound_store(stored) and filter.is_empty() {
-      search.is_area_answer(result.map(asset => asset.id), stored, area, kinds)
+    if succeeds and is_sound_store(stored) and filter.ignores_details() {
+      search.is_area_answer(result.map(asset => asset.id), stored, area, filter)
     }
   }
 
@@ -215,7 +213,7 @@ pub fn in_area(folder: Path, area: Rect, kinds: [Kind], filter: Filter = Filter 
     every known: Map<Id, Asset> {
       if succeeds and is_sound_store(stored) and lookups_match(known) {
         any search.in_area(_, _, _) returned ids {
-          search.is_area_answer(ids, stored, area, kinds)
+          search.is_area_answer(ids, stored, area, filter)
             and result.map(asset => asset.id) == ids.filter(id => is_passed(id, known, filter))
         }
       }
@@ -223,12 +221,12 @@ pub fn in_area(folder: Path, area: Rect, kinds: [Kind], filter: Filter = Filter 
   }
 
   var reader = Pager.open(folder, :reading)
-  ids = search.in_area(edit reader, area, kinds)
+  ids = search.in_area(edit reader, area, filter)
   passing_assets(edit reader, ids, filter)
 }
 
 fn passing_assets(edit reader: Pager, ids: [Id], filter: Filter) -> List<Asset> {
-  claim if succeeds and filter.is_empty() { result.map(asset => asset.id) == ids }
+  claim if succeeds and filter.ignores_details() { result.map(asset => asset.id) == ids }
   claim every known: Map<Id, Asset> {
     if succeeds and lookups_match(known) {
       result.map(asset => asset.id) == ids.filter(id => is_passed(id, known, filter))
@@ -237,7 +235,7 @@ fn passing_assets(edit reader: Pager, ids: [Id], filter: Filter) -> List<Asset> 
 
   var found = List<Asset>()
   for at, id in ids {
-    invariant if filter.is_empty() { found.map(asset => asset.id) == ids[..at] }
+    invariant if filter.ignores_details() { found.map(asset => asset.id) == ids[..at] }
     invariant every known: Map<Id, Asset> {
       if lookups_match(known) {
         found.map(asset => asset.id) == ids[..at].filter(other => is_passed(other, known, filter))
@@ -245,7 +243,7 @@ fn passing_assets(edit reader: Pager, ids: [Id], filter: Filter) -> List<Asset> 
     }
 
     asset = indexed_asset(edit reader, id)
-    if filter.accepts(asset.details) { found.push(asset) }
+    if filter.accepts_details(asset.details) { found.push(asset) }
   }
 
   found
@@ -265,11 +263,10 @@ spec fn is_filtered_answer(
   known: Map<Id, Asset>,
   point: Point,
   count: Size,
-  kinds: [Kind],
   filter: Filter,
 ) -> Bool {
   any search.nearest(_, _, reach, _) returned ranked {
-    search.is_nearest_answer(ranked.entry_list(), stored, point, reach, kinds)
+    search.is_nearest_answer(ranked.entry_list(), stored, point, reach, filter)
       and found
         == ranked.entry_list().filter(near => is_passed(near.key, known, filter)).first_items(count)
       and (found.size == count or ranked.size < reach)
@@ -281,28 +278,30 @@ pub fn nearest(
   folder: Path,
   point: Point,
   count: Size,
-  kinds: [Kind],
   filter: Filter = Filter {},
 ) -> List<Neighbor> {
   claim every stored: List<Page> {
-    if succeeds and is_sound_store(stored) and filter.is_empty() {
-      search.is_nearest_answer(ranks(result), stored, point, count, kinds)
+    if succeeds and is_sound_store(stored) and filter.ignores_details() {
+      search.is_nearest_answer(ranks(result), stored, point, count, filter)
     }
   }
 
   claim every stored: List<Page> {
     every known: Map<Id, Asset> {
-      if succeeds and is_sound_store(stored) and lookups_match(known) and not filter.is_empty() {
-        is_filtered_answer(ranks(result), stored, known, point, count, kinds, filter)
+      if succeeds
+          and is_sound_store(stored)
+          and lookups_match(known)
+          and not filter.ignores_details() {
+        is_filtered_answer(ranks(result), stored, known, point, count, filter)
       }
     }
   }
 
   var reader = Pager.open(folder, :reading)
-  found = if filter.is_empty() {
-    search.nearest(edit reader, point, count, kinds).entry_list()
+  found = if filter.ignores_details() {
+    search.nearest(edit reader, point, count, filter).entry_list()
   } else {
-    nearest_passing(edit reader, point, count, kinds, filter)
+    nearest_passing(edit reader, point, count, filter)
   }
 
   neighbors = found.map(near => Neighbor {
@@ -320,7 +319,6 @@ fn nearest_passing(
   edit reader: Pager,
   point: Point,
   count: Size,
-  kinds: [Kind],
   filter: Filter,
 ) -> List<MapEntry<Id, Distance>> {
   claim every stored: List<Page> {
@@ -329,7 +327,7 @@ fn nearest_passing(
           and (old reader).sees(stored, stored)
           and is_sound(stored)
           and lookups_match(known) {
-        is_filtered_answer(result, stored, known, point, count, kinds, filter)
+        is_filtered_answer(result, stored, known, point, count, filter)
       }
     }
   }
@@ -344,7 +342,7 @@ fn nearest_passing(
       if (old reader).sees(stored, stored) and is_sound(stored) { reader.sees(stored, stored) }
     }
 
-    ranked = search.nearest(edit reader, point, reach, kinds).entry_list()
+    ranked = search.nearest(edit reader, point, reach, filter).entry_list()
     judge(edit reader, ranked.map(near => near.key), filter, edit verdicts)
     passing = ranked.filter(near => verdicts[near.key])
     if passing.size >= count or ranked.size < reach { return copy passing.first_items(count) }
@@ -371,7 +369,7 @@ fn judge(edit reader: Pager, ids: [Id], filter: Filter, edit verdicts: Map<Id, B
 
   for id in ids.sorted() {
     if not verdicts.has(id) {
-      verdicts[id] = filter.accepts(indexed_asset(edit reader, id).details)
+      verdicts[id] = filter.accepts_details(indexed_asset(edit reader, id).details)
     }
   }
 }

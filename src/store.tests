@@ -51,11 +51,12 @@ fn expect_same_answers(edit rng: Rng, spread: Spread, plain: Map<Int, Asset>) {
   expect all("park") == kept and check("park").assets == kept.size
   for _ in 0..3 {
     (area, kinds) = (samples.area(edit rng, spread), samples.wanted_kinds(edit rng))
-    expect in_area("park", area, kinds) == model.in_area(kept, area, kinds).map(id => plain[id])
+    expect in_area("park", area, Filter { kinds })
+      == model.in_area(kept, area, kinds).map(id => plain[id])
   }
 
   point = samples.point(edit rng, spread)
-  expect nearest("park", point, 5, []).map(near => (near.asset, near.distance.centimeters()))
+  expect nearest("park", point, 5).map(near => (near.asset, near.distance.centimeters()))
     == model.nearest(kept, point, 5, []).map(((id, gap)) => (plain[id], gap))
 }
 
@@ -101,13 +102,12 @@ test "filtered searches agree with checking every asset" (seed: u32) {
     })
 
     without = List.filled_by(rng.below(3), _ => "{samples.keys[rng.below(5)]}")
-    filter = syntax.parse_filter(wanted.map(((key, value)) => "{key}={value}"), without)
     kept = model.passing(plain.values().sorted_by(asset => asset.id), wanted, without)
     (area, kinds) = (samples.area(edit rng, :surveyed), samples.wanted_kinds(edit rng))
-    expect all("park", kinds, filter) == model.of_kinds(kept, kinds)
-    expect in_area("park", area, kinds, filter)
-      == model.in_area(kept, area, kinds).map(id => plain[id])
-    expect nearest("park", area.low, count, kinds, filter)
+    filter = syntax.parse_filter(kinds, wanted.map(((key, value)) => "{key}={value}"), without)
+    expect all("park", filter) == model.of_kinds(kept, kinds)
+    expect in_area("park", area, filter) == model.in_area(kept, area, kinds).map(id => plain[id])
+    expect nearest("park", area.low, count, filter)
         .map(near => (near.asset, near.distance.centimeters()))
       == model.nearest(kept, area.low, count, kinds).map(((id, gap)) => (plain[id], gap))
   }
@@ -119,7 +119,7 @@ test "a trail that goes over the same ground again is removed completely" {
   laps = Asset { id: 1, kind: :trail, points: List.filled_by(50, at => ends[at % 2]) }
   create("park", 4)
   expect change("park", [:add(laps), :remove(1)]) == :applied
-  expect in_area("park", Rect.spanning(ends[0], ends[1]), []).is_empty()
+  expect in_area("park", Rect.spanning(ends[0], ends[1])).is_empty()
 }
 
 test "filling and emptying a store again doesn't grow its file" {
@@ -170,9 +170,9 @@ fn relink(root: PageNumber, target: PageNumber) {
 // Each of these walks down both trees.
 fn expect_walks_report(problem: Text) {
   tree = grid_tree(0)
-  expect in_area("park", Rect.spanning(tree.points[0], tree.points[0]), []) fails Damage { problem }
+  expect in_area("park", Rect.spanning(tree.points[0], tree.points[0])) fails Damage { problem }
 
-  expect nearest("park", tree.points[0], 1, []) fails Damage { problem }
+  expect nearest("park", tree.points[0], 1) fails Damage { problem }
   expect change("park", [:add(grid_tree(99))]) fails Damage { problem }
   expect change("park", [:remove(0)]) fails Damage { problem }
   expect check("park") fails Damage { problem }
@@ -214,7 +214,7 @@ test "an asset that's in only one tree is reported" {
     problem: "asset 1 is in the catalog, but not in the R-tree",
   }
 
-  expect nearest("park", grid_tree(2).points[0], 1, []) fails Damage {
+  expect nearest("park", grid_tree(2).points[0], 1) fails Damage {
     problem: "asset 2 is in the R-tree, but not in the catalog",
   }
 }
@@ -256,8 +256,8 @@ test "stale pages never cause a crash, or a wrong search once check has passed" 
     expect_same_answers(edit rng, spread, Map.of(all("park"), asset => (Int(asset.id), asset)))
   }
 
-  _ = in_area("park", samples.area(edit rng, spread), []) catch Damage(_) { [] }
-  _ = nearest("park", samples.point(edit rng, spread), 60, []) catch Damage(_) { [] }
+  _ = in_area("park", samples.area(edit rng, spread)) catch Damage(_) { [] }
+  _ = nearest("park", samples.point(edit rng, spread), 60) catch Damage(_) { [] }
   for id in 0..60 by 4 {
     is_there = (find("park", id) catch Damage(_) { continue }) is not none
     asked: Edit = if is_there { :remove(id) } else { :add(samples.asset(edit rng, spread, id)) }
@@ -367,7 +367,7 @@ test "a file of any length but its header's is reported, and left as it is" (
     for file in [shorter, park.file + List.filled(difference, u8(0))] {
       Fs.files["park/pages"] = file
       expect change("park", [:add(added)]) fails Damage { .. }
-      expect nearest("park", point, 1, []) fails Damage { .. }
+      expect nearest("park", point, 1) fails Damage { .. }
       expect check("park") fails Damage { .. }
       expect Fs.files.keys() == ["park/pages"] and Fs.files["park/pages"] == file
     }
@@ -397,9 +397,9 @@ fn expect_same_answers_or_damage(edit rng: Rng, spread: Spread, plain: Map<Int, 
     expect (find("park", id) catch Damage(_) { plain.get(id) }) == plain.get(id)
 
     inside = model.in_area(kept, area, []).map(found => plain[found])
-    expect (in_area("park", area, []) catch Damage(_) { inside }) == inside
+    expect (in_area("park", area) catch Damage(_) { inside }) == inside
 
-    found = nearest("park", area.low, 2, []) catch Damage(_) { continue }
+    found = nearest("park", area.low, 2) catch Damage(_) { continue }
     expect found.map(near => (near.asset, near.distance.centimeters()))
       == model.nearest(kept, area.low, 2, []).map(((near, gap)) => (plain[near], gap))
   }
@@ -835,7 +835,7 @@ test "a small area search reads only a few pages" {
   plant_grid(each(1, 2, 3))
   most = most_pages_read(tree => {
     corner = Point { x: tree.points[0].x + 100, y: tree.points[0].y + 100 }
-    expect in_area("park", Rect.spanning(tree.points[0], corner), []).size == 4
+    expect in_area("park", Rect.spanning(tree.points[0], corner)).size == 4
   })
 
   expect most <= 25
@@ -843,7 +843,7 @@ test "a small area search reads only a few pages" {
 
 test "a nearest search reads only a few pages" {
   plant_grid(each(1, 2, 3))
-  expect most_pages_read(tree => expect nearest("park", tree.points[0], 5, []).size == 5) <= 30
+  expect most_pages_read(tree => expect nearest("park", tree.points[0], 5).size == 5) <= 30
 }
 
 test "so does one with a filter that many assets pass, and another goes as far as it has to" {
@@ -851,13 +851,12 @@ test "so does one with a filter that many assets pass, and another goes as far a
   oaks = List.filled_by(grid_side * grid_side / 2, n => Edit.set(2 * n, one_detail()))
   expect change("park", oaks + [:set(1599, Map.of_pairs([("rare", "yes")]))]) == :applied
 
-  common = syntax.parse_filter(["species=oak"], [])
-  expect most_pages_read(tree => {
-    expect nearest("park", tree.points[0], 5, [], common).size == 5
-  }) <= 60
+  common = syntax.parse_filter([], ["species=oak"], [])
+  expect most_pages_read(tree => { expect nearest("park", tree.points[0], 5, common).size == 5 })
+    <= 60
 
-  rare = syntax.parse_filter(["rare=yes"], [])
-  expect nearest("park", grid_tree(0).points[0], 2, [], rare).map(near => near.asset.id) == [1599]
+  rare = syntax.parse_filter([], ["rare=yes"], [])
+  expect nearest("park", grid_tree(0).points[0], 2, rare).map(near => near.asset.id) == [1599]
 }
 
 test "finding an asset reads only the header and one page at each level" {

@@ -90,15 +90,26 @@ pub fn parse_details(words: [Str]) -> Details {
   given
 }
 
-// Takes the values of `--where`, and of `--without`.
-pub fn parse_filter(details: [Text], absent: [Text]) -> Filter {
-  var filter = Filter { absent: absent.map(word => parse_key(word)) }
-  for word in details {
+// Takes the values of `--kind`, `--where` and `--without`.
+pub fn parse_filter(kinds: [Kind], where: [Text], without: [Text]) -> Filter {
+  var filter = Filter {
+    kinds: without_repeats(kinds),
+    without: without.map(word => parse_key(word)),
+  }
+
+  for word in where {
     (key, value) = parse_detail(word)
-    filter.allowed.get_or_insert(key, Set()).add(value)
+    filter.where.get_or_insert(key, Set()).add(value)
   }
 
   filter
+}
+
+// A search goes through this list for each piece, so repeats would slow it.
+fn without_repeats(kinds: [Kind]) -> List<Kind> {
+  claim every kind: Kind { result.has(kind) == kinds.has(kind) }
+
+  Kind.all.filter(kind => kinds.has(kind))
 }
 
 // The words are the asset's points, and then its details.

@@ -20,7 +20,7 @@ spec fn collects(
   node: Node<Entry>,
   done: Int,
   area: Rect,
-  kinds: [Kind],
+  filter: Filter,
   had: Set<Id>,
   found: Set<Id>,
 ) -> Bool {
@@ -28,7 +28,7 @@ spec fn collects(
     pages = before.view(stored)
     if before.is_over(stored) and all_fit(pages) and node_fits(pages, node) {
       after.sees(pages, stored)
-        and adds_hits(had, found, pages, node.items[..done], node.level, area, kinds)
+        and adds_hits(had, found, pages, node.items[..done], node.level, area, filter)
     }
   }
 }
@@ -41,13 +41,13 @@ spec fn adds_hits(
   entries: [Entry],
   level: u8,
   area: Rect,
-  kinds: [Kind],
+  filter: Filter,
 ) -> Bool {
   every id: Id {
     after.has(id)
       == (before.has(id) or any piece: Piece {
         piece.id == id
-          and is_hit(piece, area, kinds)
+          and is_hit(piece, area, filter)
           and any entry in entries { leads_to(pages, entry, level, piece) }
       })
   }
@@ -62,16 +62,16 @@ spec fn ranks_so_far(
   found: Map<Id, Distance>,
   queue: [Candidate],
   point: Point,
-  kinds: [Kind],
+  filter: Filter,
 ) -> Bool {
   every stored: List<Page> {
     pages = before.view(stored)
     if before.is_over(stored) and is_sound(pages) {
       after.sees(pages, stored)
-        and is_ranking(found.entry_list(), pages, point, kinds)
-        and are_real(queue, pages, point, kinds)
+        and is_ranking(found.entry_list(), pages, point, filter)
+        and are_real(queue, pages, point, filter)
         and every piece: Piece {
-          if has_piece(pages, piece) and is_of_kind(piece, kinds) {
+          if has_piece(pages, piece) and kind_passes(piece.kind, filter) {
             found.has(piece.id) or is_queued(piece, queue, pages, point)
           }
         }
@@ -85,11 +85,11 @@ spec fn queues(
   node: Node<Entry>,
   done: Int,
   point: Point,
-  kinds: [Kind],
+  filter: Filter,
 ) -> Bool {
   0 <= done <= node.items.size and every pages: List<Page> {
     if all_fit(pages) and has_node(pages, node) {
-      queues_all(before, after, node.items[..done], node.level, pages, point, kinds)
+      queues_all(before, after, node.items[..done], node.level, pages, point, filter)
     }
   }
 }
@@ -113,9 +113,9 @@ spec fn is_queued(piece: Piece, queue: [Candidate], pages: [Page], point: Point)
   any candidate in queue { stands_for(candidate, piece, pages, point) }
 }
 
-spec fn are_real(queue: [Candidate], pages: [Page], point: Point, kinds: [Kind]) -> Bool {
+spec fn are_real(queue: [Candidate], pages: [Page], point: Point, filter: Filter) -> Bool {
   every candidate in queue {
-    if candidate.target is :asset(id) { is_measured(id, candidate.distance, pages, point, kinds) }
+    if candidate.target is :asset(id) { is_measured(id, candidate.distance, pages, point, filter) }
   }
 }
 
@@ -127,12 +127,12 @@ spec fn queues_all(
   level: u8,
   pages: [Page],
   point: Point,
-  kinds: [Kind],
+  filter: Filter,
 ) -> Bool {
-  (if are_real(before, pages, point, kinds) { are_real(after, pages, point, kinds) })
+  (if are_real(before, pages, point, filter) { are_real(after, pages, point, filter) })
     and (every candidate in before { after.has(candidate) })
     and every piece: Piece {
-      if is_of_kind(piece, kinds)
+      if kind_passes(piece.kind, filter)
           and any entry in entries { leads_to(pages, entry, level, piece) } {
         is_queued(piece, after, pages, point)
       }
