@@ -8,24 +8,31 @@ import crc
 import io
 import ./pages { Damage, PageNumber, header_page, page_size }
 
+const pages_name = "pages"
 const log_name = "log"
 
 pub data Commit {
   number: Size,  // the header's `commit_count` after this commit
 
-  // How many of the file's pages stay, which is all of them unless this commit shrinks it. The file
+  // How many of the file's pages stay, which is all of them unless this is a compaction. The file
   // is cut off there, and any page that the store then has past that is among the images.
-  old_page_count: u32,
+  retained_page_count: u32,
   images: Map<PageNumber, List<u8>>,
 
   // Of the pages that are replaced or cut off. Logs from before this field was added have none.
   old_checksums: Map<PageNumber, u32>? = none,
 }
 
-Commit is Bytes { is_saved = true }
+// Logs keep the name that the count had before there were compactions.
+Commit is Bytes {
+  is_saved = true
+  retained_page_count as "old_page_count"
+}
 
+// A log doesn't say how long the file was, but it has the checksum of each page that it cuts off.
+// Any other checksum is of a page that stays. Logs with none are older than compactions.
 fn Commit.shrinks_file(self) -> Bool {
-  @old_checksums is some(checksums) and checksums.any((number, _) => number >= @old_page_count)
+  @old_checksums is some(checksums) and checksums.any((number, _) => number >= @retained_page_count)
 }
 
 // Readers share a store, and a writer has it to itself.
@@ -45,11 +52,11 @@ pub type StoreError = no_store | store_exists
 pub fn create(folder: Path, images: [u8]) {
   io.make_folders(folder)
   _lock = io.lock("{folder}/")
-  if io.exists("{folder}/{log_name}") or io.exists("{folder}/pages") {
+  if io.exists("{folder}/{log_name}") or io.exists("{folder}/{pages_name}") {
     fail StoreError.store_exists
   }
 
-  io.save_new("{folder}/pages", images)
+  io.save_new("{folder}/{pages_name}", images)
 }
 
 // Waits for its turn. A writer first finishes any commit that was interrupted. A reader changes
@@ -63,7 +70,7 @@ pub fn PageFile.open(path: Path, access: Access) -> PageFile {
     PageFile.apply_log returned _ and result.logged is none
   }
 
-  if not io.exists("{path}/pages") { fail StoreError.no_store }
+  if not io.exists("{path}/{pages_name}") { fail StoreError.no_store }
 
   // A reader only passes through the gate. A writer keeps it shut, so that no new reader gets ahead
   // while it waits for the lock on the file.
@@ -74,8 +81,8 @@ pub fn PageFile.open(path: Path, access: Access) -> PageFile {
   }
 
   file = match access {
-    :reading => folder.open("pages")
-    :writing => folder.open_to_write("pages", create: false)
+    :reading => folder.open(pages_name)
+    :writing => folder.open_to_write(pages_name, create: false)
   }
 
   file.lock(shared: access is :reading)
@@ -141,14 +148,16 @@ fn decode_log(saved: [u8]) -> Commit? {
 // This is false if, say, a backup or another store's pages were put beside the log.
 fn can_replay(commit: Commit, file: io.File) -> Bool {
   size = file.size()
-  if size < offset(commit.old_page_count) or not has_number_for(commit, file) { return false }
+  if size < offset(commit.retained_page_count) or not has_number_for(commit, file) { return false }
 
   // A replay overwrites these pages, and cuts off the rest.
   for number, _ in commit.images {
-    if number < commit.old_page_count and not may_replace(commit, file, number) { return false }
+    if number < commit.retained_page_count and not may_replace(commit, file, number) {
+      return false
+    }
   }
 
-  for number in Int(commit.old_page_count)..size / page_size {
+  for number in Int(commit.retained_page_count)..size / page_size {
     if not may_replace(commit, file, u32(number)) { return false }
   }
 
@@ -168,7 +177,9 @@ fn may_replace(commit: Commit, file: io.File, number: PageNumber) -> Bool {
   found = read_image(file, number)
   if not pages.is_intact(number, found) or commit.images.get(number) == found { return true }
 
-  old_checksums = commit.old_checksums else return number < commit.old_page_count
+  // An older log has no checksums, so any page that stays gets by, and `has_number_for` is the only
+  // test. Its commit never shrank the file, so an intact page past those is another commit's.
+  old_checksums = commit.old_checksums else return number < commit.retained_page_count
   old_checksums.get(number) == pages.saved_checksum(found)
 }
 
@@ -246,7 +257,7 @@ pub fn PageFile.apply_log(edit self) {
   claim before io.File.resize(_, size) {
     io.File.write_at never called
       and old @logged is some(commit)
-      and size == commit.old_page_count * page_size
+      and size == commit.retained_page_count * page_size
   }
 
   claim never uses files except [io.File.resize, io.File.write_at, io.File.sync, io.Folder.remove]
@@ -259,7 +270,7 @@ pub fn PageFile.apply_log(edit self) {
 
   // This is what shrinks a store. One that grows needs it too: if an earlier try's sync failed, the
   // blocks that it added can stay lost even when they're written again, so this gets new ones.
-  @file.resize(offset(commit.old_page_count))
+  @file.resize(offset(commit.retained_page_count))
   for number, image in commit.images { @file.write_at(offset(number), image) }
   @file.sync()
 
@@ -269,13 +280,17 @@ pub fn PageFile.apply_log(edit self) {
   @logged = none
 }
 
-// The names that io gives to `pages` and `log` until they're whole, which have a hash of the final
-// name. If the log's is taken, as by another user's draft, io adds -2, then -3, and so on.
+// Until `pages` or `log` is whole, io gives it one of these names and then ".saving~". The digits
+// are a hash of the final name.
+const pages_draft = ".pages.ab01daa76a48769f"
+const log_draft = ".log.125073191daf5431"
+
+// If the name of the log's draft is taken, as by another user's, io adds -2, then -3, and so on.
 pub fn is_draft(name: Str) -> Bool {
   stem = name.strip_suffix(".saving~") else return false
-  if stem is ".pages.ab01daa76a48769f" | ".log.125073191daf5431" { return true }
+  if stem == pages_draft or stem == log_draft { return true }
 
-  digits = stem.strip_prefix(".log.125073191daf5431-") else return false
+  digits = stem.strip_prefix(log_draft)?.strip_prefix("-") else return false
   digits.parse_digits(10) is some(number) and number >= 2 and not digits.starts_with("0")
 }
 

@@ -16,7 +16,7 @@ fn images_after(number: Size) -> List<List<u8>> {
 fn commit_number(number: Size) -> Commit {
   var images = Map<PageNumber, List<u8>>()
   for at, image in images_after(number) { images[u32(at)] = image }
-  Commit { number, old_page_count: u32(number + 1), images }
+  Commit { number, retained_page_count: u32(number + 1), images }
 }
 
 fn create_first() { create("park", images_after(0).flat_map(image => image)) }
@@ -41,7 +41,7 @@ fn reads_as(number: Size) -> Bool {
 test "the encoding of a log doesn't change" {
   commit = Commit {
     number: 9,
-    old_page_count: 7,
+    retained_page_count: 7,
     images: Map.of_pairs([(u32(5), copy "ab".bytes)]),
     old_checksums: Map.of_pairs([(u32(5), u32(6))]),
   }

@@ -16,7 +16,7 @@ pub type Pager {
   file: PageFile,
   ledger: Ledger,
   pub readonly header: Header,
-  old_page_count: u32,
+  old_page_count: u32,  // the header's, before this transaction
   cached: Map<PageNumber, Page> = Map(),
   changed: Map<PageNumber, Page> = Map(),
 }
@@ -222,7 +222,7 @@ pub fn Pager.commit(take self) -> Saved {
   claim if succeeds { @changed.is_empty() or PageFile.log returned _ }
   claim before PageFile.log(_, commit) {
     commit.number == @header.commit_count + 1
-      and commit.old_page_count == min(@old_page_count, @header.page_count)
+      and commit.retained_page_count == min(@old_page_count, @header.page_count)
   }
 
   // It's only reported as applied once that log has been.
@@ -261,15 +261,13 @@ pub fn Pager.commit(take self) -> Saved {
   @write(header_page, :header(@header))
   @add_unchanged()
   images = encode_all(take @changed, take @ledger, u64(Random.below(Int.max_value())))
-  var replaced = images.keys().filter(number => number < @old_page_count)
-  for cut_off in @header.page_count..@old_page_count { replaced.push(u32(cut_off)) }
+
+  // Only a compaction has fewer pages than before, and so cuts any off.
+  retained_page_count = min(@old_page_count, @header.page_count)
+  var replaced = images.keys().filter(number => number < retained_page_count)
+  for cut_off in retained_page_count..@old_page_count { replaced.push(u32(cut_off)) }
   old_checksums = @file.checksums_of(replaced)
-  @file.log(Commit {
-    number: @header.commit_count,
-    old_page_count: min(@old_page_count, @header.page_count),
-    images,
-    old_checksums,
-  })
+  @file.log(Commit { number: @header.commit_count, retained_page_count, images, old_checksums })
 
   @file.apply_log() catch e { return :only_logged(e) }
   :applied
