@@ -7,8 +7,9 @@ import ./compaction
 import ./distance { Distance }
 import ./filter { Filter, details_pass, kind_passes }
 import ./geometry { Point, Rect }
-import ./pager { Pager, Saved, only_reads }
-import ./pages { Damage, Fanout, Page }
+import ./lookup { is_filtered_answer, is_passed, lookups_match }
+import ./pager { Pager, Saved }
+import ./pages { Fanout, Page }
 import ./rtree { reindexes }
 import ./search
 import ./soundness { is_sound }
@@ -16,15 +17,6 @@ import ./soundness { is_sound }
 // The pages that were read came from `stored`, which has a sound R-tree.
 spec fn is_sound_store(stored: [Page]) -> Bool {
   pager.reads_match(stored) and pager.is_whole(stored) and is_sound(stored)
-}
-
-// Each asset that was looked up in the catalog was as in `known`.
-spec fn lookups_match(known: Map<Id, Asset>) -> Bool {
-  every indexed_asset(_, id) returned asset { known.get(id) == asset }
-}
-
-spec fn is_passed(id: Id, known: Map<Id, Asset>, filter: Filter) -> Bool {
-  known.get(id) is some(asset) and details_pass(asset.details, filter)
 }
 
 pub fn create(folder: Path, fanout: Fanout) { pager.create(folder, fanout) }
@@ -202,13 +194,14 @@ pub fn all(folder: Path, filter: Filter = Filter {}) -> List<Asset> {
 
 // In order of id.
 pub fn in_area(folder: Path, area: Rect, filter: Filter = Filter {}) -> List<Asset> {
+  // Unlike the next claim, this supposes nothing about what the catalog gives for each id.
   claim every stored: List<Page> {
     if succeeds and is_sound_store(stored) and filter.ignores_details() {
       search.is_area_answer(result.map(asset => asset.id), stored, area, filter)
     }
   }
 
-  // A filter keeps just those of that answer's assets which pass it.
+  // A filter on details keeps just those of that answer's assets which pass it.
   claim every stored: List<Page> {
     every known: Map<Id, Asset> {
       if succeeds and is_sound_store(stored) and lookups_match(known) {
@@ -222,55 +215,13 @@ pub fn in_area(folder: Path, area: Rect, filter: Filter = Filter {}) -> List<Ass
 
   var reader = Pager.open(folder, :reading)
   ids = search.in_area(edit reader, area, filter)
-  passing_assets(edit reader, ids, filter)
-}
-
-fn passing_assets(edit reader: Pager, ids: [Id], filter: Filter) -> List<Asset> {
-  claim if succeeds and filter.ignores_details() { result.map(asset => asset.id) == ids }
-  claim every known: Map<Id, Asset> {
-    if succeeds and lookups_match(known) {
-      result.map(asset => asset.id) == ids.filter(id => is_passed(id, known, filter))
-    }
-  }
-
-  var found = List<Asset>()
-  for at, id in ids {
-    invariant if filter.ignores_details() { found.map(asset => asset.id) == ids[..at] }
-    invariant every known: Map<Id, Asset> {
-      if lookups_match(known) {
-        found.map(asset => asset.id) == ids[..at].filter(other => is_passed(other, known, filter))
-      }
-    }
-
-    asset = indexed_asset(edit reader, id)
-    if filter.accepts_details(asset.details) { found.push(asset) }
-  }
-
-  found
+  lookup.passing_assets(edit reader, ids, filter)
 }
 
 pub data Neighbor { asset: Asset, distance: Distance }
 
 spec fn ranks(found: [Neighbor]) -> [MapEntry<Id, Distance>] {
   found.map(near => MapEntry { key: near.asset.id, value: near.distance })
-}
-
-// These are the first `count` that pass, of a true ranking. They're only fewer if it has every
-// asset.
-spec fn is_filtered_answer(
-  found: [MapEntry<Id, Distance>],
-  stored: [Page],
-  known: Map<Id, Asset>,
-  point: Point,
-  count: Size,
-  filter: Filter,
-) -> Bool {
-  any search.nearest(_, _, reach, _) returned ranked {
-    search.is_nearest_answer(ranked.entry_list(), stored, point, reach, filter)
-      and found
-        == ranked.entry_list().filter(near => is_passed(near.key, known, filter)).first_items(count)
-      and (found.size == count or ranked.size < reach)
-  }
 }
 
 // Returns up to `count` assets, nearest first, and in order of id where they tie.
@@ -301,84 +252,16 @@ pub fn nearest(
   found = if filter.ignores_details() {
     search.nearest(edit reader, point, count, filter).entry_list()
   } else {
-    nearest_passing(edit reader, point, count, filter)
+    lookup.nearest_passing(edit reader, point, count, filter)
   }
 
   neighbors = found.map(near => Neighbor {
-    asset: indexed_asset(edit reader, near.key),
+    asset: lookup.indexed_asset(edit reader, near.key),
     distance: near.value,
   })
 
   prove ranks(neighbors) == found
   neighbors
-}
-
-// The R-tree knows nothing of details, so this ranks more and more assets until enough of them
-// pass.
-fn nearest_passing(
-  edit reader: Pager,
-  point: Point,
-  count: Size,
-  filter: Filter,
-) -> List<MapEntry<Id, Distance>> {
-  claim every stored: List<Page> {
-    every known: Map<Id, Asset> {
-      if succeeds
-          and (old reader).sees(stored, stored)
-          and is_sound(stored)
-          and lookups_match(known) {
-        is_filtered_answer(result, stored, known, point, count, filter)
-      }
-    }
-  }
-
-  var reach = count, verdicts = Map<Id, Bool>()
-  loop {
-    invariant every known: Map<Id, Asset> {
-      if lookups_match(known) { are_true(verdicts, known, filter) }
-    }
-
-    invariant every stored: List<Page> {
-      if (old reader).sees(stored, stored) and is_sound(stored) { reader.sees(stored, stored) }
-    }
-
-    ranked = search.nearest(edit reader, point, reach, filter).entry_list()
-    judge(edit reader, ranked.map(near => near.key), filter, edit verdicts)
-    passing = ranked.filter(near => verdicts[near.key])
-    if passing.size >= count or ranked.size < reach { return copy passing.first_items(count) }
-    reach *= 4
-  }
-}
-
-spec fn are_true(verdicts: Map<Id, Bool>, known: Map<Id, Asset>, filter: Filter) -> Bool {
-  every id, verdict in verdicts { verdict == is_passed(id, known, filter) }
-}
-
-// Goes in order of id, so that it reads no page of the catalog twice.
-fn judge(edit reader: Pager, ids: [Id], filter: Filter, edit verdicts: Map<Id, Bool>) {
-  claim if succeeds { only_reads(old reader, reader) }
-  claim every known: Map<Id, Asset> {
-    if succeeds and lookups_match(known) and are_true(old verdicts, known, filter) {
-      are_true(verdicts, known, filter)
-    }
-  }
-
-  claim if succeeds {
-    every id in ids { verdicts.has(id) }
-  }
-
-  for id in ids.sorted() {
-    if not verdicts.has(id) {
-      verdicts[id] = filter.accepts_details(indexed_asset(edit reader, id).details)
-    }
-  }
-}
-
-fn indexed_asset(edit reader: Pager, id: Id) -> Asset {
-  claim if succeeds { result.id == id and only_reads(old reader, reader) }
-
-  catalog.find(edit reader, id)
-    else fail Damage { problem: "asset {id} is in the R-tree, but not in the catalog" }
 }
 
 // Fails with `Damage` if anything in the store is amiss.

@@ -4,7 +4,7 @@ import random { Rng }
 import system { FakeDisk }
 import ./details { Details }
 import ./model
-import ./pages { PageNumber, catalog_root, page_size, spatial_root }
+import ./pages { Damage, PageNumber, catalog_root, page_size, spatial_root }
 import ./placement
 import ./samples { Spread }
 import ./syntax
