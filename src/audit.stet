@@ -1,6 +1,6 @@
 // Reads every page, and fails with `Damage` unless the store is just as the other modules keep it.
 import ./assets { Piece }
-import ./catalog { spares_rtree }
+import ./catalog
 import ./pager { Pager, only_reads }
 import ./pages { Damage, Entry, Key, Node, PageNumber, Row, catalog_root, damage, spatial_root }
 import ./placement
@@ -17,7 +17,6 @@ type Audit {
 }
 
 pub fn run(edit pager: Pager) -> Summary {
-  claim if succeeds { spares_rtree(old pager, pager) }
   claim if succeeds { only_reads(old pager, pager) }
 
   var audit = Audit {}
@@ -60,7 +59,6 @@ fn Audit.visit_node(edit self, pager: Pager, number: PageNumber, level: u8, used
 }
 
 fn Audit.walk_rtree(edit self, edit pager: Pager, number: PageNumber, node: Node<Entry>) {
-  claim if succeeds { spares_rtree(old pager, pager) }
   claim if succeeds { only_reads(old pager, pager) }
 
   @visit_node(pager, number, node.level, node.items.size)
@@ -79,7 +77,6 @@ fn Audit.walk_rtree(edit self, edit pager: Pager, number: PageNumber, node: Node
 }
 
 fn Audit.walk_catalog(edit self, edit pager: Pager, number: PageNumber, node: Node<Row>) {
-  claim if succeeds { spares_rtree(old pager, pager) }
   claim if succeeds { only_reads(old pager, pager) }
 
   @visit_node(pager, number, node.level, catalog.used_slots(pager, node))

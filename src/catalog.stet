@@ -12,6 +12,7 @@ import ./pages {
 import ./soundness { has_same_rtree, node_at }
 
 // The two trees share a file and a free list, but nothing here changes a page of the R-tree.
+// `only_reads` implies this, so a function that claims that needn't claim both.
 pub spec fn spares_rtree(before: Pager, after: Pager) -> Bool {
   every stored: List<Page> {
     if before.is_over(stored) {
@@ -23,7 +24,6 @@ pub spec fn spares_rtree(before: Pager, after: Pager) -> Bool {
 pub fn find(edit pager: Pager, id: Id) -> Asset? {
   claim if succeeds and result is some(asset) { asset.id == id }
   claim if succeeds { only_reads(old pager, pager) }
-  claim if succeeds { spares_rtree(old pager, pager) }
 
   var found = between(edit pager, id, id)
   found.pop()
@@ -117,7 +117,6 @@ pub fn load_child(edit pager: Pager, parent: Node<Row>, at: Int) -> Frozen<Node<
 
 fn load(edit pager: Pager, number: PageNumber) -> Frozen<Node<Row>> {
   claim if succeeds { only_reads(old pager, pager) }
-  claim if succeeds { spares_rtree(old pager, pager) }
   claim every stored: List<Page> {
     if succeeds and (old pager).is_over(stored) { node_at(pager.view(stored), number) is none }
   }
@@ -152,7 +151,6 @@ fn collect(edit pager: Pager, node: Node<Row>, first: Key, last: Key, edit rows:
   proved require every row in rows { first <= row.key <= last }
   claim every row in rows { first <= row.key <= last }
   claim if succeeds { only_reads(old pager, pager) }
-  claim if succeeds { spares_rtree(old pager, pager) }
 
   for at in child_for(node, first)..node.items.size {
     row = node.items[at]
