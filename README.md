@@ -214,7 +214,7 @@ too. Once a store has been edited or upgraded, a program that only knows version
   up to the header (src/ledger.stet). A page is compared with its keeper before it's used or
   changed, and a commit rewrites the keepers of its pages. With a million assets, that's up to two
   more pages for each one that's needed.
-- **The R-tree** has an entry for each tree, bench and trail segment (src/rtree.stet). A full page
+- **The R-tree** has a piece for each tree, bench and trail segment (src/rtree.stet). A full page
   splits much as in an R*-tree. One that falls below about 40% is dissolved, and its entries are
   reinserted. A B+tree in the same file finds assets by id (src/catalog.stet).
 - **Details** are in that B+tree, after their asset's points, in chunks of up to 768 bytes. With a
@@ -235,24 +235,24 @@ Compacting 300,000 such assets after half were removed took 1 s and 175 MB of me
 file from 89 MB to 46 MB. Compacting a million without details took 2 s and 310 MB.
 
 ## What's proved, and what's only tested
-An *entry* is the R-tree's record of one tree, bench or trail segment. The *catalog* is the B+tree
+A *piece* is the R-tree's record of one tree, bench or trail segment. The *catalog* is the B+tree
 that holds each asset's kind, points and details.
 
 Proved:
 - **Geometry.** A segment is said to touch a rectangle exactly when some place on it is in the
   rectangle. The distance to a segment is exactly the least to any place on it, and can't overflow.
-  Distances are compared exactly, and rounded to the nearest centimeter. A trail's entries are
+  Distances are compared exactly, and rounded to the nearest centimeter. A trail's pieces are
   exactly the segments between its points.
 - **Edits keep the R-tree sound.** Sound means that each of its pages but the root has exactly one
   link, from one level up, whose rectangle covers the page (src/soundness.stet). A new store's tree
   is sound, and a batch that starts from a sound tree commits one.
-- **No entry is lost or repeated.** Adding or removing an asset adds or removes just its own
-  entries, whatever splits and reinsertions that takes. Splitting a page of the R-tree leaves
+- **No piece is lost or repeated.** Adding or removing an asset adds or removes just its own
+  pieces, whatever splits and reinsertions that takes. Splitting a page of the R-tree leaves
   neither half too empty. The catalog never changes a page of the R-tree, and either tree only grows
   into a free or a new page.
-- **Searches of a sound tree are exact.** An area search gives the ids that checking every entry
+- **Searches of a sound tree are exact.** An area search gives the ids that checking every piece
   would, once each and in order. A nearest search gives the ids and distances that measuring to
-  every entry would, in the same order. Both hold for all kinds, one kind or several.
+  every piece would, in the same order. Both hold for all kinds, one kind or several.
 - **Filters.** With a filter, an area search gives just those ids of the exact answer that pass, in
   the same order. A nearest search gives the first that pass in the exact ranking, and is only short
   of its count if no more pass. A listing gives just the catalog's assets that pass and are of a
@@ -269,10 +269,10 @@ Proved:
   to the right place, writes nothing else, and syncs them before it removes the log. It never cuts
   off an old page that the commit keeps.
 - **Upgrades.** An upgrade rewrites the pages only after they've passed `check`, and leaves a sound
-  R-tree sound, with the same entries.
+  R-tree sound, with the same pieces.
 - **Compacting.** If the R-tree is sound, `compact` commits no free page, and no more pages than
   before. Each page that was in use is there once and holds what it did, with its links leading to
-  the same pages in their new places. The R-tree is still sound, with the same entries. Pages are
+  the same pages in their new places. The R-tree is still sound, with the same pieces. Pages are
   only moved after they've passed `check`, and `compact` only succeeds once its commit is applied.
   That the file then gets smaller is only tested.
 - **Other people's files.** No command asks to remove any file but `log`, or one that it takes by
@@ -284,7 +284,7 @@ Where those proofs stop:
   state. That the next command reads what this one saved is only tested.
 - They cover commands that succeed. It's only tested that a valid command does succeed, and isn't
   refused, doesn't crash and doesn't call a sound store damaged.
-- The catalog's contents are only tested. It gives a removal the entries to remove, and a search the
+- The catalog's contents are only tested. It gives a removal the pieces to remove, and a search the
   kind, points and details of each id. So it's only tested that the two trees hold the same assets,
   that details come back on their own asset, and that each edit does to them what was asked.
 - That a log is applied only to the pages that it was made for is only tested.

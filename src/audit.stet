@@ -2,7 +2,7 @@
 import ./assets { Piece }
 import ./catalog
 import ./pager { Pager, only_reads }
-import ./pages { Damage, Entry, Key, Node, PageNumber, Row, catalog_root, damage, spatial_root }
+import ./pages { Damage, Entry, RowKey, Node, PageNumber, Row, catalog_root, damage, spatial_root }
 import ./placement
 import ./rtree
 
@@ -10,7 +10,7 @@ pub data Summary { assets: Size, pages: Size, free_pages: Size, height: Size }
 
 type Audit {
   seen: Set<PageNumber> = Set(),
-  last_key: Key? = none,
+  last_key: RowKey? = none,
 
   // How many more times the R-tree has each piece than the catalog does.
   surplus: Map<Piece, Int> = Map(),

@@ -7,7 +7,8 @@ import ./details { Details, max_details }
 import ./geometry { Point }
 import ./pager { Pager, only_reads }
 import ./pages {
-  Damage, Fanout, Key, Node, Page, PageNumber, Row, RowValue, catalog_root, damage, max_chunk_size,
+  Damage, Fanout, RowKey, Node, Page, PageNumber, Row, RowValue, catalog_root, damage,
+  max_chunk_size,
 }
 import ./soundness { has_same_rtree, node_at }
 
@@ -131,7 +132,7 @@ pub fn child_page(row: Row) -> PageNumber {
 }
 
 // The position of the only child that could hold the key.
-fn child_for(node: Node<Row>, key: Key) -> Int {
+fn child_for(node: Node<Row>, key: RowKey) -> Int {
   max(node.items.partition_point(row => row.key <= key) - 1, 0)
 }
 
@@ -147,7 +148,7 @@ fn between(edit pager: Pager, first: Id, last: Id) -> List<Asset> {
   found
 }
 
-fn collect(edit pager: Pager, node: Node<Row>, first: Key, last: Key, edit rows: List<Row>) {
+fn collect(edit pager: Pager, node: Node<Row>, first: RowKey, last: RowKey, edit rows: List<Row>) {
   proved require every row in rows { first <= row.key <= last }
   claim every row in rows { first <= row.key <= last }
   claim if succeeds { only_reads(old pager, pager) }
@@ -200,7 +201,7 @@ fn misfit(parts: Str, id: Id) -> Damage {
 }
 
 // Adds a row, or removes it if there's no value.
-fn change(edit pager: Pager, key: Key, value: RowValue?) {
+fn change(edit pager: Pager, key: RowKey, value: RowValue?) {
   claim if succeeds { spares_rtree(old pager, pager) }
 
   if change_only_leaf(edit pager, key, value) { return }
@@ -221,7 +222,7 @@ fn change(edit pager: Pager, key: Key, value: RowValue?) {
 
 // Most changes leave the pages above their leaf as they are, and this spares copying those. For any
 // other, it changes nothing and returns false.
-fn change_only_leaf(edit pager: Pager, key: Key, value: RowValue?) -> Bool {
+fn change_only_leaf(edit pager: Pager, key: RowKey, value: RowValue?) -> Bool {
   claim if succeeds { spares_rtree(old pager, pager) }
 
   var number = catalog_root, node = load_root(edit pager)
@@ -247,7 +248,7 @@ fn change_only_leaf(edit pager: Pager, key: Key, value: RowValue?) -> Bool {
 }
 
 // Leaves `node` for the caller to save. It may then be too full or too empty.
-fn change_below(edit pager: Pager, edit node: Node<Row>, key: Key, value: RowValue?) {
+fn change_below(edit pager: Pager, edit node: Node<Row>, key: RowKey, value: RowValue?) {
   claim if succeeds { spares_rtree(old pager, pager) }
 
   if node.level == 0 { return change_leaf(edit node.items, key, value) }
@@ -276,7 +277,7 @@ fn change_below(edit pager: Pager, edit node: Node<Row>, key: Key, value: RowVal
   save(edit pager, child_page(node.items[at]), child)
 }
 
-fn change_leaf(edit rows: List<Row>, key: Key, value: RowValue?) {
+fn change_leaf(edit rows: List<Row>, key: RowKey, value: RowValue?) {
   at = rows.partition_point(row => row.key < key)
   if (at < rows.size and rows[at].key == key) != (value is none) {
     fail Damage { problem: "the catalog is out of order at asset {key.0}" }

@@ -41,13 +41,14 @@ pub data Header {
 // A page of either tree. Leaves are at level 0, and only they have no children.
 pub data Node<T> { level: u8, items: List<T> }
 
-// An item of the R-tree.
+// An item of the R-tree. A leaf's entries are pieces, and any other page's are links to its
+// children.
 pub type Entry = piece(Piece) | child(bounds: Rect, page: PageNumber)
 
 // An item of the catalog, which has a row for each point of each asset, and then one for each chunk
 // of its details. A child's key is the first key below it.
-pub data Row { key: Key, value: RowValue }
-pub type Key = (Id, u32)
+pub data Row { key: RowKey, value: RowValue }
+pub type RowKey = (Id, u32)  // the asset, and the row's position among that asset's rows
 pub type RowValue = point(Kind, Point) | chunk(Chunk) | child(PageNumber)
 
 // The bytes that a page has for rows. A chunk's row takes under a fifth of them, so a page that's

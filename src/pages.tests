@@ -8,7 +8,7 @@ test "a header and a free page read back" (fanout: Fanout, page_count: u32, comm
   expect reads_back(:free(link))
 }
 
-test "full pages of each tree read back" (piece: Piece, bounds: Rect, key: Key, child: u32) {
+test "full pages of each tree read back" (piece: Piece, bounds: Rect, key: RowKey, child: u32) {
   expect reads_back(:spatial(full(0, Entry.piece(piece))))
   expect reads_back(:spatial(full(1, Entry.child(bounds, child))))
   expect reads_back(:catalog(Frozen.of(full(0, Row {
