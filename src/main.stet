@@ -5,15 +5,17 @@ import io
 import system
 import ./assets { Asset, Edit, Kind, Refusal }
 import ./audit { Summary }
+import ./batches { BadLine, read_batch }
 import ./filter { Filter }
 import ./geometry { Rect }
 import ./page_file { StoreError }
 import ./pager { Saved }
 import ./pages { Damage, Fanout }
+import ./printing { asset_text, meters }
 import ./store { Neighbor, Refused }
 import ./syntax {
-  BadLine, Mistake, asset_text, parse_asset, parse_details, parse_filter, parse_id, parse_keys,
-  parse_point, parse_points,
+  Mistake, parse_asset, parse_details, parse_filter, parse_id, parse_keys, parse_point,
+  parse_points,
 }
 
 // No command removes any file but a log or one of its own drafts, and none has another way to.
@@ -120,7 +122,7 @@ fn edit_one(folder: Path, asked: Edit) {
 
 // Reads all of the input before it locks the store, since that may come from a search of it.
 fn edit_batch(folder: Path) {
-  batch = syntax.read_batch(() => io.read_stdin_chunk())
+  batch = read_batch(() => io.read_stdin_chunk())
   saved = store.change(folder, batch.edits) catch Refused(refused) {
     fail BadLine.refusal(batch.line_numbers[refused.position], refused.refusal)
   }
@@ -141,7 +143,7 @@ fn print_assets(found: [Asset]) {
 fn print_neighbors(found: [Neighbor]) {
   io.with_stdout(
     print => for neighbor in found {
-      print("{syntax.meters(neighbor.distance.centimeters())} {asset_text(neighbor.asset)}\n")
+      print("{meters(neighbor.distance.centimeters())} {asset_text(neighbor.asset)}\n")
     }
   )
 }

@@ -337,7 +337,7 @@ test "an unknown kind is bad syntax, wherever it stands" with scenarios {
   })
 }
 
-fn point_text(point: Point) -> Text { "{syntax.meters(point.x)},{syntax.meters(point.y)}" }
+fn point_text(point: Point) -> Text { "{meters(point.x)},{meters(point.y)}" }
 
 test "every filter on a command line counts, in any order" (seed: u32) with scenarios {
   set_time_limit(120s)
@@ -367,7 +367,7 @@ test "every filter on a command line counts, in any order" (seed: u32) with scen
         == model.in_area(kept, area, []).map(id => lines[id]).join("")
       expect park("nearest {point_text(area.low)} -n {count} {filters}")
         == model.nearest(kept, area.low, count, [])
-          .map(((id, gap)) => "{syntax.meters(gap)} {lines[id]}")
+          .map(((id, gap)) => "{meters(gap)} {lines[id]}")
           .join("")
     }
   })

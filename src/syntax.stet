@@ -1,15 +1,14 @@
-// How ids, points, details, assets and edits are written. People work in meters, as in `12.5,-3`.
+// Reads ids, points, details, filters and edits from the words of a command line or a batch. People
+// work in meters, as in `12.5,-3`.
 //
 // In a word, bytes that aren't UTF-8 are escaped as they are in a command's arguments.
-import scan { Scanner }
-import streams { LineReader, LineTooLong }
 import system
-import ./assets { Asset, Edit, Id, Kind, Refusal }
+import ./assets { Asset, Edit, Id, Kind }
 import ./details { Details, Key, Value }
 import ./filter { Filter }
 import ./geometry { Coordinate, Point }
 
-type Meters = Decimal(2)
+pub type Meters = Decimal(2)
 
 pub type Mistake =
   | bad_id(Text)
@@ -130,148 +129,4 @@ pub fn parse_edit(words: [Str]) -> Edit {
     ["unset", id, _, ..] => :unset(parse_id(id), parse_keys(words[2..]))
     else => fail Mistake.bad_edit
   }
-}
-
-fn parse_line(line: Str) -> Edit {
-  if not line.has('=') { return parse_edit(line.words().list()) }
-  parse_edit(unquoted_words(line).map(word => word[..]))
-}
-
-const spaces = ascii_set_where(byte => byte.is_space())
-const key_ends = ascii_set_where(byte => byte.is_space() or byte == '=')
-const escaped_bytes = ascii_set("\"\\")
-
-// The line's words, as they would be given on the command line.
-fn unquoted_words(line: Str) -> List<Text> {
-  var words = List<Text>(), input = scan.new(line.trim())
-  while not input.is_at_end() {
-    start = input.eat_until_one_of(key_ends)
-    words.push(if input.eat("=") { "{start}={read_value(edit input, start)}" } else { start })
-    input.skip_while(spaces)
-  }
-
-  words
-}
-
-fn read_value(edit input: Scanner, key: Str) -> Text {
-  if input.eat("\"") { return read_quoted(edit input, key) }
-
-  bare = input.eat_until_one_of(spaces)
-  for char in bare.chars {
-    if char.is_space() or char is '"' | '\\' {
-      fail Mistake.bad_quoting(
-        key,
-        "needs quotes, since it has white space, a quote or a backslash",
-      )
-    }
-  }
-
-  bare
-}
-
-// Starts after the opening quote.
-fn read_quoted(edit input: Scanner, key: Str) -> Text {
-  var value: Text = input.eat_until_one_of(escaped_bytes)
-  while input.eat("\\") {
-    if input.eat("\"") {
-      value.push('"')
-    } else if input.eat("\\") {
-      value.push('\\')
-    } else {
-      fail Mistake.bad_quoting(key, "has an escape other than \\\" or \\\\")
-    }
-
-    value.add(input.eat_until_one_of(escaped_bytes))
-  }
-
-  if not input.eat("\"") { fail Mistake.bad_quoting(key, "has no closing quote") }
-  if input.peek_byte() is some(next) and not next.is_space() {
-    fail Mistake.bad_quoting(key, "has text joined to its closing quote")
-  }
-
-  value
-}
-
-// Edits that are written one to a line, and the number of the line that each came from.
-pub type Batch {
-  pub readonly edits: List<Edit> = [],
-  pub readonly line_numbers: List<Size> = [],
-
-  // Reading goes on after a refusal, in case the input is garbled. That's bad syntax, and then the
-  // first line that's badly written is the one to name.
-  first_refusal: BadLine? = none,
-  first_mistake: BadLine? = none,
-}
-
-pub type BadLine = mistake(line_number: Size, Mistake) | refusal(line_number: Size, Refusal)
-
-const byte_order_mark = "\u{feff}"
-
-// `source` gives the input a chunk at a time, and then none.
-pub fn read_batch<E>(source: fn() -> List<u8>? fails E) -> Batch {
-  var batch = Batch {}, lines = LineReader.new(system.no_limit)
-  while lines.next(() => source()) catch LineTooLong(_) { panic("a line may be any length") } {
-    text = system.decode_file_name(lines.line_with_ending())
-    line = if lines.number == 1 { text.trim_prefix(byte_order_mark) } else { text[..] }
-    batch.add_line(lines.number, line)
-  }
-
-  if batch.first_refusal is some(refused) { fail refused }
-  batch
-}
-
-// Takes a line with its ending. Skips one that's blank or starts with #.
-fn Batch.add_line(edit self, number: Size, line: Str) {
-  if ending_problem(line) is some(problem) {
-    fail @first_mistake else BadLine.mistake(number, :bad_ending(problem))
-  }
-
-  if line.is_blank() or line.trim_start().starts_with("#") { return }
-
-  parsed = parse_line(line) catch e {
-    match e {
-      Mistake(mistake) if @first_refusal is none => fail BadLine.mistake(number, mistake)
-      Mistake(mistake) => @first_mistake = @first_mistake else BadLine.mistake(number, mistake)
-      Refusal(refusal) => @first_refusal = @first_refusal else BadLine.refusal(number, refusal)
-    }
-
-    return
-  }
-
-  @edits.push(parsed)
-  @line_numbers.push(number)
-}
-
-// Either problem means that the line may not be what its writer saw.
-fn ending_problem(line: Str) -> Text? {
-  var problems = List<Text>()
-  if line.cut('\r') is (_, some(rest)) and not rest.is_blank() {
-    problems.push("it has text after a carriage return")
-  }
-
-  if not line.ends_with("\n") { problems.push("it has no newline, and may be cut short") }
-  if problems.is_empty() { none } else { problems.join(", and ") }
-}
-
-pub fn meters(centimeters: Int) -> Text { Meters.units(centimeters).text() }
-
-fn coordinate_text(coordinate: Coordinate) -> Text { meters(coordinate).without_trailing_zeros() }
-
-const bare_bytes = ascii_set_where(c => c.is_letter() or c.is_digit() or c is '-' | '_' | '.')
-
-fn value_text(value: Value) -> Text {
-  if value.bytes.skip(0, bare_bytes) == value.size { return value }
-  "\"" + value.replace("\\", "\\\\").replace("\"", "\\\"") + "\""
-}
-
-// This is the same as what follows `add` in an edit.
-pub fn asset_text(asset: Asset) -> Text {
-  var text = "{asset.id} {asset.kind.name}"
-  for point in asset.points {
-    text.add(" {coordinate_text(point.x)},{coordinate_text(point.y)}")
-  }
-
-  for key in asset.details.keys().sorted() { text.add(" {key}={value_text(asset.details[key])}") }
-
-  text
 }
