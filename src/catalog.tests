@@ -114,7 +114,7 @@ test "details whose rows don't fit together are reported" {
   expect find(edit store, 1) fails Damage { problem: "the details of asset 1 don't fit together" }
 }
 
-test "so is a saved key or value that no edit could have given" {
+test "a saved key or value that no edit could have given is reported" {
   var store = new_pager(), saved = encode_details(noted(2).details)
   add(edit store, trail(1, 2))
   saved[each(5, 10)] = each('\n', 0xff)

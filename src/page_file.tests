@@ -113,11 +113,11 @@ test "a damaged log is reported, and not replayed" {
 
 test "a log isn't replayed over an older copy of the pages" {
   create_first()
-  var backup = copy Fs.files["park/pages"]
+  var older = copy Fs.files["park/pages"]
   log_only(1)
   log_only(2)
-  if each(true, false) { backup.grow_by(page_size, 0) }
-  Fs.files["park/pages"] = backup
+  if each(true, false) { older.grow_by(page_size, 0) }
+  Fs.files["park/pages"] = older
   expect recover() fails Damage { problem: "the log doesn't belong to the pages" }
 }
 

@@ -1,4 +1,5 @@
 import system { FakeDisk }
+import ./faults { leave_next_commit_in_log }
 import ./pages { Damage, Row }
 
 with Fs, Disk, FileInfo, FileControl = FakeDisk.new()
@@ -42,7 +43,7 @@ test "freed pages are reused before the file grows" {
 test "a commit that's logged is saved, even if the pages can't be written" {
   var first = new_pager()
   _ = first.allocate(marked(1))
-  Disk.resize.answer_next(:failed(:full))
+  leave_next_commit_in_log()
   expect first.commit() is :only_logged(_)
 
   var reader = Pager.open("park", :reading)
@@ -147,7 +148,7 @@ test "a commit can shrink the file, and a later one can grow it again" {
 
 fn log_shrinking() {
   writer = shrinking_pager()
-  Disk.resize.answer_next(:failed(:full))
+  leave_next_commit_in_log()
   expect writer.commit() is :only_logged(_)
 }
 
@@ -161,7 +162,7 @@ test "a log that shrinks the file is read and replayed, however much was cut off
   expect_shrunk()
 }
 
-test "such a log doesn't cut off a page that isn't as its commit found it" {
+test "a log that shrinks the file doesn't cut off a page that isn't as its commit found it" {
   log_shrinking()
   number = each(4..=9)
   Fs.files["park/pages"].truncate(number * pages.page_size)

@@ -30,7 +30,7 @@ const bench_leaf = Page.spatial(Node {
   items: [:piece(Piece { id: 5, kind: :bench, segment: bench_segment })],
 })
 
-test "the layout of saved pages doesn't change" {
+test "the layout of a leaf of the R-tree doesn't change" {
   expect codec.hex(encode(1, bench_leaf)[4..33])
     == "53000100" + "0500000000000000" + "01" + "01000000feffffff".repeat(2)
 }
@@ -48,7 +48,7 @@ fn catalog_page(level: u8, value: RowValue) -> Page {
 }
 
 // A change to both the writer and the reader would still read back, but not an existing store.
-test "nor does the layout of the other kinds of page, or the checksum" {
+test "the layout of headers, free pages, branches, rows and checksums doesn't change" {
   expect codec.hex(encode(0, sample_header)[..32])
     == "083ed30f"
       + codec.hex("HPARKMAP2")
@@ -66,7 +66,7 @@ test "nor does the layout of the other kinds of page, or the checksum" {
     == "43010100" + "0500000000000000" + "02000000" + "06000000"
 }
 
-test "nor does the layout of a chunk" {
+test "the layout of a chunk doesn't change" {
   expect codec.hex(encode(2, catalog_page(0, :chunk(chunk_of([7, 8]))))[4..25])
     == "43000100" + "0500000000000000" + "02000000" + "44" + "0200" + "0708"
 }
@@ -125,7 +125,7 @@ test "nonsense with a good checksum is refused" {
   expect decode(7, image) fails Damage { problem: "page 7 isn't in this version's layout" }
 }
 
-test "so is a header or a branch that this version couldn't have written" {
+test "a header or a branch that this version couldn't have written is refused" {
   // The signature, the fanout, the count of commits, no children, and a rectangle's low corner.
   (page, at, byte) = each(
     (sample_header, 12, 0x33),

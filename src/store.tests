@@ -3,6 +3,7 @@ import io
 import random { Rng }
 import system { FakeDisk }
 import ./details { Details }
+import ./faults { leave_next_commit_in_log }
 import ./model
 import ./pages { Damage, PageNumber, catalog_root, page_size, spatial_root }
 import ./placement
@@ -267,23 +268,25 @@ test "stale pages never cause a crash, or a wrong search once check has passed" 
 
 // ## Files that don't belong together
 
-// A copy of the file of pages, and the assets that it holds.
-data Backup { file: List<u8>, plain: Map<Int, Asset> }
+// One saved state of the store: a copy of its file of pages, and the assets that it holds.
+data Snapshot { file: List<u8>, plain: Map<Int, Asset> }
 
-fn back_up(plain: Map<Int, Asset>) -> Backup { Backup { file: Fs.files["park/pages"], plain } }
-
-// Restores the backup, and commits up to `most` edits to it.
-fn edited(edit rng: Rng, spread: Spread, backup: Backup, most: Int) -> Backup {
-  Fs.files["park/pages"] = backup.file
-  var plain = copy backup.plain
-  edits = List.filled_by(1 + rng.below(most), _ => next_edit(edit rng, spread, edit plain))
-  expect change("park", edits) == :applied
-  back_up(plain)
+fn take_snapshot(plain: Map<Int, Asset>) -> Snapshot {
+  Snapshot { file: Fs.files["park/pages"], plain }
 }
 
-fn new_park(edit rng: Rng, spread: Spread) -> Backup {
+// Puts the store back in that state, and commits up to `most` edits to it.
+fn edited(edit rng: Rng, spread: Spread, state: Snapshot, most: Int) -> Snapshot {
+  Fs.files["park/pages"] = state.file
+  var plain = copy state.plain
+  edits = List.filled_by(1 + rng.below(most), _ => next_edit(edit rng, spread, edit plain))
+  expect change("park", edits) == :applied
+  take_snapshot(plain)
+}
+
+fn new_park(edit rng: Rng, spread: Spread) -> Snapshot {
   create("park", 4)
-  edited(edit rng, spread, back_up(Map()), 40)
+  edited(edit rng, spread, take_snapshot(Map()), 40)
 }
 
 fn recovers() -> Bool {
@@ -303,21 +306,21 @@ fn expect_log_suits_only_its_own_pages(seed: u32, spread: Spread) {
 
   var plain = copy before.plain
   edits = List.filled_by(1 + rng.below(5), _ => next_edit(edit rng, spread, edit plain))
-  Disk.resize.answer_next(:failed(:full))
+  leave_next_commit_in_log()
   expect change("park", edits) is :only_logged(_)
   log = copy Fs.files["park/log"]
   recover("park")
-  after = back_up(plain)
+  after = take_snapshot(plain)
 
   // The pages just before and after the log, and from the past, the future and two other copies.
-  var backups: List<Backup> = [before, after, start]
-  for origin in [after, before, start] { backups.push(edited(edit rng, spread, origin, 9)) }
-  for backup in backups {
+  var states: List<Snapshot> = [before, after, start]
+  for origin in [after, before, start] { states.push(edited(edit rng, spread, origin, 9)) }
+  for state in states {
     for is_header_damaged in [false, true] {
-      Fs.files["park/pages"] = backup.file
+      Fs.files["park/pages"] = state.file
       Fs.files["park/log"] = log
       if is_header_damaged { Fs.files["park/pages"][9] ^= 1 }
-      if backup == before or backup == after {
+      if state == before or state == after {
         expect recovers() and Fs.files["park/pages"] == after.file
       } else {
         expect not recovers()
@@ -341,7 +344,7 @@ test "a log is replayed wherever the power failed, even if that garbled the page
   spread: Spread = each(:ordinary, :surveyed)
   var plain = new_park(edit rng, spread).plain
   edits = List.filled_by(9, _ => next_edit(edit rng, spread, edit plain))
-  Disk.resize.answer_next(:failed(:full))
+  leave_next_commit_in_log()
   expect change("park", edits) is :only_logged(_)
 
   Fs.garbles_torn_writes = true
@@ -377,7 +380,7 @@ test "a file of any length but its header's is reported, and left as it is" (
 // ## Files that mix saved states
 
 // Each page of the first state, or now and then that page of one of the others.
-fn mix(edit rng: Rng, first: Backup, others: [Backup]) -> List<u8> {
+fn mix(edit rng: Rng, first: Snapshot, others: [Snapshot]) -> List<u8> {
   odds = [2, 8, 30][rng.below(3)]
   var mixed = copy first.file[..page_size]
   for start in page_size..first.file.size by page_size {
@@ -427,7 +430,7 @@ fn expect_mix_is_harmless(edit rng: Rng, spread: Spread, state: Map<Int, Asset>)
   expect not passes_check()
 }
 
-fn expect_mixes_are_harmless(edit rng: Rng, spread: Spread, states: [Backup]) {
+fn expect_mixes_are_harmless(edit rng: Rng, spread: Spread, states: [Snapshot]) {
   for first in states {
     mixed = mix(edit rng, first, states)
     Fs.files["park/pages"] = mixed
@@ -452,20 +455,20 @@ test "a mix of saved states is reported, or else acts as its header's state" (
   expect_mixes_are_harmless(edit rng, spread, states)
 }
 
-fn downgraded(backup: Backup) -> Backup {
-  Backup { ..backup, file: version_1.downgrade(backup.file) }
+fn downgraded(state: Snapshot) -> Snapshot {
+  Snapshot { ..state, file: version_1.downgrade(state.file) }
 }
 
 // Makes one edit, as it would be made to a store that's too large for an edit to upgrade.
-fn edited_without_upgrade(edit rng: Rng, spread: Spread, backup: Backup) -> Backup {
-  Fs.files["park/pages"] = backup.file
-  var plain = copy backup.plain, writer = Pager.open("park", :writing)
+fn edited_without_upgrade(edit rng: Rng, spread: Spread, state: Snapshot) -> Snapshot {
+  Fs.files["park/pages"] = state.file
+  var plain = copy state.plain, writer = Pager.open("park", :writing)
   make_edit(edit writer, next_edit(edit rng, spread, edit plain))
   expect writer.commit() == :applied
-  back_up(plain)
+  take_snapshot(plain)
 }
 
-test "so is a mix of a store's last state in version 1 and its later ones" (
+test "a mix of a store's last state in version 1 and its later ones is reported, or acts as one" (
   seed: u32,
   spread: Spread,
 ) {
@@ -511,13 +514,13 @@ test "an upgrade protects a store from all of its states in version 1" (seed: u3
   set_time_limit(120s)
   var rng = random.new(seed)
   first = new_park(edit rng, spread)
-  earlier = [first, edited(edit rng, spread, first, 4)].map(backup => downgraded(backup))
+  earlier = [first, edited(edit rng, spread, first, 4)].map(state => downgraded(state))
   Fs.files["park/pages"] = earlier[1].file
   upgraded = if each(false, true) {
     edited(edit rng, spread, earlier[1], 1)
   } else {
     recover("park")
-    back_up(earlier[1].plain)
+    take_snapshot(earlier[1].plain)
   }
 
   expect_same_answers(edit rng, spread, upgraded.plain)
@@ -546,7 +549,7 @@ test "a recovery fails if its upgrade can't be applied, and the next one finishe
   var rng = random.new(1)
   park = downgraded(new_park(edit rng, :ordinary))
   Fs.files["park/pages"] = park.file
-  Disk.resize.answer_next(:failed(:full))
+  leave_next_commit_in_log()
   expect recover("park") fails io.Error { reason: :full, .. }
   expect_same_answers(edit rng, :ordinary, park.plain)
   expect recovers() and Fs.files.keys() == ["park/pages"]
@@ -558,7 +561,7 @@ test "deleting the log after a crash leaves a whole state, or one that's reporte
   before = new_park(edit rng, :ordinary)
   var plain = copy before.plain
   edits = List.filled_by(3, _ => next_edit(edit rng, :ordinary, edit plain))
-  Disk.resize.answer_next(:failed(:full))
+  leave_next_commit_in_log()
   expect change("park", edits) is :only_logged(_)
 
   Disk.power_loss_after = rng.below(30)
@@ -566,7 +569,7 @@ test "deleting the log after a crash leaves a whole state, or one that's reporte
   Disk.restart(rng.below(9))
   crashed = copy Fs.files["park/pages"]
   recover("park")
-  after = back_up(plain)
+  after = take_snapshot(plain)
 
   Fs.files["park/pages"] = crashed
   state = if crashed[..page_size] == before.file[..page_size] { before } else { after }
@@ -639,13 +642,13 @@ test "compact removes what a killed command left, and nobody else's files" {
 }
 
 // Returns a park that has free pages.
-fn thinned_park(edit rng: Rng, spread: Spread) -> Backup {
+fn thinned_park(edit rng: Rng, spread: Spread) -> Snapshot {
   var plain = new_park(edit rng, spread).plain
   passing = List.filled_by(9, n => Edit.add(grid_tree(100 + n)))
     + List.filled_by(9, n => Edit.remove(100 + n))
   thin_out(edit rng, edit plain)
   expect change("park", passing) == :applied and check("park").free_pages > 0
-  back_up(plain)
+  take_snapshot(plain)
 }
 
 test "a mix of the states around a compaction is reported, or acts as its header's state" (
@@ -658,7 +661,7 @@ test "a mix of the states around a compaction is reported, or acts as its header
   if each(false, true) { states[0] = downgraded(states[0]) }
   Fs.files["park/pages"] = states[0].file
   expect_compacts()
-  states.push(back_up(states[0].plain))
+  states.push(take_snapshot(states[0].plain))
   states.push(edited(edit rng, spread, states[1], 30))
   expect_mixes_are_harmless(edit rng, spread, states)
 }
@@ -679,7 +682,7 @@ test "a compaction that can't be applied fails, and is finished wherever the pow
 ) {
   var rng = random.new(seed)
   plain = thinned_park(edit rng, spread).plain
-  Disk.resize.answer_next(:failed(:full))
+  leave_next_commit_in_log()
   expect compact("park") fails io.Error { reason: :full, .. }
 
   Fs.garbles_torn_writes = true
@@ -697,11 +700,11 @@ test "a compaction that can't be applied fails, and is finished wherever the pow
 test "a compaction's log isn't replayed over an earlier or a later state" (seed: u32) {
   var rng = random.new(seed)
   before = thinned_park(edit rng, :ordinary)
-  Disk.resize.answer_next(:failed(:full))
+  leave_next_commit_in_log()
   expect compact("park") fails io.Error { .. }
   log = copy Fs.files["park/log"]
   recover("park")
-  after = back_up(before.plain)
+  after = take_snapshot(before.plain)
   for other in [before, after].map(origin => edited(edit rng, :ordinary, origin, 9)) {
     for is_header_damaged in [false, true] {
       Fs.files["park/pages"] = other.file
@@ -846,7 +849,7 @@ test "a nearest search reads only a few pages" {
   expect most_pages_read(tree => expect nearest("park", tree.points[0], 5).size == 5) <= 30
 }
 
-test "so does one with a filter that many assets pass, and another goes as far as it has to" {
+test "a nearest search reads few pages if many pass its filter, and else as many as it needs" {
   plant_grid(1)
   oaks = List.filled_by(grid_side * grid_side / 2, n => Edit.set(2 * n, one_detail()))
   expect change("park", oaks + [:set(1599, Map.of_pairs([("rare", "yes")]))]) == :applied
@@ -870,7 +873,7 @@ test "an edit reads only a few pages" {
   expect most <= 25
 }
 
-test "so does an edit of a large store in version 1, which is left for a recovery to upgrade" {
+test "an edit of a large store in version 1 reads few pages, and leaves the upgrade to a recovery" {
   plant_grid(1)
   Fs.files["park/pages"] = version_1.downgrade(Fs.files["park/pages"])
   most = most_pages_read(tree => expect change("park", [:move(tree.id, tree.points)]) == :applied)
