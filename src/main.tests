@@ -6,7 +6,7 @@ import server/scenarios {
 }
 import ./geometry { Point }
 import ./model
-import ./samples
+import ./samples { Filters }
 import ./version_1
 
 fn with_machine(scene: fn()) { scenarios.run(main, autostart: false, scene) }
@@ -347,20 +347,15 @@ test "every filter on a command line counts, in any order" (seed: u32) with scen
   with_machine(() => {
     additions = lines.map(line => "add {line}").join("")
     expect park("init --fanout 4") + park("apply", input: additions) == ""
-    for count in [1, 5, 99] {
-      kinds = samples.wanted_kinds(edit rng)
-      wanted = List.filled_by(rng.below(3), _ => {
-        ("{samples.keys[rng.below(2)]}", "{["oak", "Oak"][rng.below(2)]}")
-      })
-
-      without = List.filled_by(rng.below(3), _ => "{samples.keys[rng.below(5)]}")
+    for count in [1, 1, 2, 3, 5, 99] {
+      Filters { kinds, where, without } = samples.filters(edit rng)
       var options = kinds.map(kind => "--kind {kind.name}")
-        + wanted.map(((key, value)) => "--where {key}={value}")
+        + where.map(((key, value)) => "--where '{key}={value}'")
         + without.map(key => "--without {key}")
       rng.shuffle(edit options)
       filters = options.join(" ")
 
-      kept = model.passing(model.of_kinds(all, kinds), wanted, without)
+      kept = model.passing(model.of_kinds(all, kinds), where, without)
       area = samples.area(edit rng, :surveyed)
       expect park("list {filters}") == kept.map(asset => lines[asset.id]).join("")
       expect park("area {point_text(area.low)} {point_text(area.high)} {filters}")

@@ -98,11 +98,11 @@ pub fn nearest(all: [Asset], point: Point, count: Size, kinds: [Kind]) -> List<(
   measured.first_items(count).map(((id, gap)) => (id, gap.root()))
 }
 
-// `wanted` has the key and value of each `--where`, and `without` the key of each `--without`.
-pub fn passing(all: [Asset], wanted: [(Text, Text)], without: [Text]) -> List<Asset> {
+// `where` has the key and value of each `--where`, and `without` the key of each `--without`.
+pub fn passing(all: [Asset], where: [(Text, Text)], without: [Text]) -> List<Asset> {
   all.filter(asset => {
     held = asset.details.map((key, value) => ("{key}", "{value}"))
-    wanted.all(((key, _)) => wanted.any(other => other.0 == key and held.has(other)))
+    where.all(((key, _)) => where.any(other => other.0 == key and held.has(other)))
       and held.all(((key, _)) => not without.has(key))
   })
 }

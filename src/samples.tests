@@ -12,7 +12,7 @@ pub table Spread | reach: Int | has_details: Bool = false {
   whole_map      | max_coordinate
 }
 
-pub const keys: List<Key> = ["species", "a", "a_", "a1", "note"]
+const keys: List<Key> = ["species", "a", "a_", "a1", "note"]
 const short_values: List<Value> = ["oak", "Oak", "\"é\" \\ "]
 
 // Assets often share a value. Now and then it's a long one, so that some take several chunks.
@@ -58,4 +58,16 @@ pub fn asset(edit rng: Rng, spread: Spread, id: Id) -> Asset {
 // In any order, and often with one repeated. A search with none is for every kind.
 pub fn wanted_kinds(edit rng: Rng) -> List<Kind> {
   List.filled_by([0, 0, 1, 2, 3, 4][rng.below(6)], _ => Kind.all[rng.below(3)])
+}
+
+// The values of each `--kind`, `--where` and `--without`.
+pub data Filters { kinds: List<Kind>, where: List<(Text, Text)>, without: List<Text> }
+
+// `where` draws from just two keys, so that it often has several values for one.
+pub fn filters(edit rng: Rng) -> Filters {
+  Filters {
+    kinds: wanted_kinds(edit rng),
+    where: List.filled_by(rng.below(4), _ => ("{keys[rng.below(2)]}", "{value(edit rng)}")),
+    without: List.filled_by(rng.below(3), _ => "{keys[rng.below(keys.size)]}"),
+  }
 }

@@ -7,7 +7,7 @@ import ./faults { leave_next_commit_in_log }
 import ./model
 import ./pages { Damage, PageNumber, catalog_root, page_size, spatial_root }
 import ./placement
-import ./samples { Spread }
+import ./samples { Filters, Spread }
 import ./syntax
 import ./version_1
 
@@ -98,14 +98,10 @@ test "filtered searches agree with checking every asset" (seed: u32) {
   edits = List.filled_by(rng.below(150), _ => next_edit(edit rng, :surveyed, edit plain))
   expect change("park", edits) == :applied
   for count in [1, 1, 2, 3, 5, 99] {
-    wanted = List.filled_by(rng.below(4), _ => {
-      ("{samples.keys[rng.below(2)]}", "{samples.value(edit rng)}")
-    })
-
-    without = List.filled_by(rng.below(3), _ => "{samples.keys[rng.below(5)]}")
-    kept = model.passing(plain.values().sorted_by(asset => asset.id), wanted, without)
-    (area, kinds) = (samples.area(edit rng, :surveyed), samples.wanted_kinds(edit rng))
-    filter = syntax.parse_filter(kinds, wanted.map(((key, value)) => "{key}={value}"), without)
+    Filters { kinds, where, without } = samples.filters(edit rng)
+    filter = syntax.parse_filter(kinds, where.map(((key, value)) => "{key}={value}"), without)
+    kept = model.passing(plain.values().sorted_by(asset => asset.id), where, without)
+    area = samples.area(edit rng, :surveyed)
     expect all("park", filter) == model.of_kinds(kept, kinds)
     expect in_area("park", area, filter) == model.in_area(kept, area, kinds).map(id => plain[id])
     expect nearest("park", area.low, count, filter)
