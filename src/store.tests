@@ -2,12 +2,19 @@ import clock { FakeRandom }
 import io
 import random { Rng }
 import system { FakeDisk }
-import ./details { Details }
 import ./faults { leave_next_commit_in_log }
 import ./model
 import ./pages { Damage, PageNumber, catalog_root, page_size, spatial_root }
 import ./placement
 import ./samples { Filters, Spread }
+import ./store_tests/parks {
+  expect_same_answers, grid_side, grid_tree, most_pages_read, next_edit, one_detail, passes_check,
+  plant_grid, plant_row, recovers,
+}
+import ./store_tests/snapshots {
+  Snapshot, downgraded, edited, expect_mix_is_harmless, expect_mixes_are_harmless, new_park,
+  take_snapshot, with_stale_pages,
+}
 import ./syntax
 import ./version_1
 
@@ -15,51 +22,6 @@ with Fs, Disk, FileInfo, FileControl = FakeDisk.new()
 
 // Generated numbers favor small values, so two commits would often draw the same stamp.
 with Random = FakeRandom.new()
-
-// Picks an edit that's allowed, and makes it in the plain map.
-fn next_edit(edit rng: Rng, spread: Spread, edit plain: Map<Int, Asset>) -> Edit {
-  id = rng.below(60)
-  if not plain.has(id) {
-    plain[id] = samples.asset(edit rng, spread, id)
-    :add(plain[id])
-  } else if spread.has_details and rng.below(3) > 0 {
-    next_detail_edit(edit rng, edit plain[id])
-  } else if rng.below(2) == 0 {
-    points = samples.asset_of_kind(edit rng, spread, id, plain[id].kind).points
-    plain[id] = Asset { ..plain[id], points }
-    :move(id, plain[id].points)
-  } else {
-    _ = plain.swap_remove(id)
-    :remove(id)
-  }
-}
-
-fn next_detail_edit(edit rng: Rng, edit asset: Asset) -> Edit {
-  dropped = asset.details.keys().filter(_ => rng.below(4) == 0)
-  if not dropped.is_empty() {
-    asset.details.retain((key, _) => not dropped.has(key))
-    return :unset(asset.id, dropped)
-  }
-
-  var given = samples.some_details(edit rng)
-  given["note"] = samples.value(edit rng)
-  for key, value in given { asset.details[key] = value }
-  :set(asset.id, given)
-}
-
-fn expect_same_answers(edit rng: Rng, spread: Spread, plain: Map<Int, Asset>) {
-  kept = plain.values().sorted_by(asset => asset.id)
-  expect all("park") == kept and check("park").assets == kept.size
-  for _ in 0..3 {
-    (area, kinds) = (samples.area(edit rng, spread), samples.wanted_kinds(edit rng))
-    expect in_area("park", area, Filter { kinds })
-      == model.in_area(kept, area, kinds).map(id => plain[id])
-  }
-
-  point = samples.point(edit rng, spread)
-  expect nearest("park", point, 5).map(near => (near.asset, near.distance.centimeters()))
-    == model.nearest(kept, point, 5, []).map(((id, gap)) => (plain[id], gap))
-}
 
 test "a store agrees with a plain map, as it fills and empties" (seed: u32, spread: Spread) {
   set_time_limit(120s)
@@ -148,8 +110,6 @@ test "the space that details give up is used again" {
   expect sizes[3] <= sizes[0] + 3
 }
 
-// ## Pages that are wrong, but have good checksums
-
 // Points all the links of one root at another page.
 fn relink(root: PageNumber, target: PageNumber) {
   var writer = Pager.open("park", :writing)
@@ -173,13 +133,6 @@ fn expect_walks_report(problem: Text) {
   expect change("park", [:add(grid_tree(99))]) fails Damage { problem }
   expect change("park", [:remove(0)]) fails Damage { problem }
   expect check("park") fails Damage { problem }
-}
-
-// Each tree is then three levels high. Page 3 is a leaf of the catalog, and page 5 of the R-tree.
-fn plant_row() {
-  create("park", 4)
-  expect change("park", List.filled_by(16, id => Edit.add(grid_tree(id)))) == :applied
-  expect check("park").height == 3
 }
 
 test "a link that leads in a circle, or skips a level, is reported and not followed" {
@@ -216,30 +169,6 @@ test "an asset that's in only one tree is reported" {
   }
 }
 
-// Returns a store's file after some of its pages were put back as they'd been a few edits before.
-fn with_stale_pages(edit rng: Rng, spread: Spread) -> List<u8> {
-  var plain = Map<Int, Asset>()
-  create("park", 4)
-  versions = [40, 1 + rng.below(20)].map(count => {
-    edits = List.filled_by(count, _ => next_edit(edit rng, spread, edit plain))
-    expect change("park", edits) == :applied
-    copy Fs.files["park/pages"]
-  })
-
-  var mixed = List<u8>()
-  for start in 0..versions[1].size by page_size {
-    is_stale = start < versions[0].size and rng.below(12) == 0
-    mixed.extend(versions[if is_stale { 0 } else { 1 }][start..start + page_size])
-  }
-
-  mixed
-}
-
-fn passes_check() -> Bool {
-  _ = check("park") catch Damage(_) { return false }
-  true
-}
-
 test "stale pages never cause a crash, or a wrong search once check has passed" (
   seed: u32,
   spread: Spread,
@@ -260,39 +189,6 @@ test "stale pages never cause a crash, or a wrong search once check has passed" 
     asked: Edit = if is_there { :remove(id) } else { :add(samples.asset(edit rng, spread, id)) }
     _ = change("park", [asked]) catch Damage(_) { continue }
   }
-}
-
-// ## Files that don't belong together
-
-// One saved state of the store: a copy of its file of pages, and the assets that it holds.
-data Snapshot { file: List<u8>, plain: Map<Int, Asset> }
-
-fn take_snapshot(plain: Map<Int, Asset>) -> Snapshot {
-  Snapshot { file: Fs.files["park/pages"], plain }
-}
-
-// Puts the store back in that state, and commits up to `most` edits to it.
-fn edited(edit rng: Rng, spread: Spread, state: Snapshot, most: Int) -> Snapshot {
-  Fs.files["park/pages"] = state.file
-  var plain = copy state.plain
-  edits = List.filled_by(1 + rng.below(most), _ => next_edit(edit rng, spread, edit plain))
-  expect change("park", edits) == :applied
-  take_snapshot(plain)
-}
-
-fn new_park(edit rng: Rng, spread: Spread) -> Snapshot {
-  create("park", 4)
-  edited(edit rng, spread, take_snapshot(Map()), 40)
-}
-
-fn recovers() -> Bool {
-  before = copy Fs.files
-  recover("park") catch Damage(_) {
-    expect Fs.files == before
-    return false
-  }
-
-  true
 }
 
 fn expect_log_suits_only_its_own_pages(seed: u32, spread: Spread) {
@@ -373,71 +269,6 @@ test "a file of any length but its header's is reported, and left as it is" (
   }
 }
 
-// ## Files that mix saved states
-
-// Each page of the first state, or now and then that page of one of the others.
-fn mix(edit rng: Rng, first: Snapshot, others: [Snapshot]) -> List<u8> {
-  odds = [2, 8, 30][rng.below(3)]
-  var mixed = copy first.file[..page_size]
-  for start in page_size..first.file.size by page_size {
-    other = others[rng.below(others.size)]
-    source = if start < other.file.size and rng.below(odds) == 0 { other } else { first }
-    mixed.extend(source.file[start..start + page_size])
-  }
-
-  mixed
-}
-
-fn expect_same_answers_or_damage(edit rng: Rng, spread: Spread, plain: Map<Int, Asset>) {
-  kept = plain.values().sorted_by(asset => asset.id)
-  expect (all("park") catch Damage(_) { kept }) == kept
-  for _ in 0..4 {
-    (id, area) = (rng.below(60), samples.area(edit rng, spread))
-    expect (find("park", id) catch Damage(_) { plain.get(id) }) == plain.get(id)
-
-    inside = model.in_area(kept, area, []).map(found => plain[found])
-    expect (in_area("park", area) catch Damage(_) { inside }) == inside
-
-    found = nearest("park", area.low, 2) catch Damage(_) { continue }
-    expect found.map(near => (near.asset, near.distance.centimeters()))
-      == model.nearest(kept, area.low, 2, []).map(((near, gap)) => (plain[near], gap))
-  }
-}
-
-// Every command has to report damage, or act on `state`. That goes on through edits and recoveries,
-// and `check` never passes.
-fn expect_mix_is_harmless(edit rng: Rng, spread: Spread, state: Map<Int, Asset>) {
-  var plain = copy state
-  for _ in 0..4 {
-    expect_same_answers_or_damage(edit rng, spread, plain)
-    expect not passes_check()
-    _ = recovers()
-
-    before = copy Fs.files
-    var after = copy plain
-    _ = change("park", [next_edit(edit rng, spread, edit after)]) catch Damage(_) {
-      expect Fs.files == before
-      continue
-    }
-
-    plain = after
-  }
-
-  expect not passes_check()
-}
-
-fn expect_mixes_are_harmless(edit rng: Rng, spread: Spread, states: [Snapshot]) {
-  for first in states {
-    mixed = mix(edit rng, first, states)
-    Fs.files["park/pages"] = mixed
-    if mixed == first.file {
-      expect_same_answers(edit rng, spread, first.plain)
-    } else {
-      expect_mix_is_harmless(edit rng, spread, first.plain)
-    }
-  }
-}
-
 test "a mix of saved states is reported, or else acts as its header's state" (
   seed: u32,
   spread: Spread,
@@ -449,10 +280,6 @@ test "a mix of saved states is reported, or else acts as its header's state" (
   var states = List.filled(1, new_park(edit rng, spread))
   for origin in [0, 1, 0] { states.push(edited(edit rng, spread, states[origin], 4)) }
   expect_mixes_are_harmless(edit rng, spread, states)
-}
-
-fn downgraded(state: Snapshot) -> Snapshot {
-  Snapshot { ..state, file: version_1.downgrade(state.file) }
 }
 
 // Makes one edit, as it would be made to a store that's too large for an edit to upgrade.
@@ -478,8 +305,6 @@ test "a mix of a store's last state in version 1 and its later ones is reported,
   states.push(edited(edit rng, spread, states[2], 4))
   expect_mixes_are_harmless(edit rng, spread, states)
 }
-
-fn one_detail() -> Details { Map.of_pairs([("species", "oak")]) }
 
 test "setting a detail doesn't hide a root of the R-tree from another state in version 1" {
   plant_grid(1)
@@ -575,8 +400,6 @@ test "deleting the log after a crash leaves a whole state, or one that's reporte
     expect_mix_is_harmless(edit rng, :ordinary, state.plain)
   }
 }
-
-// ## Compacting
 
 // Compacts the store, and checks all that's promised but the answers.
 fn expect_compacts() {
@@ -793,41 +616,6 @@ test "every draft that parkmap can leave is removed by compact, and no other fil
   compact("park")
   expect drafts.filter(name => Fs.files.has("park/{name}")) == []
   expect others.filter(name => Fs.files.get("park/{name}") != [1]) == []
-}
-
-// ## The trees as indexes
-// A search that read every page would still give the right answers, so these count what is read.
-
-const grid_side = 40
-
-fn grid_tree(id: Id) -> Asset {
-  Asset { id, kind: :tree, points: [Point { x: id % grid_side * 100, y: id / grid_side * 100 }] }
-}
-
-// Plants a square of trees a meter apart, in a random order. That takes nearly 700 pages, and
-// each tree is about five levels high.
-fn plant_grid(seed: Int) {
-  var rng = random.new(seed)
-  var additions = List.filled_by(grid_side * grid_side, id => Edit.add(grid_tree(id)))
-  rng.shuffle(edit additions)
-  create("park", 8)
-  expect change("park", additions) == :applied
-  expect check("park").pages > 600
-}
-
-// Does the work at 25 trees all over the grid, and returns the most pages that it read at one.
-fn most_pages_read<E>(work: fn(Asset) fails E) -> Int {
-  var most = 0
-  for column in 1..grid_side by 9 {
-    for row in 1..grid_side by 9 {
-      before = Disk.read_at.calls.size
-      work(grid_tree(row * grid_side + column))
-      most = max(most, Disk.read_at.calls.size - before)
-    }
-  }
-
-  expect most > 0
-  most
 }
 
 test "a small area search reads only a few pages" {
