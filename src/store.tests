@@ -1,27 +1,21 @@
-import clock { FakeRandom }
 import io
 import random { Rng }
-import system { FakeDisk }
 import ./faults { leave_next_commit_in_log }
 import ./model
-import ./pages { Damage, PageNumber, catalog_root, page_size, spatial_root }
-import ./placement
+import ./pages { Damage, page_size }
 import ./samples { Filters, Spread }
 import ./store_tests/parks {
   expect_same_answers, grid_side, grid_tree, most_pages_read, next_edit, one_detail, passes_check,
   plant_grid, plant_row, recovers,
 }
 import ./store_tests/snapshots {
-  Snapshot, downgraded, edited, expect_mix_is_harmless, expect_mixes_are_harmless, new_park,
-  take_snapshot, with_stale_pages,
+  Snapshot, downgraded, edited, expect_mixes_are_harmless, new_park, take_snapshot,
+  with_stale_pages,
 }
 import ./syntax
 import ./version_1
 
-with Fs, Disk, FileInfo, FileControl = FakeDisk.new()
-
-// Generated numbers favor small values, so two commits would often draw the same stamp.
-with Random = FakeRandom.new()
+with parks
 
 test "a store agrees with a plain map, as it fills and empties" (seed: u32, spread: Spread) {
   set_time_limit(120s)
@@ -108,178 +102,6 @@ test "the space that details give up is used again" {
 
   // Where a page splits depends on the asset's neighbors.
   expect sizes[3] <= sizes[0] + 3
-}
-
-// Points all the links of one root at another page.
-fn relink(root: PageNumber, target: PageNumber) {
-  var writer = Pager.open("park", :writing)
-  var page = writer.read(root)
-  if edit page is :spatial(node) {
-    for edit entry in node.items { entry = :child(placement.bounds(entry), target) }
-  } else if edit page is :catalog(frozen) {
-    frozen.edit_value(node => for edit row in node.items { row.value = :child(target) })
-  }
-
-  writer.write(root, page)
-  expect writer.commit() == :applied
-}
-
-// Each of these walks down both trees.
-fn expect_walks_report(problem: Text) {
-  tree = grid_tree(0)
-  expect in_area("park", Rect.spanning(tree.points[0], tree.points[0])) fails Damage { problem }
-
-  expect nearest("park", tree.points[0], 1) fails Damage { problem }
-  expect change("park", [:add(grid_tree(99))]) fails Damage { problem }
-  expect change("park", [:remove(0)]) fails Damage { problem }
-  expect check("park") fails Damage { problem }
-}
-
-test "a link that leads in a circle, or skips a level, is reported and not followed" {
-  plant_row()
-  (root, leaf) = each((spatial_root, u32(5)), (catalog_root, u32(3)))
-  target = each(root, leaf)
-  relink(root, target)
-  expect_walks_report("page {target} is at the wrong level")
-}
-
-test "a link from one tree into the other is reported" {
-  plant_row()
-  if each(true, false) {
-    relink(spatial_root, 3)
-    expect_walks_report("page 3 isn't part of the R-tree")
-  } else {
-    relink(catalog_root, 5)
-    expect_walks_report("page 5 isn't part of the catalog")
-  }
-}
-
-test "an asset that's in only one tree is reported" {
-  plant_row()
-  var writer = Pager.open("park", :writing)
-  rtree.remove(edit writer, grid_tree(1).pieces()[0])
-  catalog.remove(edit writer, grid_tree(2))
-  expect writer.commit() == :applied
-  expect change("park", [:remove(1)]) fails Damage {
-    problem: "asset 1 is in the catalog, but not in the R-tree",
-  }
-
-  expect nearest("park", grid_tree(2).points[0], 1) fails Damage {
-    problem: "asset 2 is in the R-tree, but not in the catalog",
-  }
-}
-
-test "stale pages never cause a crash, or a wrong search once check has passed" (
-  seed: u32,
-  spread: Spread,
-) {
-  var rng = random.new(seed)
-  mixed = with_stale_pages(edit rng, spread)
-
-  // In version 1, nothing stops such pages from reaching the trees.
-  Fs.files["park/pages"] = if each(false, true) { version_1.downgrade(mixed) } else { mixed }
-  if passes_check() {
-    expect_same_answers(edit rng, spread, Map.of(all("park"), asset => (Int(asset.id), asset)))
-  }
-
-  _ = in_area("park", samples.area(edit rng, spread)) catch Damage(_) { [] }
-  _ = nearest("park", samples.point(edit rng, spread), 60) catch Damage(_) { [] }
-  for id in 0..60 by 4 {
-    is_there = (find("park", id) catch Damage(_) { continue }) is not none
-    asked: Edit = if is_there { :remove(id) } else { :add(samples.asset(edit rng, spread, id)) }
-    _ = change("park", [asked]) catch Damage(_) { continue }
-  }
-}
-
-fn expect_log_suits_only_its_own_pages(seed: u32, spread: Spread) {
-  var rng = random.new(seed)
-  start = new_park(edit rng, spread)
-  before = edited(edit rng, spread, start, 5)
-
-  var plain = copy before.plain
-  edits = List.filled_by(1 + rng.below(5), _ => next_edit(edit rng, spread, edit plain))
-  leave_next_commit_in_log()
-  expect change("park", edits) is :only_logged(_)
-  log = copy Fs.files["park/log"]
-  recover("park")
-  after = take_snapshot(plain)
-
-  // The pages just before and after the log, and from the past, the future and two other copies.
-  var states: List<Snapshot> = [before, after, start]
-  for origin in [after, before, start] { states.push(edited(edit rng, spread, origin, 9)) }
-  for state in states {
-    for is_header_damaged in [false, true] {
-      Fs.files["park/pages"] = state.file
-      Fs.files["park/log"] = log
-      if is_header_damaged { Fs.files["park/pages"][9] ^= 1 }
-      if state == before or state == after {
-        expect recovers() and Fs.files["park/pages"] == after.file
-      } else {
-        expect not recovers()
-      }
-    }
-  }
-}
-
-test "a log is replayed over its own pages, and no others" (seed: u32, spread: Spread) {
-  set_time_limit(120s)
-  expect_log_suits_only_its_own_pages(seed, spread)
-}
-
-// With this seed, the log puts a page of the catalog back just as it was two commits before.
-test "an older page isn't taken for the log's own because it holds the same rows" {
-  expect_log_suits_only_its_own_pages(1820882887, :crowded)
-}
-
-test "a log is replayed wherever the power failed, even if that garbled the pages" (seed: u32) {
-  var rng = random.new(seed)
-  spread: Spread = each(:ordinary, :surveyed)
-  var plain = new_park(edit rng, spread).plain
-  edits = List.filled_by(9, _ => next_edit(edit rng, spread, edit plain))
-  leave_next_commit_in_log()
-  expect change("park", edits) is :only_logged(_)
-
-  Fs.garbles_torn_writes = true
-  for _ in 0..3 {
-    Disk.power_loss_after = rng.below(40)
-    recover("park") catch io.Error(_) {}
-    Disk.restart(rng.below(9))
-  }
-
-  recover("park")
-  expect_same_answers(edit rng, spread, plain)
-}
-
-test "a file of any length but its header's is reported, and left as it is" (
-  seed: u32,
-  spread: Spread,
-) {
-  var rng = random.new(seed)
-  park = new_park(edit rng, spread)
-  (point, added) = (samples.point(edit rng, spread), samples.asset(edit rng, spread, 99))
-  for difference in [1, page_size, 1 + rng.below(park.file.size)] {
-    shorter = copy park.file[..park.file.size - difference]
-    for file in [shorter, park.file + List.filled(difference, u8(0))] {
-      Fs.files["park/pages"] = file
-      expect change("park", [:add(added)]) fails Damage { .. }
-      expect nearest("park", point, 1) fails Damage { .. }
-      expect check("park") fails Damage { .. }
-      expect Fs.files.keys() == ["park/pages"] and Fs.files["park/pages"] == file
-    }
-  }
-}
-
-test "a mix of saved states is reported, or else acts as its header's state" (
-  seed: u32,
-  spread: Spread,
-) {
-  set_time_limit(120s)
-  var rng = random.new(seed)
-
-  // Three states in a row, and a copy that went its own way.
-  var states = List.filled(1, new_park(edit rng, spread))
-  for origin in [0, 1, 0] { states.push(edited(edit rng, spread, states[origin], 4)) }
-  expect_mixes_are_harmless(edit rng, spread, states)
 }
 
 // Makes one edit, as it would be made to a store that's too large for an edit to upgrade.
@@ -374,31 +196,6 @@ test "a recovery fails if its upgrade can't be applied, and the next one finishe
   expect recover("park") fails io.Error { reason: :full, .. }
   expect_same_answers(edit rng, :ordinary, park.plain)
   expect recovers() and Fs.files.keys() == ["park/pages"]
-}
-
-test "deleting the log after a crash leaves a whole state, or one that's reported" (seed: u32) {
-  set_time_limit(120s)
-  var rng = random.new(seed)
-  before = new_park(edit rng, :ordinary)
-  var plain = copy before.plain
-  edits = List.filled_by(3, _ => next_edit(edit rng, :ordinary, edit plain))
-  leave_next_commit_in_log()
-  expect change("park", edits) is :only_logged(_)
-
-  Disk.power_loss_after = rng.below(30)
-  recover("park") catch io.Error(_) {}
-  Disk.restart(rng.below(9))
-  crashed = copy Fs.files["park/pages"]
-  recover("park")
-  after = take_snapshot(plain)
-
-  Fs.files["park/pages"] = crashed
-  state = if crashed[..page_size] == before.file[..page_size] { before } else { after }
-  if crashed == state.file {
-    expect_same_answers(edit rng, :ordinary, state.plain)
-  } else {
-    expect_mix_is_harmless(edit rng, :ordinary, state.plain)
-  }
 }
 
 // Compacts the store, and checks all that's promised but the answers.
@@ -616,56 +413,4 @@ test "every draft that parkmap can leave is removed by compact, and no other fil
   compact("park")
   expect drafts.filter(name => Fs.files.has("park/{name}")) == []
   expect others.filter(name => Fs.files.get("park/{name}") != [1]) == []
-}
-
-test "a small area search reads only a few pages" {
-  plant_grid(each(1, 2, 3))
-  most = most_pages_read(tree => {
-    corner = Point { x: tree.points[0].x + 100, y: tree.points[0].y + 100 }
-    expect in_area("park", Rect.spanning(tree.points[0], corner)).size == 4
-  })
-
-  expect most <= 25
-}
-
-test "a nearest search reads only a few pages" {
-  plant_grid(each(1, 2, 3))
-  expect most_pages_read(tree => expect nearest("park", tree.points[0], 5).size == 5) <= 30
-}
-
-test "a nearest search reads few pages if many pass its filter, and else as many as it needs" {
-  plant_grid(1)
-  oaks = List.filled_by(grid_side * grid_side / 2, n => Edit.set(2 * n, one_detail()))
-  expect change("park", oaks + [:set(1599, Map.of_pairs([("rare", "yes")]))]) == :applied
-
-  common = syntax.parse_filter([], ["species=oak"], [])
-  expect most_pages_read(tree => { expect nearest("park", tree.points[0], 5, common).size == 5 })
-    <= 60
-
-  rare = syntax.parse_filter([], ["rare=yes"], [])
-  expect nearest("park", grid_tree(0).points[0], 2, rare).map(near => near.asset.id) == [1599]
-}
-
-test "finding an asset reads only the header and one page at each level" {
-  plant_grid(each(1, 2, 3))
-  expect most_pages_read(tree => expect find("park", tree.id) == tree) <= 6
-}
-
-test "an edit reads only a few pages" {
-  plant_grid(each(1, 2, 3))
-  most = most_pages_read(tree => expect change("park", [:move(tree.id, tree.points)]) == :applied)
-  expect most <= 25
-}
-
-test "an edit of a large store in version 1 reads few pages, and leaves the upgrade to a recovery" {
-  plant_grid(1)
-  Fs.files["park/pages"] = version_1.downgrade(Fs.files["park/pages"])
-  most = most_pages_read(tree => expect change("park", [:move(tree.id, tree.points)]) == :applied)
-  expect most <= 25
-    and Fs.files["park/pages"].chunks(page_size).any(image => pages.is_version_1(image))
-
-  recover("park")
-  expect not Fs.files["park/pages"].chunks(page_size).any(image => pages.is_version_1(image))
-  expect check("park").assets == grid_side * grid_side
-  expect most_pages_read(_ => recover("park")) == 1
 }

@@ -1,6 +1,5 @@
 // Helpers that fill the store "park" on a fake disk, edit it and check its answers.
 import random { Rng }
-import system { FakeDisk }
 import ../assets { Asset, Edit, Id }
 import ../details { Details }
 import ../filter { Filter }
@@ -10,7 +9,7 @@ import ../pages { Damage }
 import ../samples { Spread }
 import ../store { all, change, check, create, in_area, nearest, recover }
 
-with Fs, Disk, FileInfo, FileControl = FakeDisk.new()
+with parks
 
 pub const grid_side = 40
 

@@ -1,6 +1,5 @@
 // Helpers that keep saved states of the store "park", and mix their pages.
 import random { Rng }
-import system { FakeDisk }
 import ../assets { Asset }
 import ../model
 import ../pages { Damage, page_size }
@@ -9,7 +8,7 @@ import ../store { all, change, create, find, in_area, nearest }
 import ../version_1
 import ./parks { expect_same_answers, next_edit, passes_check, recovers }
 
-with Fs, Disk, FileInfo, FileControl = FakeDisk.new()
+with parks
 
 // One saved state of the store: a copy of its file of pages, and the assets that it holds.
 pub data Snapshot { file: List<u8>, plain: Map<Int, Asset> }
