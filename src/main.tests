@@ -1,39 +1,19 @@
 // These tests run the real main on a simulated machine.
 import random
 import server/scenarios {
-  CommandResult, check_all_or_nothing, check_concurrent, power_loss, main_host, read_file_bytes,
-  run_command, write_file,
+  check_all_or_nothing, check_concurrent, main_host, power_loss, read_file_bytes, run_command,
+  write_file,
 }
 import ./geometry { Point }
+import ./main_tests/machine {
+  bench, bend, expect_error, leave_change_half_applied, lines_of, oak, park, reads, saved_file,
+  with_half_applied_change, with_row_of_trees, with_small_park, with_survey, with_version_1_store,
+}
 import ./model
 import ./samples { Filters }
 import ./version_1
 
-fn with_machine(scene: fn()) { scenarios.run(main, autostart: false, scene) }
-
-// Runs a command that has to succeed, and returns what it printed.
-fn park(arguments: Str, input: Str = "") -> Text {
-  outcome = run_command("park {arguments}", input: input)
-  expect outcome.exit_code == 0 and outcome.stderr == ""
-  outcome.stdout
-}
-
-fn expect_error(arguments: Str, exit_code: Int, message: Str, input: Str = "") {
-  expect run_command("park {arguments}", input: input)
-    == CommandResult { exit_code, stderr: "parkmap: {message}\n" }
-}
-
-const oak = "1 tree 10,20.5\n"
-const bench = "2 bench -3,4\n"
-const bend = "3 trail 0,0 100,0 100,100\n"
-
-fn with_small_park(scene: fn()) {
-  with_machine(() => {
-    expect park("init") == ""
-    for asset in [bend, oak, bench] { expect park("add {asset.trim()}") == "" }
-    scene()
-  })
-}
+pub fn with_machine(scene: fn()) { scenarios.run(main, autostart: false, scene) }
 
 test "assets that were added can be shown and listed" with scenarios {
   with_small_park(() => {
@@ -242,40 +222,6 @@ test "a set or an unset that's refused saves nothing, as a command or in a batch
   })
 }
 
-const survey = """
-  add 1 tree 1,0 species=ash condition=poor
-  add 2 tree 3,4 species=oak condition=good
-  add 3 tree 6,8 species="oak" condition=poor inspected=2026-11-02 tag=17
-  add 4 tree 0,2 species=oak condition=poor
-  add 5 trail -20,12 20,12 name="Lake Loop" condition=closed
-  add 6 tree 0,3 species=érable condition=Poor
-  set 2 condition=poor height=21.5
-  unset 3 tag
-  move 3 0,-5
-  remove 4
-  add 4 bench 0,2
-  """
-
-// What each of those assets prints, in order of id.
-const surveyed: List<Text> = [
-  `1 tree 1,0 condition=poor species=ash`,
-  `2 tree 3,4 condition=poor height=21.5 name="The \"Old\" Oak" ref="a=b\\c" species=oak`,
-  `3 tree 0,-5 condition=poor inspected=2026-11-02 species=oak`,
-  `4 bench 0,2`,
-  `5 trail -20,12 20,12 condition=closed name="Lake Loop"`,
-  `6 tree 0,3 condition=Poor species="érable"`,
-]
-
-fn lines_of(ids: [Int]) -> Text { ids.map(id => "{surveyed[id - 1]}\n").join("") }
-
-fn with_survey(scene: fn()) {
-  with_machine(() => {
-    expect park("init") + park("apply", input: "{survey}\n") == ""
-    expect park(`set 2 'name=The "Old" Oak' 'ref=a=b\c'`) == ""
-    scene()
-  })
-}
-
 test "a survey's listing is kept through bad batches, and loads into a new store" with scenarios {
   with_survey(() => {
     lacking = "set 1 condition=good\nunset 4 species\n"
@@ -475,18 +421,6 @@ test "a batch with text after a carriage return changes nothing" with scenarios 
   })
 }
 
-// Between them, these read both trees and the free list.
-const reads: List<Text> = ["park list", "park area -99,-99 99,99", "park check"]
-
-// Adds this many trees to a store whose pages hold only four entries.
-fn with_row_of_trees(count: Size, scene: fn()) {
-  with_machine(() => {
-    expect park("init --fanout 4") == ""
-    expect park("apply", input: List.filled_by(count, n => "add {n} tree {n},{n}\n").join("")) == ""
-    scene()
-  })
-}
-
 test "by default, a page splits only once it has more than 160 entries" with scenarios {
   with_machine(() => {
     expect park("init") == ""
@@ -532,24 +466,6 @@ test "whatever fails, a change of details that splits a page is all or nothing" 
   })
 }
 
-// Adds a trail while the file of pages can't grow, which leaves the change half applied.
-fn leave_change_half_applied() {
-  size = saved_file("pages").size
-  main_host().edit_disk(disk => disk.max_file_size = size)
-  outcome = run_command("park add 99 trail 0,5 5,5 5,0 0,5")
-  expect outcome.exit_code == 0 and outcome.stderr.contains("the change is saved in the log")
-  expect run_command("park remove 1").exit_code == 3
-  expect park("area 0,5 0,5") == "99 trail 0,5 5,5 5,0 0,5\n"
-  main_host().edit_disk(disk => disk.max_file_size = 1 << 30)
-}
-
-fn with_half_applied_change(scene: fn()) {
-  with_row_of_trees(30, () => {
-    leave_change_half_applied()
-    scene()
-  })
-}
-
 test "a saved change outlasts a full disk and a power cut, and is then applied" with scenarios {
   with_half_applied_change(() => {
     power_loss()
@@ -574,10 +490,6 @@ const commands: List<Text> = [
   "list", "show 1", "area 0,0 9,9", "nearest 0,0", "check", "recover", "apply", "add 50 tree 0,0",
   "move 1 0,0", "remove 1", "set 1 a=b", "unset 1 a", "compact",
 ]
-
-fn saved_file(name: Str) -> List<u8> {
-  read_file_bytes("park/{name}") else panic("the store has this file")
-}
 
 fn expect_log_stops_every_command() {
   before = (saved_file("pages"), saved_file("log"))
@@ -669,17 +581,6 @@ test "an edit isn't saved to a file that was cut short" with scenarios {
     cut.truncate(cut.size - pages.page_size)
     write_file("park/pages", cut)
     expect run_command("park add 100 tree 0,0").exit_code == 4 and saved_file("pages") == cut
-  })
-}
-
-// The log, if there is one, is as a crash left it.
-fn with_version_1_store(has_log: Bool, scene: fn()) {
-  with_machine(() => {
-    expect park("init") == ""
-    write_file("park/pages", version_1.saved_pages)
-    if has_log { write_file("park/log", version_1.saved_log) }
-    power_loss()
-    scene()
   })
 }
 
