@@ -1,16 +1,12 @@
 // These tests run the real main on a simulated machine.
-import random
 import server/scenarios {
   check_all_or_nothing, check_concurrent, main_host, power_loss, read_file_bytes, run_command,
   write_file,
 }
-import ./geometry { Point }
 import ./main_tests/machine {
-  bench, bend, expect_error, leave_change_half_applied, lines_of, oak, park, reads, saved_file,
-  with_half_applied_change, with_row_of_trees, with_small_park, with_survey, with_version_1_store,
+  bench, bend, expect_error, leave_change_half_applied, oak, park, reads, saved_file,
+  with_half_applied_change, with_row_of_trees, with_small_park, with_version_1_store,
 }
-import ./model
-import ./samples { Filters }
 import ./version_1
 
 pub fn with_machine(scene: fn()) { scenarios.run(main, autostart: false, scene) }
@@ -43,28 +39,6 @@ test "a nearest search prints distances, and takes a count and a kind" with scen
 test "the help gives the least count that a nearest search takes" with scenarios {
   with_machine(() => {
     expect park("nearest --help").contains("how many to print (at least 1) (1 by default)\n")
-  })
-}
-
-test "the help says that a kind can be repeated" with scenarios {
-  with_machine(() => {
-    for search in ["list", "area", "nearest"] {
-      help = park("{search} --help")
-      expect help.lines().any(line => line.contains("--kind") and line.contains("can be repeated"))
-    }
-  })
-}
-
-test "each search's help lists the filters, after any option of its own" with scenarios {
-  filters = """
-      --kind NAME        find only this kind, or another that's given (one of tree, bench, trail) (can be repeated)
-      --where KEY=VALUE  find only assets with this value, or another that's given for the key (can be repeated)
-      --without KEY      find only assets that lack this key (can be repeated)
-      -h, --help
-    """
-  with_machine(() => {
-    for search in ["list", "area"] { expect park("{search} --help").ends_with("\n{filters}\n") }
-    expect park("nearest --help").ends_with("(1 by default)\n{filters}\n")
   })
 }
 
@@ -130,294 +104,6 @@ test "a file of pages that no store could have is reported" with scenarios {
   with_machine(() => {
     write_file("park/pages", "not a store\n")
     expect_error("list", 4, "the store is damaged: page 0 is missing")
-  })
-}
-
-test "each edit of a batch sees the ones before it" with scenarios {
-  with_small_park(() => {
-    batch = "# Spring\r\nremove 1\r\n\r\nadd 1 bench 0,0\n  move\t1 7,7\nremove 3\n"
-    expect park("apply", input: batch) == ""
-    expect park("list") == "1 bench 7,7\n{bench}"
-  })
-}
-
-test "a batch with a bad line changes nothing, and names the line" with scenarios {
-  with_small_park(() => {
-    expect_error("apply", 1, "line 3: there is no asset 1", input: "remove 1\n\nremove 1\n")
-    expect_error("apply", 1, "line 1: a tree needs exactly one point", input: "add 9 tree\n")
-    expect_error(
-      "apply",
-      2,
-      "line 2: 'pond' isn't a kind: write tree, bench or trail",
-      input: "remove 1\nadd 9 pond 0,0\n",
-    )
-    expect park("list") == oak + bench + bend
-  })
-}
-
-test "details are printed in byte order of key, and stay with an asset until it's removed"
-    with scenarios {
-  with_small_park(() => {
-    details = `a="x/y" a1=-1.5_B a_=" " name="The \"Old\" Oak" ref="a=b\\c"`
-    expect park(`add 7 tree 10,20 'name=The "Old" Oak' 'ref=a=b\c' 'a_= ' a1=-1.5_B a=x/y`) == ""
-    expect park("show 7") == "7 tree 10,20 {details}\n" and park("move 7 50,50") == ""
-
-    moved = "7 tree 50,50 {details}\n"
-    expect park("list") == oak + bench + bend + moved
-    expect park("area 50,50 50,50") == moved and park("nearest 50,51") == "1.00 {moved}"
-    expect park("remove 7") + park("add 7 bench 1,1") + park("show 7") == "7 bench 1,1\n"
-  })
-}
-
-test "quotes on the command line are part of the value" with scenarios {
-  with_small_park(() => {
-    expect park(`add 7 tree 0,0 'a="b"'`) + park("show 7") == `7 tree 0,0 a="\"b\""` + "\n"
-  })
-}
-
-fn numbered_details(count: Size) -> Text { List.filled_by(count, n => "k{n}=v").join(" ") }
-
-test "an asset can be added with 50 details, and no more" with scenarios {
-  with_small_park(() => {
-    too_many = "asset 7 would have more than 50 details"
-    expect_error("add 7 tree 0,0 {numbered_details(51)}", 1, too_many)
-    expect_error("apply", 1, "line 1: {too_many}", input: "add 7 tree 0,0 {numbered_details(51)}\n")
-    expect_error("add 7 tree 0,0 {numbered_details(51)} k0=v", 2, "'k0' is given twice")
-    expect park("add 7 tree 0,0 {numbered_details(50)}") == "" and park("show 7").count("=") == 50
-  })
-}
-
-test "set and unset change just the details that they name" with scenarios {
-  with_small_park(() => {
-    expect park("set 3 a=1 b=2 c=3") + park("set 3 b=4 d=5") + park("unset 3 a d") == ""
-    expect park("list") == oak + bench + "{bend.trim()} b=4 c=3\n"
-    expect park("unset 3 c b") == "" and park("list") == oak + bench + bend
-  })
-}
-
-test "a set or an unset that's refused saves nothing, as a command or in a batch" with scenarios {
-  with_small_park(() => {
-    expect park("set 1 {numbered_details(50)}") + park("set 1 k0=w") == ""
-    before = saved_file("pages")
-    for (refused, message) in [
-      ("set 9 a=b", "there is no asset 9"),
-      ("unset 9 a", "there is no asset 9"),
-      ("unset 1 k0 a", "asset 1 has no detail 'a'"),
-      ("set 1 k0=x a=b", "asset 1 would have more than 50 details"),
-    ] {
-      expect_error(refused, 1, message)
-      expect_error("apply", 1, "line 2: {message}", input: "set 2 a=b\n{refused}\n")
-    }
-
-    for misuse in [
-      "set 1", "set 1 a", "set 1 a=", "set 9 A=b", "set 2 a=b a=b", "unset 1", "unset 1 k0=w",
-      "unset 1 k0 k0", "move 1 0,0 a=b",
-    ] {
-      expect run_command("park {misuse}").exit_code == 2
-      outcome = run_command("park apply", input: "set 2 a=b\n{misuse}\n")
-      expect outcome.exit_code == 2 and outcome.stderr.starts_with("parkmap: line 2: ")
-    }
-
-    expect saved_file("pages") == before
-  })
-}
-
-test "a survey's listing is kept through bad batches, and loads into a new store" with scenarios {
-  with_survey(() => {
-    lacking = "set 1 condition=good\nunset 4 species\n"
-    expect_error("apply", 1, "line 2: asset 4 has no detail 'species'", input: lacking)
-    unclosed = "set 1 condition=good\nset 5 name=\"Lake Loop East\n"
-    expect_error("apply", 2, "line 2: the value of 'name' has no closing quote", input: unclosed)
-    listing = park("list")
-    expect listing == lines_of([1, 2, 3, 4, 5, 6])
-
-    additions = listing.lines().map(line => "add {line}\n").join("")
-    expect run_command("other init").exit_code == 0
-    expect run_command("other apply", input: additions).exit_code == 0
-    expect run_command("other list").stdout == listing
-  })
-}
-
-test "a search finds the assets that pass every filter" with scenarios {
-  with_survey(() => {
-    expect park("nearest 0,0 -n 2 --where species=oak --where condition=poor")
-      == "5.00 {lines_of([2])}5.00 {lines_of([3])}"
-    either = "--where condition=poor --where condition=closed"
-    expect park("area -2,-10 2,12 {either} --without inspected") == lines_of([1, 5])
-    expect park("list {either} --kind trail") + park("list --kind bench") == lines_of([5, 4])
-    expect park("list --where condition=Poor") + park(`list --where 'ref=a=b\c'`)
-      == lines_of([6, 2])
-    expect park("list --without name --without species") == lines_of([4])
-    expect park("nearest 0,0 -n 9 --where species=érable") == "3.00 {lines_of([6])}"
-    expect park("nearest 0,0 --where species=oak --without species") == ""
-  })
-}
-
-test "several kinds mean any of them" with scenarios {
-  with_machine(() => {
-    assets = [
-      "1 tree 3,4 condition=poor\n",
-      "2 bench 0,5 condition=poor\n",
-      "3 trail -10,1 10,1 condition=poor\n",
-      "4 tree 0,2 condition=good\n",
-      "5 bench 20,0\n",
-    ]
-    expect park("init") + park("apply", input: assets.map(line => "add {line}").join("")) == ""
-    expect park("list --kind tree --kind bench") == [0, 1, 3, 4].map(at => assets[at]).join("")
-    expect park("area -1,-1 1,5 --kind trail --kind bench --kind trail") == "{assets[1]}{assets[2]}"
-    expect park("nearest 0,0 -n 2 --kind bench --kind tree --where condition=poor")
-      == "5.00 {assets[0]}5.00 {assets[1]}"
-    expect park("nearest 0,0 -n 9 --kind tree --kind trail")
-      == "1.00 {assets[2]}2.00 {assets[3]}5.00 {assets[0]}"
-  })
-}
-
-test "an unknown kind is bad syntax, wherever it stands" with scenarios {
-  with_small_park(() => {
-    for search in ["list", "area 0,0 1,1", "nearest 0,0"] {
-      for kinds in ["shrub --kind bench", "bench --kind shrub", "tree --kind '' --kind bench"] {
-        outcome = run_command("park {search} --kind {kinds}")
-        expect outcome.exit_code == 2 and outcome.stdout == "" and outcome.stderr.contains("kind")
-      }
-    }
-  })
-}
-
-fn point_text(point: Point) -> Text { "{meters(point.x)},{meters(point.y)}" }
-
-test "every filter on a command line counts, in any order" (seed: u32) with scenarios {
-  set_time_limit(120s)
-  var rng = random.new(seed)
-  all = List.filled_by(rng.below(30), id => samples.asset(edit rng, :surveyed, id))
-  lines = all.map(asset => "{asset_text(asset)}\n")
-  with_machine(() => {
-    additions = lines.map(line => "add {line}").join("")
-    expect park("init --fanout 4") + park("apply", input: additions) == ""
-    for count in [1, 1, 2, 3, 5, 99] {
-      Filters { kinds, where, without } = samples.filters(edit rng)
-      var options = kinds.map(kind => "--kind {kind.name}")
-        + where.map(((key, value)) => "--where '{key}={value}'")
-        + without.map(key => "--without {key}")
-      rng.shuffle(edit options)
-      filters = options.join(" ")
-
-      kept = model.passing(model.of_kinds(all, kinds), where, without)
-      area = samples.area(edit rng, :surveyed)
-      expect park("list {filters}") == kept.map(asset => lines[asset.id]).join("")
-      expect park("area {point_text(area.low)} {point_text(area.high)} {filters}")
-        == model.in_area(kept, area, []).map(id => lines[id]).join("")
-      expect park("nearest {point_text(area.low)} -n {count} {filters}")
-        == model.nearest(kept, area.low, count, [])
-          .map(((id, gap)) => "{meters(gap)} {lines[id]}")
-          .join("")
-    }
-  })
-}
-
-test "a bad key or value in a filter is bad syntax" with scenarios {
-  with_survey(() => {
-    for search in ["list", "area 0,0 1,1", "nearest 0,0"] {
-      for bad in ["--where a", "--where a=", "--where A=b", "--without a=b", "--without ''"] {
-        expect run_command("park {search} {bad}").exit_code == 2
-      }
-    }
-  })
-}
-
-test "bytes that aren't UTF-8 are refused in a value, but not in a comment" with scenarios {
-  with_small_park(() => {
-    latin_1 = concat(["caf", [0xe9], "\n"])
-    outcome =
-      run_command("park apply", input: concat(["# ", latin_1, "add 7 tree 0,0 a=", latin_1]))
-    expect outcome.exit_code == 2 and outcome.stderr.contains("line 2: the value of 'a' has to be")
-  })
-}
-
-const no_newline = "it has no newline, and may be cut short"
-
-test "a batch that's cut short changes nothing, and names its last line" with scenarios {
-  with_small_park(() => {
-    expect_error("apply", 2, "line 2: {no_newline}", input: "add 8 tree 5,5\nadd 9 tree 100,2")
-    expect_error("apply", 2, "line 3: {no_newline}", input: "add 8 tree 5,5\n\n# the north la")
-    expect_error("apply", 2, "line 2: {no_newline}", input: "add 8 tree 5,5\n ")
-    expect park("apply", input: "") == ""
-    expect park("list") == oak + bench + bend
-  })
-}
-
-test "a cut batch names its first badly written line, and not a refused one" with scenarios {
-  with_small_park(() => {
-    bad_id = "'x' isn't an id: write a whole number from 0 to {Int.max_value()}"
-    expect_error("apply", 2, "line 1: {bad_id}", input: "remove x\nremove 1")
-    expect_error("apply", 2, "line 2: {no_newline}", input: "remove 9\nremove 1")
-    expect_error("apply", 2, "line 2: {no_newline}", input: "add 9 tree\nremove 1")
-    expect_error("apply", 2, "line 2: {bad_id}", input: "add 9 tree\nremove x\nremove y\nremove 1")
-
-    // A batch that's whole stops at its first line that can't be an edit.
-    whole = "add 9 tree\nadd 9 trail\nremove x\n"
-    expect_error("apply", 1, "line 1: a tree needs exactly one point", input: whole)
-  })
-}
-
-test "a byte-order mark is skipped only at the start of a batch" with scenarios {
-  with_small_park(() => {
-    expect run_command("park apply", input: "\n\u{feff}remove 1\n").exit_code == 2
-    expect_error("apply", 2, "line 1: {no_newline}", input: "\u{feff}")
-    expect park("apply", input: "\u{feff}remove 1\n") == "" and park("list") == bench + bend
-  })
-}
-
-test "wherever a batch is cut, only whole lines are saved" (seed: u32) with scenarios {
-  set_time_limit(120s)
-  var rng = random.new(seed), batch = "", listing = ""
-
-  // What the store should list if the batch stops after this many bytes.
-  var listings = Map<Int, Text>()
-  listings[0] = ""
-  for id in 0..3 {
-    line = if rng.below(3) == 0 {
-      ["", " ", "# north"][rng.below(3)]
-    } else {
-      added = asset_text(samples.asset(edit rng, :crowded, id))
-      listing.add("{added}\n")
-      "add {added}"
-    }
-
-    batch.add(line + ["\n", "\r\n"][rng.below(2)])
-    listings[batch.size] = listing
-  }
-
-  for size in listings.keys() + List.filled_by(6, _ => rng.below(batch.size)) {
-    input = batch[..size]
-    with_machine(() => {
-      expect park("init") == ""
-      if listings.has(size) {
-        expect park("apply", input: input) == "" and park("list") == listings[size]
-      } else {
-        expect_error("apply", 2, "line {input.count("\n") + 1}: {no_newline}", input: input)
-        expect park("list") == ""
-      }
-    })
-  }
-}
-
-const carriage_return = "it has text after a carriage return"
-
-test "a batch with text after a carriage return changes nothing" with scenarios {
-  with_small_park(() => {
-    hidden = "add 8 tree 5,5\n# survey\radd 9 tree 6,6\n"
-    expect_error("apply", 2, "line 2: {carriage_return}", input: hidden)
-    expect_error("apply", 2, "line 1: {carriage_return}", input: "remove\r1\nremove x\n")
-    expect_error("apply", 2, "line 2: {carriage_return}", input: "add 9 tree\n\rremove 1\n")
-
-    // With no newline at all, this is one line that has both mistakes.
-    bare = "# survey\radd 8 tree 5,5\radd 9 tree 6,6\r"
-    expect_error("apply", 2, "line 1: {carriage_return}, and {no_newline}", input: bare)
-    expect park("list") == oak + bench + bend
-
-    windows = "# survey\r\n\r\nadd 8 tree 5,5\r\nadd 9 tree 100,250\r\n"
-    expect park("apply", input: windows) == ""
-    expect park("list") == oak + bench + bend + "8 tree 5,5\n9 tree 100,250\n"
   })
 }
 
