@@ -3,19 +3,11 @@
 import os
 import random
 import shutil
-import subprocess
-import time
 
-PROGRAM = os.environ["PROGRAM"]
+from program import kill, run, start
+
 COUNT = 300_000
 rng = random.Random(1)
-
-
-def run(*arguments, lines=()):
-    text, start = "".join(lines), time.monotonic()
-    done = subprocess.run([PROGRAM, "park", *arguments], input=text, check=True, text=True, stdout=subprocess.PIPE)
-    print(f"{time.monotonic() - start:7.3f} s  {' '.join(arguments)}")
-    return done.stdout
 
 
 def additions(ids):
@@ -40,11 +32,10 @@ def count_pages():
 
 
 def kill_compaction(is_time):
-    process = subprocess.Popen([PROGRAM, "park", "compact"])
+    process = start("compact")
     while process.poll() is None and not is_time():
         pass
-    process.kill()
-    assert process.wait() in (0, -9), f"compact exited with {process.returncode}"
+    kill(process)
 
 
 def compact_and_check():

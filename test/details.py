@@ -1,21 +1,12 @@
 #!/usr/bin/env python3
 """Searches and edits 300,000 assets with five details each, and then some with the largest details."""
 import math
-import os
 import random
-import subprocess
-import time
 
-PROGRAM = os.environ["PROGRAM"]
+from program import output_lines, run
+
 COUNT = 300_000
 rng = random.Random(1)
-
-
-def run(*arguments, lines=()):
-    text, start = "".join(lines), time.monotonic()
-    done = subprocess.run([PROGRAM, "park", *arguments], input=text, check=True, text=True, stdout=subprocess.PIPE)
-    print(f"{time.monotonic() - start:7.3f} s  {' '.join(arguments)}")
-    return done.stdout.splitlines()
 
 
 def line(id):
@@ -26,12 +17,13 @@ def line(id):
 def check_filter(options, passes):
     ids = [id for id in sorted(places) if passes(details[id])]
     expected = [line(id) for id in ids]
-    assert run("list", *options) == expected
-    assert run("area", "0,0", "1e5,1e5", *options) == expected
+    assert output_lines("list", *options) == expected
+    assert output_lines("area", "0,0", "1e5,1e5", *options) == expected
 
     squared = {id: places[id][0] ** 2 + places[id][1] ** 2 for id in ids}
     nearest = sorted(ids, key=squared.get)[:5]
-    assert run("nearest", "0,0", "-n", "5", *options) == [f"{math.sqrt(squared[id]):.2f} {line(id)}" for id in nearest]
+    expected = [f"{math.sqrt(squared[id]):.2f} {line(id)}" for id in nearest]
+    assert output_lines("nearest", "0,0", "-n", "5", *options) == expected
 
 
 places = {id: (rng.randrange(100_000), rng.randrange(100_000)) for id in rng.sample(range(10 * COUNT), COUNT)}
@@ -65,4 +57,4 @@ for id in others:
     details[id] = {f"k{n:031}": f"{id:07} {n:02}" * 100 for n in range(50)}
 run("apply", lines=[f"remove {id}\nadd {line(id)}\n" for id in others])
 check_filter(["--without", "tag"], lambda held: "tag" not in held)
-assert run("check")[0].startswith(f"ok: {COUNT:,} assets")
+assert run("check").startswith(f"ok: {COUNT:,} assets")

@@ -2,15 +2,11 @@
 """Kills the built program while it edits and recovers, and checks what's left each time."""
 import os
 import random
-import subprocess
 import time
 
-PROGRAM = os.environ["PROGRAM"]
+from program import kill, run, start
+
 rng = random.Random(1)
-
-
-def run(*arguments):
-    return subprocess.run([PROGRAM, "park", *arguments], check=True, text=True, stdout=subprocess.PIPE).stdout
 
 
 def listing(assets):
@@ -50,15 +46,11 @@ def random_batch(assets):
 
 def run_and_kill(command, text, max_seconds, waits_for_log):
     """Returns whether the command finished before the kill."""
-    process = subprocess.Popen([PROGRAM, "park", command], stdin=subprocess.PIPE, text=True)
-    process.stdin.write(text)
-    process.stdin.close()
+    process = start(command, text)
     while waits_for_log and process.poll() is None and not os.path.exists("park/log"):
         pass
     time.sleep(rng.random() * max_seconds)
-    process.kill()
-    assert process.wait() in (0, -9), f"{command} exited with {process.returncode}"
-    return process.returncode == 0
+    return kill(process)
 
 
 def state():

@@ -5,22 +5,13 @@ The first argument is the number of trees and benches. There's also one trail wi
 points.
 """
 import math
-import os
 import random
-import subprocess
 import sys
-import time
 
-PROGRAM = os.environ["PROGRAM"]
+from program import output_lines, run
+
 COUNT = int(sys.argv[1]) if len(sys.argv) > 1 else 100_000
 rng = random.Random(1)
-
-
-def run(*arguments, lines=()):
-    text, start = "".join(lines), time.monotonic()
-    done = subprocess.run([PROGRAM, "park", *arguments], input=text, check=True, text=True, stdout=subprocess.PIPE)
-    print(f"{time.monotonic() - start:7.3f} s  {' '.join(arguments)}")
-    return done.stdout.splitlines()
 
 
 def place():
@@ -32,28 +23,28 @@ def line(id):
 
 
 def check_searches():
-    assert run("check")[0].startswith(f"ok: {len(places) + 1:,} assets")
+    assert run("check").startswith(f"ok: {len(places) + 1:,} assets")
     ids = sorted(places)
     everything = [trail] + [line(id) for id in ids]
-    assert run("list") == everything
-    assert run("area", "-1e7,-1e7", "1e7,1e7") == everything
-    assert len(run("nearest", "0,0", "-n", str(len(everything)))) == len(everything)
+    assert output_lines("list") == everything
+    assert output_lines("area", "-1e7,-1e7", "1e7,1e7") == everything
+    assert len(output_lines("nearest", "0,0", "-n", str(len(everything)))) == len(everything)
 
     inside = [id for id in ids if all(40_000 <= at <= 42_000 for at in places[id])]
-    assert run("area", "40000,40000", "42000,42000") == [line(id) for id in inside]
+    assert output_lines("area", "40000,40000", "42000,42000") == [line(id) for id in inside]
 
     squared = {id: (x - 50_000) ** 2 + (y - 50_000) ** 2 for id, (x, y) in places.items()}
     nearest = sorted(ids, key=squared.get)[:10]
     expected = [f"{math.sqrt(squared[id]):.2f} {line(id)}" for id in nearest]
-    assert run("nearest", "50000,50000", "-n", "10") == expected
-    assert run("nearest", "0,-5000") == [f"4000.00 {trail}"]
+    assert output_lines("nearest", "50000,50000", "-n", "10") == expected
+    assert output_lines("nearest", "0,-5000") == [f"4000.00 {trail}"]
 
     kinds = ["--kind", "trail", "--kind", "bench"]
     no_trees = [trail] + [line(id) for id in ids if id % 10 == 0]
-    assert run("list", *kinds) == run("area", "-1e7,-1e7", "1e7,1e7", *kinds) == no_trees
+    assert output_lines("list", *kinds) == output_lines("area", "-1e7,-1e7", "1e7,1e7", *kinds) == no_trees
     benches = sorted((id for id in ids if id % 10 == 0), key=squared.get)[:10]
     expected = [f"{math.sqrt(squared[id]):.2f} {line(id)}" for id in benches]
-    assert run("nearest", "50000,50000", "-n", "10", *kinds) == expected
+    assert output_lines("nearest", "50000,50000", "-n", "10", *kinds) == expected
 
 
 # The trail zigzags south of everything else.
@@ -77,5 +68,5 @@ check_searches()
 run("remove", "0")
 run("add", "0", "tree", "1,1")
 run("apply", lines=[f"remove {id}\n" for id in places])
-assert run("list") == ["0 tree 1,1"]
-print(run("check")[0])
+assert output_lines("list") == ["0 tree 1,1"]
+print(run("check"), end="")
