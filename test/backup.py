@@ -1,5 +1,5 @@
 #!/usr/bin/env python3
-"""Runs the shell commands in README.md, exactly as they're printed."""
+"""Runs README.md's commands for backing up and restoring, exactly as they're printed."""
 import fcntl
 import itertools
 import os
@@ -14,20 +14,28 @@ import time
 from concurrent.futures import ThreadPoolExecutor
 from pathlib import Path
 
-README = (Path(__file__).resolve().parent.parent / "README.md").read_text()
+from readme import README, printed_under, put_parkmap_on_path
+
 TOP = Path.cwd()
-Path("tools").mkdir()
-Path("tools/parkmap").symlink_to(os.environ["PROGRAM"])
-os.environ["PATH"] = f"{TOP / 'tools'}:{os.environ['PATH']}"
-
-
-def printed_under(heading):
-    found = re.search(rf"^## {heading}\n(?:(?!^## ).)*?^```sh\n(.*?)^```", README, re.M | re.S)
-    assert found, f"README.md has no commands under '{heading}'"
-    return found[1]
-
-
 BACK_UP = printed_under("Backing up")
+RESTORE = printed_under("Restoring")
+
+# How far a saved change has got.
+STATES = ["applied", "half applied", "only logged"]
+
+# What may have become of the store, whose own folder is $folder.
+MISHAPS = [
+    "true",
+    "echo draft > park/.log.125073191daf5431.saving~",
+    "echo torn > park/log",
+    "truncate -s 5000 park/pages",
+    "rm park/pages",
+    "rm -r $folder",
+    "rm -r park",
+    "ln -sf ../backup/pages park/pages",
+]
+
+CASES = []
 
 
 def succeeds(commands):
@@ -54,6 +62,11 @@ def is_killed(commands, step):
 def parkmap(arguments, lines="", **options):
     command = ["parkmap", *arguments.split()]
     return subprocess.run(command, input=lines, check=True, text=True, stdout=subprocess.PIPE, **options).stdout
+
+
+def list_park():
+    done = subprocess.run(["parkmap", "park", "list"], text=True, capture_output=True)
+    return done.returncode, done.stdout
 
 
 def expect_holds(store, listing):
@@ -98,9 +111,6 @@ def plant(store, ids, state="applied"):
     change(store, additions(ids), state)
 
 
-STATES = ["applied", "half applied", "only logged"]
-
-
 def make_park(state="applied", link_to=None):
     """Returns the store's own folder. It has trees 0 to 39, and the last five are in that state."""
     folder = link_to or "park"
@@ -117,10 +127,8 @@ def start_afresh():
 
 
 def case(function):
-    """Runs the function now, in an empty folder."""
-    print(function.__name__, flush=True)
-    start_afresh()
-    function()
+    CASES.append(function)
+    return function
 
 
 @case
@@ -229,9 +237,6 @@ def a_backup_can_be_named_by_its_date():
     expect_holds(name, trees(range(40)))
 
 
-RESTORE = printed_under("Restoring")
-
-
 @case
 def a_restore_undoes_a_removal_that_is_still_in_the_log():
     for edits_since in [[], [40]]:
@@ -242,19 +247,6 @@ def a_restore_undoes_a_removal_that_is_still_in_the_log():
         change("park", "remove 1\n" + additions(range(50, 60)), "only logged")
         assert succeeds(RESTORE)
         expect_holds("park", trees(range(40)))
-
-
-# What may have become of the store, whose own folder is $folder.
-MISHAPS = [
-    "true",
-    "echo draft > park/.log.125073191daf5431.saving~",
-    "echo torn > park/log",
-    "truncate -s 5000 park/pages",
-    "rm park/pages",
-    "rm -r $folder",
-    "rm -r park",
-    "ln -sf ../backup/pages park/pages",
-]
 
 
 @case
@@ -290,11 +282,6 @@ def a_backup_that_cannot_be_restored_leaves_the_store_as_it_was():
         # That try may have applied the store's log. Nothing else may change.
         before = snapshot(".")
         assert not succeeds(RESTORE) and snapshot(".") == before, spoil
-
-
-def list_park():
-    done = subprocess.run(["parkmap", "park", "list"], text=True, capture_output=True)
-    return done.returncode, done.stdout
 
 
 @case
@@ -363,3 +350,15 @@ def a_backup_waits_for_an_edit_and_a_restore_waits_for_a_search():
             has_waited = not outcome.done()
             os.close(held)
             assert has_waited and outcome.result(), path
+
+
+def main():
+    put_parkmap_on_path()
+    for function in CASES:
+        print(function.__name__, flush=True)
+        start_afresh()
+        function()
+
+
+if __name__ == "__main__":
+    main()

@@ -6,7 +6,7 @@ import ../main { with_machine }
 import ../model
 import ../printing { asset_text, meters }
 import ../samples { Filters }
-import ./machine { bench, lines_of, park, with_small_park, with_survey }
+import ./machine { lines_of, park, with_small_park, with_survey }
 
 test "the help says that a kind can be repeated" with scenarios {
   with_machine(() => {
